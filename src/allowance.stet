@@ -1,0 +1,51 @@
+// What a keep-awake request costs, and whether the month's allowance can pay for it.
+import ./minutes { Minute, Span }
+
+// How many idle minutes the host allows before it puts the app to sleep. With fewer than five, a
+// request would be due again almost as soon as it was answered.
+pub type SleepAfter = Int where 5 <= it <= minutes.day
+
+// How many minutes early a request is sent, which is enough to wake the database and then the app.
+pub const lead = 3
+
+// A request is sent partway through a minute, the app may take another to answer, and the host
+// may round its bill up by a third.
+const slack = 3
+
+// The host's report on one billing month. `used` covers the minutes before `as_of`.
+pub data Usage { month: Span, as_of: Minute, allowance: u32, used: u32 }
+
+// The most minutes that the app runs for because of one request.
+pub fn request_minutes(sleep_after: SleepAfter) -> Size { sleep_after + slack }
+
+// The fewest minutes that can be left at `now`, which is negative if they may be overspent. The app
+// is taken to have run ever since the report, so this needs no record of the requests since then,
+// and is still safe after a restart or while the host isn't answering.
+pub fn Usage.left(self, now: Minute) -> Int { Int(@allowance) - @used - max(now - @as_of, 0) }
+
+// The minutes that must be saved for these holds, from `from` to the end of the month.
+pub fn Usage.reserved(self, holds: [Span], from: Minute) -> Int {
+  holds.sum(hold => hold.minutes_within(from, @month.end))
+}
+
+// Whether a request at `now` fits in the allowance, and still leaves enough for the holds.
+pub fn Usage.can_pay(self, now: Minute, sleep_after: SleepAfter, holds: [Span]) -> Bool {
+  // However much the app has run since the report, the request doesn't overspend the allowance.
+  claim if result {
+    every unreported in 0..=max(now - @as_of, 0) {
+      @used + unreported + sleep_after + 3 <= @allowance
+    }
+  }
+
+  // What it leaves is enough for all that's held of the rest of the month.
+  claim if result {
+    @allowance - @used - max(now - @as_of, 0) - (sleep_after + 3)
+      >= holds.sum(hold => hold.minutes_within(now + sleep_after + 3, @month.end))
+  }
+
+  // A report on one month never pays for a request in another.
+  claim if result { @month.start <= now < @month.end }
+
+  cost = request_minutes(sleep_after)
+  @month.has(now) and cost + @reserved(holds, now + cost) <= @left(now)
+}

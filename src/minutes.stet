@@ -1,0 +1,39 @@
+// Hosting is paid for by the minute, so the planner counts all time in whole minutes.
+
+// A minute, counted from the start of 1970 in UTC. The range covers the years 0 to 9999.
+pub type Minute = Int where -2_000_000_000 <= it <= 5_000_000_000
+
+// The minutes from `start` up to, but not including, `end`.
+pub data Span { start: Minute, end: Minute } where start <= end
+
+pub const day = 24 * 60
+pub const week = 7 * day
+
+// Returns the minute that the moment is in.
+pub fn of(moment: Moment) -> Minute { moment.seconds().floor_div(60) }
+
+pub fn moment(minute: Minute) -> Moment { Moment.from_seconds(minute * 60) }
+
+pub fn Span.length(self) -> Size { @end - @start }
+
+pub fn Span.has(self, minute: Int) -> Bool { @start <= minute < @end }
+
+// Returns how many minutes are in both this span and `from..to`.
+pub fn Span.minutes_within(self, from: Minute, to: Minute) -> Size {
+  max(min(@end, to) - max(@start, from), 0)
+}
+
+pub fn Span.overlaps(self, other: Span) -> Bool { @minutes_within(other.start, other.end) > 0 }
+
+expect of(Moment.from_seconds(119)) == 1 and of(Moment.from_seconds(-1)) == -1
+expect not Span { start: 0, end: 10 }.overlaps(Span { start: 10, end: 20 })
+
+test "minutes_within counts the shared minutes" (start: u8, length: u8, from: u8, to: u8) {
+  span = Span { start, end: Int(start) + length }
+  var shared = 0
+  for minute in from..to {
+    if span.has(minute) { shared += 1 }
+  }
+
+  expect span.minutes_within(from, to) == shared
+}
