@@ -1,6 +1,7 @@
 // Hosting is paid for by the minute, so the planner counts all time in whole minutes.
 
-// A minute, counted from the start of 1970 in UTC. The range covers the years 0 to 9999.
+// A minute, counted from the start of 1970 in UTC. The range has room to spare on each side of
+// the years 0 to 9999.
 pub type Minute = Int where -2_000_000_000 <= it <= 5_000_000_000
 
 // The minutes from `start` up to, but not including, `end`.
@@ -13,6 +14,9 @@ pub const week = 7 * day
 pub fn of(moment: Moment) -> Minute { moment.seconds().floor_div(60) }
 
 pub fn moment(minute: Minute) -> Moment { Moment.from_seconds(minute * 60) }
+
+// Whether the span is within the years 0 to 9999, as one that comes from outside has to be.
+pub fn is_dated(span: Span) -> Bool { -1_036_120_320 <= span.start and span.end <= 4_223_371_680 }
 
 pub fn Span.length(self) -> Size { @end - @start }
 

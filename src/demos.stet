@@ -1,0 +1,60 @@
+// The demonstrations that the student has scheduled.
+import json { Json }
+import ./allowance { SleepAfter }
+import ./minutes { Minute, Span }
+
+pub type Name = Text
+  where not it.is_blank() and not it.char_list().any(c => c.is_unsafe_to_print()),
+    "must be printable and not blank"
+
+pub data Demo { name: Name, span: Span } where minutes.is_dated(span)
+
+// In order of time.
+pub data Schedule { demos: List<Demo> = [] }
+pub Schedule is Json { is_saved = true }
+
+pub type Refusal = already_over | name_taken | clashes(Text) | unknown_name
+
+pub Refusal is Shown {
+  fn text(self) -> LogLine {
+    match self {
+      :already_over => "that time has already passed"
+      :name_taken => "there's already a demonstration with that name"
+      :clashes(other) => "those minutes are already reserved for {other}"
+      :unknown_name => "there's no demonstration with that name"
+    }
+  }
+}
+
+// The minutes that the app may run for this demonstration: from when it's woken until it falls
+// asleep after the last request.
+pub fn Demo.hold(self, sleep_after: SleepAfter) -> Span {
+  claim result.start == @span.start - 3 and result.end == @span.end + sleep_after + 3
+
+  Span {
+    start: @span.start - allowance.lead,
+    end: @span.end + allowance.request_minutes(sleep_after),
+  }
+}
+
+pub fn holds(demos: [Demo], sleep_after: SleepAfter) -> List<Span> {
+  demos.map(demo => demo.hold(sleep_after))
+}
+
+// A demonstration that's over gives up its name, so a weekly one can use the same name each time.
+pub fn Schedule.reserve(edit self, take demo: Demo, now: Minute) {
+  if demo.span.end <= now { fail Refusal.already_over }
+  for other in @demos {
+    if other.name == demo.name and other.span.end > now { fail Refusal.name_taken }
+    if other.span.overlaps(demo.span) { fail Refusal.clashes(other.name) }
+  }
+
+  @demos.push(demo)
+  @demos.sort_by(each => each.span.start)
+}
+
+pub fn Schedule.cancel(edit self, name: Str, now: Minute) {
+  at = @demos.find_where(demo => demo.name == name and demo.span.end > now)
+    else fail Refusal.unknown_name
+  _ = @demos.remove(at)
+}
