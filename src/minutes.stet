@@ -7,6 +7,8 @@ pub type Minute = Int where -2_000_000_000 <= it <= 5_000_000_000
 // The minutes from `start` up to, but not including, `end`.
 pub data Span { start: Minute, end: Minute } where start <= end
 
+// Traffic is learned and planned for in slots of this many minutes.
+pub const slot = 30
 pub const day = 24 * 60
 pub const week = 7 * day
 
@@ -14,6 +16,8 @@ pub const week = 7 * day
 pub fn of(moment: Moment) -> Minute { moment.seconds().floor_div(60) }
 
 pub fn moment(minute: Minute) -> Moment { Moment.from_seconds(minute * 60) }
+
+pub fn slot_start(minute: Minute) -> Minute { minute - minute.floor_mod(slot) }
 
 // Whether the span is within the years 0 to 9999, as one that comes from outside has to be.
 pub fn is_dated(span: Span) -> Bool { -1_036_120_320 <= span.start and span.end <= 4_223_371_680 }

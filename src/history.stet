@@ -1,0 +1,114 @@
+// What the host's request counts say about visitors, in half-hour slots.
+import json { Json }
+import ./allowance { SleepAfter }
+import ./minutes { Minute, Span }
+
+// The user agent of every request that the worker sends, which is how it knows its own.
+pub const own_agent = "wakeful-keep-awake"
+
+// How far back the history goes, which is enough to show any whole month.
+pub const weeks_kept = 5
+
+// The requests that the app got from one user agent in one minute.
+pub data Count { minute: Minute, user_agent: Text, requests: u64 }
+
+// What visitors did in one slot, as if the worker had never sent a request. That keeps the worker's
+// successes from hiding the need for them.
+pub data Tally {
+  arrivals: u32 = 0,  // the visits that would have found the app asleep
+  busy: u32 = 0,      // the minutes that visitors would have kept it running
+}
+
+// Each tally's key is the start of its slot. A slot with no tally was quiet.
+pub data Visitors { last: Minute? = none, tallies: Map<Minute, Tally> = Map() }
+
+pub data History {
+  counted_until: Minute,
+  visitors: Visitors = Visitors {},
+  last_own: Minute? = none,
+  avoided: Map<Minute, u32> = Map(),  // each slot's arrivals that found the app awake after all
+}
+
+pub History is Json { is_saved = true }
+
+pub fn History.new(now: Minute) -> History { History { counted_until: oldest_slot(now) } }
+
+fn oldest_slot(now: Minute) -> Minute { minutes.slot_start(now - weeks_kept * minutes.week) }
+
+// A proxy may add to a user agent, so the worker's can be anywhere in it.
+fn Count.is_own(self) -> Bool { @user_agent.contains(own_agent) }
+
+// Returns the minutes of the span in which there was a real visitor, in order.
+fn visitor_minutes(counts: [Count], span: Span) -> List<Minute> {
+  claim every minute in result {
+    counts.any(
+      count => count.minute == minute
+        and count.requests > 0
+        and not count.user_agent.contains(own_agent)
+    )
+  }
+
+  claim every count in counts {
+    if span.has(count.minute) and count.requests > 0 and not count.user_agent.contains(own_agent) {
+      result.has(count.minute)
+    }
+  }
+
+  minutes_with_requests(counts.filter(count => not count.is_own()), span)
+}
+
+fn minutes_with_requests(counts: [Count], span: Span) -> List<Minute> {
+  counts
+    .filter(count => count.requests > 0 and span.has(count.minute))
+    .map(count => count.minute)
+    .sorted()
+}
+
+// Adds the counts from `counted_until` up to `until`, in any order. Those of other minutes are left
+// out, so no minute is ever counted twice.
+pub fn History.add(edit self, counts: [Count], until: Minute, sleep_after: SleepAfter) {
+  // The worker's own requests change nothing that's known about visitors.
+  claim if counts.all(count => count.user_agent.contains(own_agent)) {
+    identical(@visitors, old @visitors) and identical(@avoided, old @avoided)
+  }
+
+  if until <= @counted_until { return }
+  span = Span { start: @counted_until, end: until }
+  own = minutes_with_requests(counts.filter(count => count.is_own()), span)
+
+  for minute in visitor_minutes(counts, span) {
+    if not @visitors.add(minute, sleep_after) { continue }
+
+    // A request in the visitor's own minute may have come second, so it gets no credit.
+    earlier = own.last_where(sent => sent < minute) else @last_own
+    if earlier is some(sent) and minute - sent < sleep_after {
+      @avoided.get_or_insert(minutes.slot_start(minute), 0) += 1
+    }
+  }
+
+  @last_own = own.last() else @last_own
+  @counted_until = until
+}
+
+// Returns true if this visit would have found the app asleep.
+fn Visitors.add(edit self, minute: Minute, sleep_after: SleepAfter) -> Bool {
+  is_arrival = if @last is some(last) { minute - last > sleep_after } else { true }
+  if is_arrival { @tally(minute).arrivals += 1 }
+
+  first_new = if @last is some(last) { max(minute, last + sleep_after) } else { minute }
+  for running in first_new..minute + sleep_after { @tally(running).busy += 1 }
+  @last = minute
+  is_arrival
+}
+
+fn Visitors.tally(edit self, minute: Minute) -> edit Tally {
+  @tallies.get_or_insert(minutes.slot_start(minute), Tally {})
+}
+
+// Forgets what's too old to be of use. After a long stop, that also skips minutes not yet counted.
+pub fn History.forget_old(edit self, now: Minute) {
+  oldest = oldest_slot(now)
+  @counted_until = max(@counted_until, oldest)
+  @visitors.tallies.retain((slot, _) => slot >= oldest)
+  @avoided.retain((slot, _) => slot >= oldest)
+}
