@@ -1,8 +1,10 @@
 // Values that several modules' tests share.
 import time
 import zone { Zone }
+import ./allowance { Usage }
+import ./demos { Demo }
 import ./history { Count, History }
-import ./minutes { Minute }
+import ./minutes { Minute, Span }
 
 // Monday 2027-03-01, at midnight in UTC.
 pub const march: Minute = 30_064_320
@@ -23,3 +25,12 @@ pub fn history_of(visits: [Minute], now: Minute) -> History {
 }
 
 expect time.format(minutes.moment(march)) == "2027-03-01T00:00:00.000Z"
+
+// A report on March, made at `now`.
+pub fn usage_with(left: u32, now: Minute) -> Usage {
+  Usage { month: Span { start: march, end: on(32, 0) }, as_of: now, allowance: left, used: 0 }
+}
+
+pub fn demo_at(start: Minute, length: Size) -> Demo {
+  Demo { name: "demo", span: Span { start, end: start + length } }
+}
