@@ -20,6 +20,8 @@ pub fn Plan.has(self, minute: Int) -> Bool { @slots.any(slot => slot.has(minute)
 
 pub fn Plan.total(self) -> Int { @slots.sum(slot => slot.length()) }
 
+spec fn minutes_in(slots: [Span]) -> Int { slots.sum(slot => slot.end - slot.start) }
+
 // `index` is the slot's place in time, and `visitor_seconds` is what it costs if it isn't chosen.
 data Candidate { index: Size, span: Span, arrivals: F64, visitor_seconds: Size }
 
@@ -69,7 +71,8 @@ pub fn make(
 
   // The plan only spends what's left once every demonstration has its minutes.
   claim result.slots.is_empty()
-    or result.total() + usage.reserved(demos.holds(scheduled, sleep_after), now) <= usage.left(now)
+    or minutes_in(result.slots) + usage.reserved(demos.holds(scheduled, sleep_after), now)
+      <= usage.left(now)
 
   cost = allowance.request_minutes(sleep_after)
   reserved = usage.reserved(demos.holds(scheduled, sleep_after), now)
@@ -83,10 +86,14 @@ pub fn make(
 // Takes the most valuable slots that fit in `budget` minutes. Each unbroken run of slots also costs
 // `overhead` minutes, to wake the app beforehand and to let it fall asleep afterward.
 fn choose(slots: [Candidate], scheduled: [Demo], budget: Int, overhead: Size) -> Plan {
+  claim result.slots.is_empty() or minutes_in(result.slots) <= budget
+
   var plan = Plan {}, is_chosen = List.filled(slots.size, false), planned = 0
   var runs: Size = 0, visitor_seconds: Size = slots.sum(slot => slot.visitor_seconds)
 
   for slot in slots.filter(each => each.arrivals > 0.0).sorted_by(each => -each.value()) {
+    invariant planned == minutes_in(plan.slots) and (plan.slots.is_empty() or planned <= budget)
+
     if scheduled.any(demo => demo.span.overlaps(slot.span)) { continue }
 
     neighbors = [slot.index - 1, slot.index + 1].count(index => is_chosen.get(index) == true)
