@@ -1,0 +1,96 @@
+// Decides, each minute, whether to send a keep-awake request.
+import ./allowance { SleepAfter, Usage }
+import ./demos { Demo }
+import ./minutes { Minute, Span }
+import ./plan { Plan }
+
+pub data Situation {
+  now: Minute,
+  sleep_after: SleepAfter,
+  usage: Usage,
+  plan: Plan,
+  scheduled: List<Demo>,
+  last_visitor: Minute?,
+  last_answered: Minute?,  // when the worker last sent a request that the app answered
+}
+
+pub type Decision = not_needed | cannot_pay | send_for_plan | send_for_demo(index: Size)
+
+pub fn decide(situation: Situation) -> Decision {
+  // The request's running time fits in the allowance, however much the app has run since the
+  // host's report.
+  claim if result is :send_for_plan | :send_for_demo(_) {
+    situation.usage.month.has(situation.now) and situation.left_afterward() >= 0
+  }
+
+  // A request for the plan leaves every demonstration its minutes, next month's included.
+  claim if result is :send_for_plan {
+    situation.left_afterward() >= situation.still_held(situation.scheduled)
+      and situation.runs_until() <= situation.usage.month.end
+  }
+
+  // A request for one demonstration is made at its time, and leaves the others their minutes.
+  claim if result is :send_for_demo(index) {
+    index < situation.scheduled.size
+      and situation.scheduled[index].span.start - 3 <= situation.now
+      and situation.now < situation.scheduled[index].span.end
+      and situation.left_afterward()
+        >= situation.still_held(situation.scheduled[..index])
+          + situation.still_held(situation.scheduled[index + 1..])
+  }
+
+  // Nothing is sent while a visitor has left the app more than three minutes from sleep.
+  claim if situation.last_visitor is some(visit)
+      and visit + situation.sleep_after > situation.now + 3 {
+    result is :not_needed
+  }
+
+  Situation { now, sleep_after, usage, scheduled, .. } = situation
+  at_risk = situation.at_risk() else return :not_needed
+
+  if scheduled.find_where(demo => demo.span.overlaps(at_risk)) is some(index) {
+    others = demos.holds(scheduled[..index], sleep_after)
+      + demos.holds(scheduled[index + 1..], sleep_after)
+    return if usage.can_pay(now, sleep_after, others) { :send_for_demo(index) } else { :cannot_pay }
+  }
+
+  if not situation.plan.slots.any(slot => slot.overlaps(at_risk)) { return :not_needed }
+
+  // Next month's minutes may all be reserved, so the plan never runs over into them.
+  ends_this_month = now + allowance.request_minutes(sleep_after) <= usage.month.end
+  if ends_this_month and usage.can_pay(now, sleep_after, demos.holds(scheduled, sleep_after)) {
+    :send_for_plan
+  } else {
+    :cannot_pay
+  }
+}
+
+// The minutes just ahead in which the app may be asleep unless a request is sent now.
+fn Situation.at_risk(self) -> Span? {
+  var start = @now
+  for last in [@last_visitor, @last_answered] {
+    if last is some(minute) { start = max(start, minute + @sleep_after) }
+  }
+
+  end = @now + allowance.lead + 1
+  if start < end { Span { start, end } } else { none }
+}
+
+// The claims' own terms, which share nothing with the code that they judge.
+
+spec fn Situation.runs_until(self) -> Int { @now + @sleep_after + 3 }
+
+spec fn Situation.left_afterward(self) -> Int {
+  @usage.allowance - @usage.used - (@runs_until() - min(@usage.as_of, @now))
+}
+
+// The minutes that these demonstrations need this month, once a request sent now has run out.
+spec fn Situation.still_held(self, scheduled: [Demo]) -> Int {
+  scheduled.sum(
+    demo => max(
+      min(demo.span.end + @sleep_after + 3, @usage.month.end)
+        - max(demo.span.start - 3, @runs_until()),
+      0,
+    )
+  )
+}

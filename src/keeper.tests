@@ -1,0 +1,67 @@
+import ./samples { demo_at, on, usage_with }
+
+// The plan is to be awake from 10:00 to 11:00.
+fn at(now: Minute, left: u32 = 1000, scheduled: [Demo] = []) -> Situation {
+  Situation {
+    now,
+    sleep_after: 15,
+    usage: usage_with(left, now),
+    plan: Plan { slots: [Span { start: on(1, 10), end: on(1, 11) }] },
+    scheduled,
+    last_visitor: none,
+    last_answered: none,
+  }
+}
+
+test "the app is woken three minutes early, and only for the plan or a demonstration" {
+  expect decide(at(on(1, 9, 56))) == :not_needed
+  expect decide(at(on(1, 9, 57))) == :send_for_plan
+  expect decide(at(on(1, 11))) == :not_needed
+  expect decide(at(on(1, 13, 57), scheduled: [demo_at(on(1, 14), 30)])) == :send_for_demo(0)
+}
+
+test "a visitor or an answered request puts off the next one" {
+  expect decide(Situation { ..at(on(1, 10, 21)), last_visitor: on(1, 10, 10) }) == :not_needed
+  expect decide(Situation { ..at(on(1, 10, 21)), last_answered: on(1, 10, 10) }) == :not_needed
+  expect decide(Situation { ..at(on(1, 10, 22)), last_visitor: on(1, 10, 10) }) == :send_for_plan
+}
+
+test "nothing is sent if the app will stay awake to the end of the period anyway" {
+  expect decide(Situation { ..at(on(1, 10, 58)), last_visitor: on(1, 10, 45) }) == :not_needed
+}
+
+test "a plan that was made before a reservation can't spend its minutes" {
+  viva = demo_at(on(20, 14), 60)
+  expect decide(at(on(1, 10), 99, [viva])) == :send_for_plan
+  expect decide(at(on(1, 10), 98, [viva])) == :cannot_pay
+}
+
+test "a demonstration may spend its own minutes, but not another's, nor any that aren't there" {
+  viva = demo_at(on(1, 14), 60)
+  pitch = demo_at(on(2, 14), 9)
+  expect decide(at(on(1, 14), 18, [viva])) == :send_for_demo(0)
+  expect decide(at(on(1, 14), 17, [viva])) == :cannot_pay
+  expect decide(at(on(1, 14), 48, [pitch, viva])) == :send_for_demo(1)
+  expect decide(at(on(1, 14), 47, [pitch, viva])) == :cannot_pay
+}
+
+test "only a demonstration may run over into next month" {
+  midnight = Span { start: on(31, 23, 30), end: on(32, 0, 30) }
+  late = at(on(31, 23, 50))
+  expect decide(Situation { ..late, plan: Plan { slots: [midnight] } }) == :cannot_pay
+  expect decide(Situation { ..late, scheduled: [demo_at(midnight.start, 60)] }) == :send_for_demo(0)
+}
+
+test "the minutes held for a demonstration keep the app awake for all of it" (length: u8) {
+  demo = demo_at(on(1, 14), length)
+  var left = u32(demo.hold(15).length()), last_answered: Minute? = none
+  for now in on(1, 13)..on(1, 20) {
+    if decide(Situation { ..at(now, left, [demo]), last_answered }) is :send_for_demo(_) {
+      last_answered = now
+    }
+
+    is_running = last_answered is some(sent) and now - sent < 15
+    expect is_running or not demo.span.has(now)
+    if is_running { left -= 1 }
+  }
+}
