@@ -5,3 +5,4 @@ limits src/main.stet
   may run nothing
   may read /etc/localtime, /usr/share/zoneinfo
   may edit $DATA, data
+  may connect to $HOST_URL with HOST_TOKEN

@@ -1,4 +1,5 @@
 // What a keep-awake request costs, and whether the month's allowance can pay for it.
+import json { Json }
 import ./minutes { Minute, Span }
 
 // How many idle minutes the host allows before it puts the app to sleep. With fewer than five, a
@@ -12,8 +13,14 @@ pub const lead = 3
 // may round its bill up by a third.
 const slack = 3
 
+// A month that's billed in local time can be a little over 31 days.
+pub const longest_month = 32 * minutes.day
+
 // The host's report on one billing month. `used` covers the minutes before `as_of`.
 pub data Usage { month: Span, as_of: Minute, allowance: u32, used: u32 }
+  where minutes.is_dated(month) and month.length() <= longest_month
+
+pub Usage is Json { is_saved = true }
 
 // The most minutes that the app runs for because of one request.
 pub fn request_minutes(sleep_after: SleepAfter) -> Size { sleep_after + slack }

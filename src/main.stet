@@ -2,15 +2,18 @@
 // describes the commands and their settings.
 import cli
 import error
+import sockets
 import zone { Zone }
 import ./config { Config }
 import ./demos { Demo }
 import ./minutes { Span }
+import ./worker
 
 // Keeps an app awake when visitors are likeliest, and saves enough hours for demonstrations.
 data Options { command: Command }
 
 type Command =
+  | run                                 // run the worker until it's stopped
   | reserve(name: demos.Name, Reserve)  // reserve minutes for a demonstration
   | cancel(name: Text)                  // give a demonstration's minutes back
 
@@ -56,6 +59,7 @@ fn main() -> u8 {
   options = cli.read<Options>("wakeful") catch e { return cli.report(e) }
   loaded = config.load()
   match options.command {
+    :run => _ = sockets.until_signal([:int, :term], 5s, () => worker.run(loaded))
     :reserve(name, request) => reserve(loaded, name, request)
     :cancel(name) => cancel(loaded, name)
   }

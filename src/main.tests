@@ -1,14 +1,33 @@
 // These tests run the real main on a simulated machine. Each begins on Monday 2027-03-01, at 09:00
 // UTC.
+import json
 import server/scenarios {
-  CommandResult, check_all_or_nothing, check_concurrent, read_file, run_command, wait, write_file,
+  Behavior, CommandResult, HostProcess, Peers, check_all_or_nothing, check_concurrent, peer_address,
+  read_file, run_command, set_peer, set_peer_behavior, start_command, wait, write_file,
 }
+import ./fake_services { Services }
+import ./history { History }
+import ./samples { on }
 
 with scenarios
+with Peers = Services {}
 
 const berlin = "TZ=CET-1CEST,M3.5.0,M10.5.0/3"
 
-fn scene(story: fn()) { scenarios.run(main, autostart: false, story) }
+fn scene(story: fn()) {
+  variables: [Str] = ["HOST_URL={peer_address("host")}", "HOST_TOKEN=placeholder-token"]
+  scenarios.run(main, autostart: false, settings: variables, story)
+}
+
+// Lets time pass in steps that are short enough for the worker to miss no turn.
+fn pass(count: Int) {
+  for _ in 0..count { wait(1m) }
+}
+
+fn stop(process: HostProcess) {
+  process.signal(:term)
+  expect process.wait_for_exit(5s) == 0
+}
 
 fn expect_refusal(command: Str, reason: Str) {
   run = run_command(command)
@@ -71,5 +90,67 @@ test "a crash never loses or tears a reservation" {
   scene(() => {
     expect run_command("reserve a --at 2027-03-04T14:00 --minutes 30").exit_code == 0
     check_all_or_nothing("reserve b --at 2027-03-05T14:00 --minutes 30")
+  })
+}
+
+// ## Polling
+
+fn saved_history() -> History { json.decode<History>(read_file("data/history.json") else "") }
+
+fn arrivals() -> Int {
+  saved_history().visitors.tallies.values().sum(tally => Int(tally.arrivals))
+}
+
+test "each visit is counted once, from before the first run and across outages and restarts" {
+  scene(() => {
+    for minute in [on(-20, 3), on(1, 9, 2), on(1, 9, 20)] { Peers.add_visit(minute) }
+    first = start_command("run")
+    pass(1)
+    expect arrivals() == 1
+
+    set_peer("host", :status(500))
+    pass(4)
+    expect arrivals() == 1 and first.stderr().contains("can't count the visits")
+    set_peer("host", :ok)
+    pass(2)
+    expect arrivals() == 2
+    stop(first)
+
+    wait(1h)
+    second = start_command("run")
+    pass(1)
+    expect arrivals() == 3 and second.stderr() == ""
+    expect (read_file("data/usage.json") else "").contains(`"used":32`)
+    stop(second)
+  })
+}
+
+test "a usage report that makes no sense isn't used" {
+  (end, as_of, used) = each(
+    ("2037-04-01", "2027-03-01", 0),
+    ("2027-02-01", "2027-03-01", 0),
+    ("2027-04-01", "2027-03-02", 0),
+    ("2027-04-01", "2027-03-01", -1),
+  )
+  body = """
+    \{"period_start": "2027-03-01T00:00:00Z", "period_end": "{end}T00:00:00Z",
+     "as_of": "{as_of}T00:00:00Z", "allowance_minutes": 6000, "used_minutes": {used}\}
+    """
+  scene(() => {
+    set_peer_behavior("host", Behavior { path: "/usage", body })
+    process = start_command("run")
+    pass(1)
+    expect process.stderr().contains("can't use the host's usage report")
+    expect read_file("data/usage.json") is none
+    stop(process)
+  })
+}
+
+test "only one worker runs at a time" {
+  scene(() => {
+    process = start_command("run")
+    wait(1s)
+    expect_refusal("run", "another worker")
+    stop(process)
   })
 }

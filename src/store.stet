@@ -2,7 +2,9 @@
 import error
 import io
 import json { Json }
+import ./allowance { Usage }
 import ./demos { Schedule }
+import ./history { History }
 
 pub type Store { folder: Path }
 
@@ -19,6 +21,28 @@ pub fn Store.change_schedule<E>(self, change: readonly fn(edit Schedule) fails E
     change(edit schedule)
     json.encode(schedule).into_bytes()
   })
+}
+
+// Only one worker may use the folder. The system releases the lock however the process ends.
+pub fn Store.lock_for_worker(self) -> io.Lock {
+  io.lock("{@folder}/worker.lock", 0s) catch io.Error { reason: :busy, .. } {
+    fail error.other("another worker is using {@folder.display()}")
+  }
+}
+
+pub fn Store.usage(self) -> Usage? { load<Usage>("{@folder}/usage.json") }
+
+pub fn Store.save_usage(self, usage: Usage) { io.save("{@folder}/usage.json", json.encode(usage)) }
+
+pub fn Store.history(self) -> History? { load<History>("{@folder}/history.json") }
+
+pub fn Store.save_history(self, past: History) {
+  io.save("{@folder}/history.json", json.encode(past))
+}
+
+fn load<T: Json + Owned>(path: Path) -> T? {
+  bytes = io.read(path) catch io.Error { reason: :missing, .. } { return none }
+  decode<T>(path, bytes)
 }
 
 fn decode<T: Json + Owned>(path: Path, bytes: [u8]) -> T {
