@@ -5,4 +5,4 @@ limits src/main.stet
   may run nothing
   may read /etc/localtime, /usr/share/zoneinfo
   may edit $DATA, data
-  may connect to $HOST_URL with HOST_TOKEN
+  may connect to $HOST_URL with HOST_TOKEN, $APP_URL, $DATABASE_WAKE_URL with DATABASE_TOKEN

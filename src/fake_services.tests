@@ -1,4 +1,5 @@
-// A fake host, for the tests that run the real main.
+// A fake host, database and app, for the tests that run the real main. The app checks the rules at
+// every request that it gets.
 import json
 import time
 import server/scenarios { FakeResponse, PeerRequest, Peers }
@@ -9,6 +10,9 @@ pub data Hit { at: Moment, user_agent: Text }
 
 pub shared type Services {
   pub allowance: Int = 6000,
+  pub untouchable: Int = 0,  // minutes that the worker mustn't spend
+  pub database_delay: Duration = 2s,
+  pub database_ready: List<Moment> = [],
   pub hits: List<Hit> = [],  // the app's requests, which may include visits that are still to come
 }
 
@@ -49,8 +53,30 @@ fn Services.requests(self, request: PeerRequest) -> Text {
     .finish()
 }
 
+// The minutes in which the app got a request from anyone but a visitor.
+pub fn Services.pings(self) -> List<Minute> {
+  @hits.filter(hit => hit.user_agent != "Firefox").map(hit => minutes.of(hit.at))
+}
+
+fn Services.wake_database(edit self, request: PeerRequest) -> FakeResponse {
+  expect request.header("authorization") == "Bearer placeholder-key"
+  @database_ready.push(request.at + @database_delay)
+  FakeResponse { delay_ms: @database_delay.ms() }
+}
+
+fn Services.wake_app(edit self, request: PeerRequest) -> FakeResponse {
+  expect request.header("authorization") is none
+  expect @database_ready.any(ready => ready <= request.at <= ready + 1m)
+  @hits.push(Hit { at: request.at, user_agent: request.header("user-agent") else "" })
+  expect @used(minutes.of(request.at) + 16) + @untouchable <= @allowance
+  FakeResponse {}
+}
+
 pub Services is Peers {
   fn respond(edit self, request: PeerRequest) -> FakeResponse {
+    if request.peer == "database" { return @wake_database(request) }
+    if request.peer == "app" { return @wake_app(request) }
+
     expect request.header("authorization") == "Bearer placeholder-token"
     match request.route {
       ["GET", "usage"] => FakeResponse { body: @usage(minutes.of(request.at)) }

@@ -5,9 +5,22 @@ import error
 import sockets
 import zone { Zone }
 import ./config { Config }
+import ./hosting { Hosting }
+import ./sleepers { Sleepers }
 import ./demos { Demo }
 import ./minutes { Span }
 import ./worker
+
+// Apart from the polls, every request goes through `wake_if_due`, whose claims say when it may.
+claim never uses Sleepers.wake_database except [worker.wake_if_due]
+claim never uses Sleepers.wake_app except [worker.wake_if_due]
+
+claim never uses network except [
+  Hosting.usage,
+  Hosting.counts,
+  Sleepers.wake_app,
+  Sleepers.wake_database,
+]
 
 // Keeps an app awake when visitors are likeliest, and saves enough hours for demonstrations.
 data Options { command: Command }

@@ -2,8 +2,9 @@
 // UTC.
 import json
 import server/scenarios {
-  Behavior, CommandResult, HostProcess, Peers, check_all_or_nothing, check_concurrent, peer_address,
-  read_file, run_command, set_peer, set_peer_behavior, start_command, wait, write_file,
+  Behavior, CommandResult, HostProcess, PeerResponse, Peers, check_all_or_nothing, check_concurrent,
+  peer_address, move_clock, read_file, run_command, set_peer, set_peer_behavior, start_command,
+  wait, write_file,
 }
 import ./fake_services { Services }
 import ./history { History }
@@ -15,7 +16,13 @@ with Peers = Services {}
 const berlin = "TZ=CET-1CEST,M3.5.0,M10.5.0/3"
 
 fn scene(story: fn()) {
-  variables: [Str] = ["HOST_URL={peer_address("host")}", "HOST_TOKEN=placeholder-token"]
+  variables: [Str] = [
+    "HOST_URL={peer_address("host")}",
+    "HOST_TOKEN=placeholder-token",
+    "DATABASE_WAKE_URL={peer_address("database")}",
+    "DATABASE_TOKEN=placeholder-key",
+    "APP_URL={peer_address("app")}",
+  ]
   scenarios.run(main, autostart: false, settings: variables, story)
 }
 
@@ -152,5 +159,144 @@ test "only one worker runs at a time" {
     wait(1s)
     expect_refusal("run", "another worker")
     stop(process)
+  })
+}
+
+// ## Keeping awake
+
+// Visitors have come at 09:40 on each of the last seven days, so 09:00 to 10:30 is worth planning.
+fn add_morning_habit() {
+  for day in -6..=0 { Peers.add_visit(on(day, 9, 40)) }
+}
+
+fn reserve_today(time: Str, length: Int) {
+  expect run_command("reserve viva --at 2027-03-01T{time} --minutes {length}").exit_code == 0
+}
+
+test "requests fill the gaps that visitors leave, and never count as visits" {
+  scene(() => {
+    add_morning_habit()
+    for minute in [20, 30] { Peers.add_visit(on(1, 9, minute)) }
+    process = start_command("run")
+    pass(45)
+    expect Peers.pings() == [on(1, 9), on(1, 9, 12), on(1, 9, 42)]
+    expect arrivals() == 8 and saved_history().avoided == Map.of_pairs([(on(1, 9), u32(1))])
+    stop(process)
+  })
+}
+
+test "a demonstration that's reserved while the worker runs is kept awake" {
+  scene(() => {
+    process = start_command("run")
+    pass(2)
+    reserve_today("09:10", 20)
+    pass(32)
+    expect Peers.pings() == [on(1, 9, 7), on(1, 9, 19)] and arrivals() == 0
+    expect process.stderr().contains("kept the app awake for the demonstration viva")
+    stop(process)
+  })
+}
+
+test "the app isn't woken until the database answers" {
+  trouble: PeerResponse = each(:status(500), :status(401), :stall, :down)
+  scene(() => {
+    reserve_today("09:00", 30)
+    set_peer("database", trouble)
+    process = start_command("run")
+    pass(3)
+    expect Peers.pings() == [] and process.stderr().contains("the database didn't wake")
+    set_peer("database", :ok)
+    pass(2)
+    expect Peers.pings().size == 1
+    stop(process)
+  })
+}
+
+test "an app that fails to wake is tried again a minute later" {
+  scene(() => {
+    reserve_today("09:00", 30)
+    set_peer("app", :status(503))
+    process = start_command("run")
+    pass(1)
+    set_peer("app", :ok)
+    pass(3)
+    expect Peers.pings() == [on(1, 9, 1)] and process.stderr().contains("the app didn't wake")
+    stop(process)
+  })
+}
+
+test "a visitor who comes while the database is waking makes the request unnecessary" {
+  scene(() => {
+    reserve_today("09:00", 30)
+    Peers.database_delay = 55s
+    Peers.add_visit(on(1, 9))
+    process = start_command("run")
+    pass(3)
+    expect Peers.database_ready.size == 1 and Peers.pings() == []
+    stop(process)
+  })
+}
+
+test "requests stop before the allowance does, even if the host goes silent and the worker restarts" {
+  scene(() => {
+    reserve_today("09:00", 120)
+    Peers.allowance = 35
+    first = start_command("run")
+    pass(1)
+    set_peer("host", :stall)
+    pass(14)
+    first.signal(:kill)
+    pass(5)
+    second = start_command("run")
+    pass(10)
+    expect Peers.pings() == [on(1, 9), on(1, 9, 12)]
+    expect second.stderr().contains("enough unreserved minutes")
+    stop(second)
+  })
+}
+
+test "a reservation takes its minutes away from the plan" {
+  scene(() => {
+    add_morning_habit()
+    process = start_command("run")
+    pass(1)
+    expect run_command("reserve fair --at 2027-03-20T00:00 --minutes 5900").exit_code == 0
+    Peers.untouchable = 5900
+    pass(20)
+    expect Peers.pings() == [on(1, 9)]
+    stop(process)
+  })
+}
+
+test "nothing is sent without a usage report for this month, or with a damaged schedule" {
+  trouble = each("no report", "old report", "damaged")
+  scene(() => {
+    expect run_command("reserve fair --at 2027-03-01T09:00 --minutes 44640").exit_code == 0
+    if trouble == "no report" { set_peer("host", :down) }
+    if trouble == "old report" { move_clock(24h * 30 + 15h) }
+    if trouble == "damaged" { write_file("data/demos.json", "oops") }
+    process = start_command("run")
+    pass(2)
+    expect Peers.database_ready == [] and Peers.pings() == []
+    stop(process)
+  })
+}
+
+test "whatever fails, the app's rules hold, and the worker can start again" {
+  set_time_limit(120s)
+  scene(() => {
+    reserve_today("09:00", 60)
+    Peers.allowance = 20
+    write_file("data/history.json", json.encode(History { counted_until: on(1, 8) }))
+    simulate(() => {
+      process = start_command("run")
+      pass(4)
+      process.signal(:kill)
+    })
+
+    again = start_command("run")
+    pass(2)
+    expect arrivals() == 0
+    stop(again)
   })
 }

@@ -13,6 +13,8 @@ pub fn Store.open(folder: Path) -> Store {
   Store { folder }
 }
 
+pub fn Store.schedule(self) -> Schedule { load<Schedule>("{@folder}/demos.json") else Schedule {} }
+
 // Commands that change the schedule at the same time take turns.
 pub fn Store.change_schedule<E>(self, change: readonly fn(edit Schedule) fails E) {
   path: Path = "{@folder}/demos.json"

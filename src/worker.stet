@@ -1,16 +1,23 @@
 // The worker's tasks. Each runs by itself, so one that's waiting for a slow service doesn't hold up
 // the others. A failure is logged, and the task tries again a minute later.
+import error
 import tasks
 import ./allowance { Usage }
 import ./config { Config }
 import ./history { History }
 import ./hosting { Hosting }
-import ./minutes { Span }
+import ./keeper { Situation }
+import ./minutes { Minute, Span }
+import ./pattern
+import ./plan { Plan }
+import ./sleepers { Sleepers }
 
 // What the tasks share. Each field is written by just one of them.
-type Latest { report: Usage?, past: History }
+type Latest { report: Usage?, past: History, current: Plan = Plan {} }
 
-shared port Board = Latest { set_usage, history, set_history }
+shared port Board = Latest { usage, set_usage, history, set_history, plan, set_plan }
+
+fn Latest.usage(self) -> Usage? { @report }
 
 fn Latest.set_usage(edit self, usage: Usage) { @report = usage }
 
@@ -18,15 +25,25 @@ fn Latest.history(self) -> History { @past }
 
 fn Latest.set_history(edit self, take past: History) { @past = past }
 
+fn Latest.plan(self) -> Plan { @current }
+
+fn Latest.set_plan(edit self, take current: Plan) { @current = current }
+
 // Runs until it's canceled.
 pub fn run(config: Config) {
   host = hosting.connect()
+  targets = sleepers.connect()
   _lock = config.store.lock_for_worker()
   past = config.store.history() else History.new(minutes.of(Clock.now()))
 
   with Board = Latest { report: config.store.usage(), past } {
     _ = tasks.all(() => poll_usage(config, host), () => poll_visits(config, host))
+    replan(config)
+
+    // In each minute the polls come first, so that the others have the latest news.
     _ = tasks.all(
+      () => keep_awake(config, targets),
+      () => while wait_for_second(13) { replan(config) },
       () => while wait_for_second(2) { poll_usage(config, host) },
       () => while wait_for_second(2) { poll_visits(config, host) },
     )
@@ -71,5 +88,75 @@ fn catch_up(config: Config, host: Hosting) {
     }
 
     if until < asked.end { return }  // The host is still counting the rest.
+  }
+}
+
+fn replan(config: Config) {
+  usage = Board.usage() else return
+  schedule = config.store.schedule() catch e { return report("can't plan: {e}") }
+  learned = pattern.learn(Board.history(), config.zone)
+  now = minutes.of(Clock.now())
+  Board.set_plan(plan.make(learned, usage, schedule.demos, now, config.sleep_after))
+}
+
+fn keep_awake(config: Config, targets: Sleepers) {
+  var last_answered: Minute? = none
+  while wait_for_second(15) {
+    sent = wake_if_due(config, targets, last_answered) catch e {
+      report("can't keep the app awake: {e}")
+      continue
+    }
+
+    last_answered = sent else last_answered
+  }
+}
+
+// Returns the minute in which the app was sent a request, or none if it wasn't.
+pub fn wake_if_due(config: Config, targets: Sleepers, last_answered: Minute?) -> Minute? {
+  claim before Sleepers.wake_database(_) {
+    last keeper.decide returned :send_for_plan | :send_for_demo(_)
+  }
+
+  // The app gets at most one request, after the database has answered and a second decision.
+  claim before Sleepers.wake_app(_) {
+    last Sleepers.wake_database returned _
+      and keeper.decide.calls.size == 2
+      and last keeper.decide returned :send_for_plan | :send_for_demo(_)
+  }
+
+  claim Sleepers.wake_app.calls.size <= 1
+
+  _ = try reason_to_send(try look(config, last_answered))
+  targets.wake_database()
+
+  // That may have taken a minute, in which a visitor came or the allowance ran low.
+  situation = try look(config, last_answered)
+  reason = try reason_to_send(situation)
+  targets.wake_app()
+  Log.line("kept the app awake for {reason}")
+  situation.now
+}
+
+// Returns none until the host has reported the usage. The schedule is read afresh, so a reservation
+// is respected even before the plan has caught up with it.
+fn look(config: Config, last_answered: Minute?) -> Situation? {
+  scheduled = config.store.schedule().demos
+  Situation {
+    now: minutes.of(Clock.now()),
+    sleep_after: config.sleep_after,
+    usage: try Board.usage(),
+    plan: Board.plan(),
+    scheduled,
+    last_visitor: Board.history().visitors.last,
+    last_answered,
+  }
+}
+
+fn reason_to_send(situation: Situation) -> LogLine? {
+  match keeper.decide(situation) {
+    :not_needed => none
+    :cannot_pay => fail error.other("the allowance isn't known to have enough unreserved minutes")
+    :send_for_plan => "likely visitors"
+    :send_for_demo(index) => "the demonstration {situation.scheduled[index].name}"
   }
 }

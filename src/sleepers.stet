@@ -1,0 +1,52 @@
+// The two things that fall asleep, the database and the app, and the requests that wake them.
+import error
+import settings
+import web
+import ./history
+
+pub type Sleepers { database: web.Client, app: web.Client }
+
+pub fn connect() -> Sleepers {
+  app_url = settings.url("APP_URL") else fail settings.invalid("APP_URL", "it isn't set")
+  database_url = settings.url("DATABASE_WAKE_URL")
+    else fail settings.invalid("DATABASE_WAKE_URL", "it isn't set")
+
+  var database = web.Client { site: web.site(database_url) }
+  if settings.has("DATABASE_TOKEN") {
+    database.auth = web.bearer_from_env("DATABASE_TOKEN", database_url)
+  }
+
+  Sleepers { database, app: web.Client { site: web.site(app_url) } }
+}
+
+// Only a 2xx will do, since a gateway can refuse a request without waking what's behind it.
+pub fn Sleepers.wake_database(self) {
+  claim if succeeds {
+    any ping(_) returned status { 200 <= status < 300 }
+  }
+
+  status = ping(@database) catch e { fail error.other("the database didn't wake: {e}") }
+  if not 200 <= status < 300 {
+    fail error.other("the database didn't wake: status {status}")
+  }
+}
+
+// An app that answers with a redirect or a 404 is awake all the same.
+pub fn Sleepers.wake_app(self) {
+  status = ping(@app) catch e { fail error.other("the app didn't wake: {e}") }
+  if status >= 500 { fail error.other("the app didn't wake: status {status}") }
+}
+
+// Sends one request, and returns its status. The allowance pays for one request that takes at most
+// a minute, so this mustn't retry or wait any longer.
+fn ping(client: web.Client) -> u16 {
+  claim before web.Client.send(_, _, call) {
+    call.headers.any(header => header.0 == "user-agent" and header.1 == history.own_agent)
+  }
+
+  // A cache in front of the app could otherwise answer in its place.
+  headers: [(Str, Str)] = [("user-agent", history.own_agent), ("cache-control", "no-cache")]
+  sent = client.send("/", web.Request { headers, timeout: 1m, status_only: true })
+  :response(response) = sent else fail sent
+  response.status
+}
