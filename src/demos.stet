@@ -1,6 +1,6 @@
 // The demonstrations that the student has scheduled.
 import json { Json }
-import ./allowance { SleepAfter }
+import ./allowance { SleepAfter, Usage }
 import ./minutes { Minute, Span }
 
 pub type Name = Text
@@ -13,7 +13,12 @@ pub data Demo { name: Name, span: Span } where minutes.is_dated(span)
 pub data Schedule { demos: List<Demo> = [] }
 pub Schedule is Json { is_saved = true }
 
-pub type Refusal = already_over | name_taken | clashes(Text) | unknown_name
+pub type Refusal =
+  | already_over
+  | name_taken
+  | clashes(Text)
+  | does_not_fit(missing: Int)
+  | unknown_name
 
 pub Refusal is Shown {
   fn text(self) -> LogLine {
@@ -21,6 +26,7 @@ pub Refusal is Shown {
       :already_over => "that time has already passed"
       :name_taken => "there's already a demonstration with that name"
       :clashes(other) => "those minutes are already reserved for {other}"
+      :does_not_fit(missing) => "this month's allowance is {missing} min short of that"
       :unknown_name => "there's no demonstration with that name"
     }
   }
@@ -39,6 +45,12 @@ pub fn Demo.hold(self, sleep_after: SleepAfter) -> Span {
 
 pub fn holds(demos: [Demo], sleep_after: SleepAfter) -> List<Span> {
   demos.map(demo => demo.hold(sleep_after))
+}
+
+// How many more minutes this month's demonstrations need than the host says are left.
+pub fn Schedule.shortfall(self, usage: Usage, now: Minute, sleep_after: SleepAfter) -> Size {
+  left = max(usage.left(usage.as_of), 0)
+  max(usage.reserved(holds(@demos, sleep_after), now) - left, 0)
 }
 
 // A demonstration that's over gives up its name, so a weekly one can use the same name each time.

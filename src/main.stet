@@ -54,12 +54,24 @@ fn reserve(config: Config, name: demos.Name, request: Reserve) {
   error.check(minutes.is_dated(span), "that time is outside the years 0 to 9999")
 
   now = minutes.of(Clock.now())
-  config.store.change_schedule(schedule => schedule.reserve(Demo { name, span }, now))
+  report = config.store.usage()
+  config.store.change_schedule(schedule => {
+    schedule.reserve(Demo { name, span }, now)
+    if report is some(usage) and usage.month.overlaps(span) {
+      missing = schedule.shortfall(usage, now, config.sleep_after)
+      if missing > 0 { fail demos.Refusal.does_not_fit(missing) }
+    }
+  })
 
   shown = config.zone.format("%a %-d %b %Y %H:%M %Z", minutes.moment(start))
   Console.print(
     "Reserved {request.minutes.with_noun("minute", "minutes")} for {name}, from {shown}."
   )
+  if not (report is some(usage) and span.end <= usage.month.end) {
+    Console.print(
+      "That month's allowance isn't known yet. The calendar will warn if it's too small."
+    )
+  }
 }
 
 fn cancel(config: Config, name: Str) {

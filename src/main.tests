@@ -15,6 +15,9 @@ with Peers = Services {}
 
 const berlin = "TZ=CET-1CEST,M3.5.0,M10.5.0/3"
 
+const unchecked =
+  "That month's allowance isn't known yet. The calendar will warn if it's too small.\n"
+
 fn scene(story: fn()) {
   variables: [Str] = [
     "HOST_URL={peer_address("host")}",
@@ -46,7 +49,10 @@ fn expect_refusal(command: Str, reason: Str) {
 test "a demonstration is reserved in local time, and can be canceled once" {
   scene(() => {
     expect run_command("{berlin} reserve viva --at '2027-03-04 14:00' --minutes 45")
-      == CommandResult { stdout: "Reserved 45 minutes for viva, from Thu 4 Mar 2027 14:00 CET.\n" }
+      == CommandResult {
+        stdout: "Reserved 45 minutes for viva, from Thu 4 Mar 2027 14:00 CET.\n" + unchecked,
+      }
+
     expect_refusal("reserve pitch --at 2027-03-04T13:44Z --minutes 5", "already reserved for viva")
     expect run_command("reserve pitch --at 2027-03-04T13:45Z --minutes 5").exit_code == 0
 
@@ -73,6 +79,17 @@ test "a time that's past, unclear or out of range is refused" {
     expect_refusal("reserve a --at 9999-12-31T23:59 --minutes 30", "outside the years")
     expect run_command("reserve a --at 2027-03-04T14:00 --minutes 0").exit_code == 2
     expect run_command("reserve ' ' --at 2027-03-04T14:00 --minutes 5").exit_code == 2
+  })
+}
+
+test "reservations have to fit in what's left of this month, with the time to wake and to sleep" {
+  scene(() => {
+    write_file("data/usage.json", json.encode(samples.usage_with(100, on(1, 9))))
+    expect run_command("reserve a --at 2027-03-04T14:00 --minutes 40")
+      == CommandResult { stdout: "Reserved 40 minutes for a, from Thu 4 Mar 2027 14:00 UTC.\n" }
+    expect_refusal("reserve b --at 2027-03-05T14:00 --minutes 19", "1 min short")
+    expect run_command("reserve b --at 2027-03-05T14:00 --minutes 18").exit_code == 0
+    expect run_command("reserve c --at 2027-04-05T14:00 --minutes 500").stdout.ends_with(unchecked)
   })
 }
 
