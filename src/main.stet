@@ -4,6 +4,8 @@ import cli
 import error
 import sockets
 import zone { Zone }
+import ./calendar
+import ./history { History }
 import ./config { Config }
 import ./hosting { Hosting }
 import ./sleepers { Sleepers }
@@ -27,6 +29,7 @@ data Options { command: Command }
 
 type Command =
   | run                                 // run the worker until it's stopped
+  | calendar                            // show the plan and the slow starts avoided
   | reserve(name: demos.Name, Reserve)  // reserve minutes for a demonstration
   | cancel(name: Text)                  // give a demonstration's minutes back
 
@@ -80,11 +83,19 @@ fn cancel(config: Config, name: Str) {
   Console.print("Canceled {name}.")
 }
 
+fn show_calendar(config: Config) {
+  usage = config.store.usage()
+    else fail error.other("there's no calendar until `wakeful run` has heard from the host")
+  past = config.store.history() else History.new(minutes.of(Clock.now()))
+  Console.print(calendar.make(calendar.gather(config, usage, past)).text())
+}
+
 fn main() -> u8 {
   options = cli.read<Options>("wakeful") catch e { return cli.report(e) }
   loaded = config.load()
   match options.command {
     :run => _ = sockets.until_signal([:int, :term], 5s, () => worker.run(loaded))
+    :calendar => show_calendar(loaded)
     :reserve(name, request) => reserve(loaded, name, request)
     :cancel(name) => cancel(loaded, name)
   }

@@ -317,3 +317,20 @@ test "whatever fails, the app's rules hold, and the worker can start again" {
     stop(again)
   })
 }
+
+// ## The calendar
+
+test "the calendar can be read while the worker runs" {
+  scene(() => {
+    expect_refusal("calendar", "there's no calendar until")
+    add_morning_habit()
+    Peers.add_visit(on(1, 9, 2))
+    process = start_command("run")
+    pass(4)
+    reserve_today("14:00", 60)
+    shown = run_command("calendar").stdout
+    expect shown.contains("Mon  1 Mar  __________________+##.......DD..................  1 of 1\n")
+    expect shown.contains("Tue  2 Mar  ..................###...........................\n")
+    stop(process)
+  })
+}

@@ -1,0 +1,153 @@
+// The billing month as a grid, with a row for each local day and a cell for each half hour.
+import time { Date }
+import zone { Zone }
+import ./allowance { SleepAfter, Usage }
+import ./config { Config }
+import ./demos { Schedule }
+import ./history { History }
+import ./minutes { Minute, Span }
+import ./pattern
+import ./plan { Plan }
+
+// If several apply to a cell, it shows the last.
+pub table Mark | symbol: Str | meaning: Str {
+  outside      | " "         | "another month"
+  past         | "_"         | "past"
+  asleep       | "."         | "left to sleep"
+  planned      | "#"         | "planned awake"
+  avoided      | "+"         | "slow start avoided"
+  slow         | "!"         | "slow start"
+  demo         | "D"         | "demonstration"
+}
+
+pub data Day { date: Date, cells: [Mark; 48] = [:outside; 48], avoided: Int = 0, slow: Int = 0 }
+
+pub data Calendar { summary: List<Text>, days: List<Day> }
+
+// All that a calendar is drawn from.
+pub data Facts {
+  now: Minute,
+  zone: Zone,
+  sleep_after: SleepAfter,
+  usage: Usage,
+  past: History,
+  schedule: Schedule,
+  plan: Plan,
+}
+
+// Reads the schedule, and plans the rest of the month.
+pub fn gather(config: Config, usage: Usage, past: History) -> Facts {
+  schedule = config.store.schedule()
+  now = minutes.of(Clock.now())
+  learned = pattern.learn(past, config.zone)
+  current = plan.make(learned, usage, schedule.demos, now, config.sleep_after)
+  Facts {
+    now,
+    zone: config.zone,
+    sleep_after: config.sleep_after,
+    usage,
+    past,
+    schedule,
+    plan: current,
+  }
+}
+
+pub fn make(facts: Facts) -> Calendar {
+  days = facts.days()
+  Calendar { summary: facts.summary(days), days }
+}
+
+fn Facts.days(self) -> List<Day> {
+  var days = Map<Date, Day>()
+  for start in minutes.slot_start(@usage.month.start)..@usage.month.end by minutes.slot {
+    avoided = Int(@past.avoided.get(start) else 0)
+    slow = Int(@past.visitors.tallies.get(start)?.arrivals else 0) - avoided
+    mark = @mark(Span { start, end: start + minutes.slot }, avoided, slow)
+
+    wall = @zone.to_local(minutes.moment(start))
+    edit day = days.get_or_insert(wall.date, Day { date: wall.date })
+    day.avoided += avoided
+    day.slow += slow
+
+    // When the clocks go back, two slots share a cell.
+    edit cell = day.cells[(wall.time.hour * 60 + wall.time.minute) / minutes.slot]
+    if Int(mark) > Int(cell) { cell = mark }
+  }
+
+  days.values()
+}
+
+fn Facts.mark(self, slot: Span, avoided: Int, slow: Int) -> Mark {
+  if @schedule.demos.any(demo => demo.span.overlaps(slot)) { return :demo }
+  if slow > 0 { return :slow }
+  if avoided > 0 { return :avoided }
+  if @plan.slots.any(planned => planned.overlaps(slot)) { return :planned }
+  if slot.end <= @now { :past } else { :asleep }
+}
+
+fn Facts.summary(self, days: [Day]) -> List<Text> {
+  reserved = @usage.reserved(demos.holds(@schedule.demos, @sleep_after), @now)
+  var lines: List<Text> = [
+    "Used: {hours(@usage.used)} of {hours(@usage.allowance)}, as of {@when(@usage.as_of)}",
+    "Slow starts this month: {days.sum(day => day.avoided)} avoided, {days.sum(day => day.slow)} not",
+    "Planned awake: {hours(@plan.total())}, to avoid about {@plan.expected_avoided.to_fixed(0)} more",
+    "Left for visitors at other times: {hours(@plan.for_visitors)}",
+    "Reserved for demonstrations: {hours(reserved)}",
+  ]
+
+  for demo in @schedule.demos.filter(each => each.span.end > @now) {
+    lines.push(
+      "Demonstration {demo.name}: {@when(demo.span.start)}, for {hours(demo.span.length())}"
+    )
+  }
+
+  lines + @warnings(reserved)
+}
+
+fn Facts.warnings(self, reserved: Int) -> List<Text> {
+  if @now >= @usage.month.end {
+    return ["Warning: the host hasn't reported on the new month."]
+  }
+
+  missing = @schedule.shortfall(@usage, @now, @sleep_after)
+  if missing > 0 {
+    return ["Warning: the demonstrations need {hours(missing)} more than is left."]
+  }
+
+  if reserved + @plan.for_visitors > max(@usage.left(@usage.as_of), 0) {
+    return ["Warning: visitors alone may use up the unreserved hours before the month ends."]
+  }
+
+  []
+}
+
+fn Facts.when(self, minute: Minute) -> Text {
+  @zone.format("%a %-d %b %H:%M %Z", minutes.moment(minute))
+}
+
+fn hours(count: Int) -> Text {
+  if count < 60 { return "{count} min" }
+  if count % 60 == 0 { "{count / 60} h" } else { "{count / 60} h {count % 60} min" }
+}
+
+pub fn Day.label(self) -> Text { zone.format("%a %e %b", @date.start_of_day()) }
+
+pub fn legend() -> List<Mark> { Mark.all.filter(mark => mark != :outside) }
+
+pub fn Calendar.text(self) -> Text {
+  var lines =
+    @summary + ["", "            0     3     6     9     12    15    18    21      avoided"]
+  for day in @days {
+    count = if day.avoided + day.slow > 0 {
+      "{day.avoided} of {day.avoided + day.slow}"
+    } else {
+      ""
+    }
+
+    lines.push("{day.label()}  {day.cells.map(mark => mark.symbol).join("")}  {count}".trim_end())
+  }
+
+  lines.push("")
+  lines.push(legend().map(mark => "{mark.symbol} {mark.meaning}").join("   "))
+  lines.join("\n")
+}

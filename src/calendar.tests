@@ -1,0 +1,60 @@
+import ./history { Count }
+import ./samples { berlin, demo_at, march, on, usage_with }
+
+// At noon on the 2nd, one slow start has been avoided and one hasn't.
+fn sample() -> Facts {
+  now = on(2, 12)
+  var past = History.new(now)
+  own = Count { minute: on(1, 18), user_agent: history.own_agent, requests: 1 }
+  visits = [on(0, 9), on(1, 3), on(1, 18, 5)].map(minute => Count {
+    minute,
+    user_agent: "Firefox",
+    requests: 1,
+  })
+
+  past.add(visits + [own], now, 15)
+
+  Facts {
+    now,
+    zone: Zone.new_utc(),
+    sleep_after: 15,
+    usage: Usage { ..usage_with(600, now), used: 95 },
+    past,
+    schedule: Schedule { demos: [demo_at(on(3, 14, 15), 30)] },
+    plan: Plan {
+      slots: [Span { start: on(2, 18), end: on(2, 18, 30) }],
+      for_visitors: 200,
+      expected_avoided: 1.2,
+    },
+  }
+}
+
+test "the calendar shows the plan and the slow starts avoided" {
+  expect make(sample()).text().starts_with("""
+    Used: 1 h 35 min of 10 h, as of Tue 2 Mar 12:00 UTC
+    Slow starts this month: 1 avoided, 1 not
+    Planned awake: 30 min, to avoid about 1 more
+    Left for visitors at other times: 3 h 20 min
+    Reserved for demonstrations: 51 min
+    Demonstration demo: Wed 3 Mar 14:15 UTC, for 30 min
+
+                0     3     6     9     12    15    18    21      avoided
+    Mon  1 Mar  ______!_____________________________+___________  1 of 2
+    Tue  2 Mar  ________________________............#...........
+    Wed  3 Mar  ............................DD..................
+    """)
+}
+
+test "the grid is in local time, and leaves out the hour that the clocks skip" {
+  days = make(Facts { ..sample(), zone: berlin() }).days
+  expect days.size == 32 and days[0].cells[1] == :outside and days[0].cells[38] == :avoided
+  expect days[27].cells.count(mark => mark == :outside) == 2
+}
+
+fn last_line(facts: Facts) -> Text { make(facts).summary.last() else "" }
+
+test "it warns when the hours won't last" {
+  expect last_line(Facts { ..sample(), usage: usage_with(40, march) }).contains("need 11 min more")
+  expect last_line(Facts { ..sample(), usage: usage_with(250, march) }).contains("visitors alone")
+  expect last_line(Facts { ..sample(), now: on(32, 0) }).contains("the new month")
+}
