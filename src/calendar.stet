@@ -132,19 +132,20 @@ fn hours(count: Int) -> Text {
 
 pub fn Day.label(self) -> Text { zone.format("%a %e %b", @date.start_of_day()) }
 
+// How many of the day's would-be slow starts were avoided.
+pub fn Day.score(self) -> Text {
+  if @avoided + @slow > 0 { "{@avoided} of {@avoided + @slow}" } else { "" }
+}
+
 pub fn legend() -> List<Mark> { Mark.all.filter(mark => mark != :outside) }
 
 pub fn Calendar.text(self) -> Text {
   var lines =
     @summary + ["", "            0     3     6     9     12    15    18    21      avoided"]
   for day in @days {
-    count = if day.avoided + day.slow > 0 {
-      "{day.avoided} of {day.avoided + day.slow}"
-    } else {
-      ""
-    }
-
-    lines.push("{day.label()}  {day.cells.map(mark => mark.symbol).join("")}  {count}".trim_end())
+    lines.push(
+      "{day.label()}  {day.cells.map(mark => mark.symbol).join("")}  {day.score()}".trim_end()
+    )
   }
 
   lines.push("")

@@ -334,3 +334,18 @@ test "the calendar can be read while the worker runs" {
     stop(process)
   })
 }
+
+test "the worker redraws the calendar's page as it replans" {
+  scene(() => {
+    add_morning_habit()
+    process = start_command("run")
+    pass(1)
+    expect (read_file("data/calendar.html") else "").count("<td class='planned'") == 31 * 3
+
+    expect run_command("reserve '<viva>' --at 2027-03-20T00:00 --minutes 5900").exit_code == 0
+    pass(1)
+    page = read_file("data/calendar.html") else ""
+    expect page.count("<td class='planned'") == 0 and page.contains("Demonstration &lt;viva&gt;")
+    stop(process)
+  })
+}

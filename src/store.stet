@@ -2,6 +2,7 @@
 import error
 import io
 import json { Json }
+import markup
 import ./allowance { Usage }
 import ./demos { Schedule }
 import ./history { History }
@@ -40,6 +41,10 @@ pub fn Store.history(self) -> History? { load<History>("{@folder}/history.json")
 
 pub fn Store.save_history(self, past: History) {
   io.save("{@folder}/history.json", json.encode(past))
+}
+
+pub fn Store.save_page(self, page: Html) {
+  io.save("{@folder}/calendar.html", page.text(), durable: false)
 }
 
 fn load<T: Json + Owned>(path: Path) -> T? {

@@ -3,12 +3,13 @@
 import error
 import tasks
 import ./allowance { Usage }
+import ./calendar
 import ./config { Config }
 import ./history { History }
 import ./hosting { Hosting }
 import ./keeper { Situation }
 import ./minutes { Minute, Span }
-import ./pattern
+import ./page
 import ./plan { Plan }
 import ./sleepers { Sleepers }
 
@@ -93,10 +94,14 @@ fn catch_up(config: Config, host: Hosting) {
 
 fn replan(config: Config) {
   usage = Board.usage() else return
-  schedule = config.store.schedule() catch e { return report("can't plan: {e}") }
-  learned = pattern.learn(Board.history(), config.zone)
-  now = minutes.of(Clock.now())
-  Board.set_plan(plan.make(learned, usage, schedule.demos, now, config.sleep_after))
+  facts = calendar.gather(config, usage, Board.history()) catch e {
+    return report("can't plan: {e}")
+  }
+
+  Board.set_plan(facts.plan)
+  config.store.save_page(page.render(calendar.make(facts))) catch e {
+    report("can't save the calendar: {e}")
+  }
 }
 
 fn keep_awake(config: Config, targets: Sleepers) {
