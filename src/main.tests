@@ -214,6 +214,17 @@ test "a demonstration that's reserved while the worker runs is kept awake" {
   })
 }
 
+test "a worker that starts during a demonstration wakes the app at once" {
+  scene(() => {
+    reserve_today("09:00", 30)
+    wait(20s)
+    process = start_command("run")
+    wait(10s)
+    expect Peers.pings() == [on(1, 9)]
+    stop(process)
+  })
+}
+
 test "the app isn't woken until the database answers" {
   trouble: PeerResponse = each(:status(500), :status(401), :stall, :down)
   scene(() => {
@@ -246,6 +257,7 @@ test "a visitor who comes while the database is waking makes the request unneces
   scene(() => {
     reserve_today("09:00", 30)
     Peers.database_delay = 55s
+    wait(15s)  // So the next poll comes before the database answers.
     Peers.add_visit(on(1, 9))
     process = start_command("run")
     pass(3)

@@ -104,15 +104,17 @@ fn replan(config: Config) {
   }
 }
 
+// The first turn comes at once, since the worker may have been restarted during a demonstration.
 fn keep_awake(config: Config, targets: Sleepers) {
   var last_answered: Minute? = none
-  while wait_for_second(15) {
+  loop {
     sent = wake_if_due(config, targets, last_answered) catch e {
       report("can't keep the app awake: {e}")
-      continue
+      none
     }
 
     last_answered = sent else last_answered
+    if not wait_for_second(15) { return }
   }
 }
 
