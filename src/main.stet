@@ -17,12 +17,8 @@ import ./worker
 claim never uses Sleepers.wake_database except [worker.wake_if_due]
 claim never uses Sleepers.wake_app except [worker.wake_if_due]
 
-claim never uses network except [
-  Hosting.usage,
-  Hosting.counts,
-  Sleepers.wake_app,
-  Sleepers.wake_database,
-]
+claim never uses sleepers.ping except [Sleepers.wake_app, Sleepers.wake_database]
+claim never uses network except [Hosting.usage, Hosting.counts, sleepers.ping]
 
 // Keeps an app awake when visitors are likeliest, and saves enough hours for demonstrations.
 data Options { command: Command }
