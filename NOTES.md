@@ -12,3 +12,19 @@
 3. The worker's own requests never count as visitors.
 4. My app is only woken once its database has answered.
 5. No keep-awake request is sent while real visitors are keeping my app awake.
+
+## Other rules
+- A request is costed at `SLEEP_AFTER_MINUTES` plus 3 minutes. The database's own hours aren't counted.
+- Nothing is sent without a usage report for the current month, or while the schedule can't be read. While the host is silent, what's left is taken to shrink by a minute each minute.
+- A usage report is refused if it's over a minute ahead of this machine's clock, or its period is longer than 32 days.
+- The app is woken 3 minutes before a period, and again when it's 3 minutes from sleep. Visits are known a minute or so late, so a request can closely follow a visitor.
+- Any status under 500 means that the app is awake. Redirects aren't followed.
+- A demonstration holds its own minutes, 3 before, and the cost of one request after.
+- Demonstrations can't overlap, and a name is taken until its demonstration is over. One that doesn't fit in what's left of this month is refused. One in a month with no report yet is accepted.
+- A local time that a clock change skips or repeats needs an offset.
+- The plan is made of half hours, ranked by slow starts avoided for each extra minute. Until there has been a visitor, nothing is planned but demonstrations.
+- The plan leaves room for 125% of the running time expected from visitors, and for three more visits while a demonstration is ahead. It stops in time for the app to be asleep when the month ends.
+- The pattern comes from the last five weeks, and recent weeks count for more. Minutes that the host no longer has count as quiet.
+- Every user agent but the worker's is a visitor, including a crawler's.
+- A slow start counts as avoided if the last visitor was more than `SLEEP_AFTER_MINUTES` earlier, and the worker's last request was less than that, in an earlier minute.
+- Only one worker can use a data folder. SIGINT and SIGTERM stop it with exit code 0. A damaged file is reported and never overwritten.
