@@ -121,7 +121,7 @@ fn keep_awake(config: Config, targets: Sleepers) {
 // Returns the minute in which the app was sent a request, or none if it wasn't.
 pub fn wake_if_due(config: Config, targets: Sleepers, last_answered: Minute?) -> Minute? {
   claim before Sleepers.wake_database(_) {
-    last keeper.decide returned :send_for_plan | :send_for_demo(_)
+    keeper.decide.calls.size == 1 and last keeper.decide returned :send_for_plan | :send_for_demo(_)
   }
 
   // The app gets at most one request, after the database has answered and a second decision.
