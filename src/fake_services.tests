@@ -12,7 +12,7 @@ pub shared type Services {
   pub allowance: Int = 6000,
   pub untouchable: Int = 0,  // minutes that the worker mustn't spend
   pub database_delay: Duration = 2s,
-  pub database_ready: List<Moment> = [],
+  pub database_ready: List<MonotonicTime> = [],  // not dates, which a simulation may move
   pub hits: List<Hit> = [],  // the app's requests, which may include visits that are still to come
 }
 
@@ -60,13 +60,14 @@ pub fn Services.pings(self) -> List<Minute> {
 
 fn Services.wake_database(edit self, request: PeerRequest) -> FakeResponse {
   expect request.header("authorization") == "Bearer placeholder-key"
-  @database_ready.push(request.at + @database_delay)
+  @database_ready.push(Clock.monotonic() + @database_delay)
   FakeResponse { delay_ms: @database_delay.ms() }
 }
 
 fn Services.wake_app(edit self, request: PeerRequest) -> FakeResponse {
   expect request.header("authorization") is none
-  expect @database_ready.any(ready => ready <= request.at <= ready + 1m)
+  now = Clock.monotonic()
+  expect @database_ready.any(ready => ready <= now <= ready + 1m)
   @hits.push(Hit { at: request.at, user_agent: request.header("user-agent") else "" })
   expect @used(minutes.of(request.at) + 16) + @untouchable <= @allowance
   FakeResponse {}
