@@ -16,7 +16,7 @@
 ## Other rules
 - A request is costed at `SLEEP_AFTER_MINUTES` plus 3 minutes. The database's own hours aren't counted.
 - Nothing is sent without a usage report for the current month, or while the schedule can't be read. While the host is silent, what's left is taken to shrink by a minute each minute.
-- A usage report is refused if it's over a minute ahead of this machine's clock, or its period is longer than 32 days.
+- A usage report is refused if it's over a minute ahead of this machine's clock, or its period is longer than 32 days. A clock that's set back gives no extra minutes, but the worker can only notice that while it's running.
 - The app is woken 3 minutes before a period, and again when it's 3 minutes from sleep. Visits are known a minute or so late, so a request can closely follow a visitor.
 - Any status under 500 means that the app is awake. Redirects aren't followed.
 - A demonstration holds its own minutes, 3 before, and the cost of one request after.

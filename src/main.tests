@@ -284,6 +284,21 @@ test "requests stop before the allowance does, even if the host goes silent and 
   })
 }
 
+test "setting the clock back gives no extra minutes" {
+  scene(() => {
+    reserve_today("09:00", 120)
+    Peers.allowance = 35
+    process = start_command("run")
+    pass(1)
+    set_peer("host", :down)
+    pass(4)
+    move_clock(-10m)
+    pass(20)
+    expect Peers.pings() == [on(1, 9)]
+    stop(process)
+  })
+}
+
 test "a reservation takes its minutes away from the plan" {
   scene(() => {
     add_morning_habit()

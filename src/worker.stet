@@ -13,14 +13,28 @@ import ./page
 import ./plan { Plan }
 import ./sleepers { Sleepers }
 
+// A usage report, and what both clocks read when the worker got it.
+data Received { usage: Usage, date: Moment, tick: MonotonicTime }
+
+fn Received.new(usage: Usage) -> Received {
+  Received { usage, date: Clock.now(), tick: Clock.monotonic() }
+}
+
+// Dates the report earlier by as much as the clock has since been set back, so that none of the
+// time since then goes uncounted. The monotonic clock alone would miss a laptop's time asleep.
+fn Received.corrected(self) -> Usage {
+  set_back = (Clock.monotonic() - @tick) - (Clock.now() - @date)
+  Usage { ..@usage, as_of: @usage.as_of - max(set_back.seconds(), 0).ceil_div(60) }
+}
+
 // What the tasks share. Each field is written by just one of them.
-type Latest { report: Usage?, past: History, current: Plan = Plan {} }
+type Latest { report: Received?, past: History, current: Plan = Plan {} }
 
 shared port Board = Latest { usage, set_usage, history, set_history, plan, set_plan }
 
-fn Latest.usage(self) -> Usage? { @report }
+fn Latest.usage(self) -> Received? { @report }
 
-fn Latest.set_usage(edit self, usage: Usage) { @report = usage }
+fn Latest.set_usage(edit self, received: Received) { @report = received }
 
 fn Latest.history(self) -> History { @past }
 
@@ -37,7 +51,7 @@ pub fn run(config: Config) {
   _lock = config.store.lock_for_worker()
   past = config.store.history() else History.new(minutes.of(Clock.now()))
 
-  with Board = Latest { report: config.store.usage(), past } {
+  with Board = Latest { report: config.store.usage().map(usage => Received(usage)), past } {
     _ = tasks.all(() => poll_usage(config, host), () => poll_visits(config, host))
     replan(config)
 
@@ -65,7 +79,7 @@ fn report(problem: LogLine) {
 
 fn poll_usage(config: Config, host: Hosting) {
   usage = host.usage() catch e { return report("can't use the host's usage report: {e}") }
-  Board.set_usage(usage)
+  Board.set_usage(Received(usage))
   config.store.save_usage(usage) catch e { report("can't save the usage: {e}") }
 }
 
@@ -93,7 +107,7 @@ fn catch_up(config: Config, host: Hosting) {
 }
 
 fn replan(config: Config) {
-  usage = Board.usage() else return
+  usage = Board.usage()?.corrected() else return
   facts = calendar.gather(config, usage, Board.history()) catch e {
     return report("can't plan: {e}")
   }
@@ -151,7 +165,7 @@ fn look(config: Config, last_answered: Minute?) -> Situation? {
   Situation {
     now: minutes.of(Clock.now()),
     sleep_after: config.sleep_after,
-    usage: try Board.usage(),
+    usage: try Board.usage()?.corrected(),
     plan: Board.plan(),
     scheduled,
     last_visitor: Board.history().visitors.last,
