@@ -25,10 +25,13 @@ pub Usage is Json { is_saved = true }
 // The most minutes that the app runs for because of one request.
 pub fn request_minutes(sleep_after: SleepAfter) -> Size { sleep_after + slack }
 
+// The minutes that have passed since the report.
+pub fn Usage.age(self, now: Minute) -> Size { max(now - @as_of, 0) }
+
 // The fewest minutes that can be left at `now`, which is negative if they may be overspent. The app
 // is taken to have run ever since the report, so this needs no record of the requests since then,
 // and is still safe after a restart or while the host isn't answering.
-pub fn Usage.left(self, now: Minute) -> Int { Int(@allowance) - @used - max(now - @as_of, 0) }
+pub fn Usage.left(self, now: Minute) -> Int { Int(@allowance) - @used - @age(now) }
 
 // The minutes that must be saved for these holds, from `from` to the end of the month.
 pub fn Usage.reserved(self, holds: [Span], from: Minute) -> Int {

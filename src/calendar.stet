@@ -109,12 +109,15 @@ fn Facts.warnings(self, reserved: Int) -> List<Text> {
     return ["Warning: the host hasn't reported on the new month."]
   }
 
+  age = @usage.age(@now)
   missing = @schedule.shortfall(@usage, @now, @sleep_after)
   if missing > 0 {
-    return ["Warning: the demonstrations need {hours(missing)} more than is left."]
+    short = "Warning: the demonstrations need {hours(missing)} more than is left"
+    if age == 0 { return ["{short}."] }
+    return ["{short}, if the app has run for the {hours(age)} since the host's last report."]
   }
 
-  if reserved + @plan.for_visitors > max(@usage.left(@usage.as_of), 0) {
+  if reserved + @plan.for_visitors > max(@usage.left(@now), 0) {
     return ["Warning: visitors alone may use up the unreserved hours before the month ends."]
   }
 

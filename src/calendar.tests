@@ -1,5 +1,5 @@
 import ./history { Count }
-import ./samples { berlin, demo_at, march, on, usage_with }
+import ./samples { berlin, demo_at, on, usage_with }
 
 // At noon on the 2nd, one slow start has been avoided and one hasn't.
 fn sample() -> Facts {
@@ -54,7 +54,8 @@ test "the grid is in local time, and leaves out the hour that the clocks skip" {
 fn last_line(facts: Facts) -> Text { make(facts).summary.last() else "" }
 
 test "it warns when the hours won't last" {
-  expect last_line(Facts { ..sample(), usage: usage_with(40, march) }).contains("need 11 min more")
-  expect last_line(Facts { ..sample(), usage: usage_with(250, march) }).contains("visitors alone")
+  now = on(2, 12)
+  expect last_line(Facts { ..sample(), usage: usage_with(40, now) }).contains("need 11 min more")
+  expect last_line(Facts { ..sample(), usage: usage_with(250, now) }).contains("visitors alone")
   expect last_line(Facts { ..sample(), now: on(32, 0) }).contains("the new month")
 }

@@ -17,7 +17,7 @@ pub type Refusal =
   | already_over
   | name_taken
   | clashes(Text)
-  | does_not_fit(missing: Int)
+  | does_not_fit(missing: Int, report_age: Int)
   | unknown_name
 
 pub Refusal is Shown {
@@ -26,7 +26,8 @@ pub Refusal is Shown {
       :already_over => "that time has already passed"
       :name_taken => "there's already a demonstration with that name"
       :clashes(other) => "those minutes are already reserved for {other}"
-      :does_not_fit(missing) => "this month's allowance is {missing} min short of that"
+      :does_not_fit(missing, 0) => "this month's allowance is {missing} min short of that"
+      :does_not_fit(missing, age) => "this month's allowance is {missing} min short of that, if the app has run for the {age} min since the host's last report"
       :unknown_name => "there's no demonstration with that name"
     }
   }
@@ -47,9 +48,9 @@ pub fn holds(demos: [Demo], sleep_after: SleepAfter) -> List<Span> {
   demos.map(demo => demo.hold(sleep_after))
 }
 
-// How many more minutes this month's demonstrations need than the host says are left.
+// How many more minutes this month's demonstrations need than the worker can be sure are left.
 pub fn Schedule.shortfall(self, usage: Usage, now: Minute, sleep_after: SleepAfter) -> Size {
-  left = max(usage.left(usage.as_of), 0)
+  left = max(usage.left(now), 0)
   max(usage.reserved(holds(@demos, sleep_after), now) - left, 0)
 }
 

@@ -58,7 +58,7 @@ fn reserve(config: Config, name: demos.Name, request: Reserve) {
     schedule.reserve(Demo { name, span }, now)
     if report is some(usage) and usage.month.overlaps(span) {
       missing = schedule.shortfall(usage, now, config.sleep_after)
-      if missing > 0 { fail demos.Refusal.does_not_fit(missing) }
+      if missing > 0 { fail demos.Refusal.does_not_fit(missing, usage.age(now)) }
     }
   })
 

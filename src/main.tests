@@ -93,6 +93,23 @@ test "reservations have to fit in what's left of this month, with the time to wa
   })
 }
 
+test "minutes that may have been used since an old report can't be reserved" {
+  scene(() => {
+    write_file("data/usage.json", json.encode(samples.usage_with(600, on(1, 9))))
+    wait(12h)
+    command = "reserve viva --at 2027-03-01T21:02 --minutes 45"
+    expect_refusal(command, "65 min short of that, if the app has run for the 720 min since")
+
+    // A new report shows that they're still there.
+    process = start_command("run")
+    wait(5s)
+    expect run_command(command).exit_code == 0
+    pass(1)
+    expect Peers.pings() == [on(1, 21)]
+    stop(process)
+  })
+}
+
 test "a damaged schedule is reported and left alone" {
   scene(() => {
     write_file("data/demos.json", "oops")
@@ -373,6 +390,23 @@ test "the worker redraws the calendar's page as it replans" {
     pass(1)
     page = read_file("data/calendar.html") else ""
     expect page.count("<td class='planned'") == 0 and page.contains("Demonstration &lt;viva&gt;")
+    stop(process)
+  })
+}
+
+test "both calendars warn of a demonstration that an old report can't pay for" {
+  scene(() => {
+    write_file("data/usage.json", json.encode(samples.usage_with(600, on(1, 9))))
+    reserve_today("21:02", 45)
+    wait(12h)
+    set_peer("host", :down)
+    process = start_command("run")
+    wait(30s)
+    expect Peers.pings() == [] and process.stderr().contains("enough unreserved minutes")
+
+    warning = "need 1 h 5 min more than is left, if the app has run for the 12 h since"
+    expect run_command("calendar").stdout.contains(warning)
+    expect (read_file("data/calendar.html") else "").contains(warning)
     stop(process)
   })
 }
