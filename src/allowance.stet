@@ -33,9 +33,11 @@ pub fn Usage.age(self, now: Minute) -> Size { max(now - @as_of, 0) }
 // and is still safe after a restart or while the host isn't answering.
 pub fn Usage.left(self, now: Minute) -> Int { Int(@allowance) - @used - @age(now) }
 
-// The minutes that must be saved for these holds, from `from` to the end of the month.
-pub fn Usage.reserved(self, holds: [Span], from: Minute) -> Int {
-  holds.sum(hold => hold.minutes_within(from, @month.end))
+// The minutes from `from` on that this month must save for these holds. It pays in full for a
+// request in its last minute, so a hold that begins in it counts for that long past its end.
+pub fn Usage.reserved(self, holds: [Span], from: Minute, sleep_after: SleepAfter) -> Int {
+  until = @month.end + request_minutes(sleep_after)
+  holds.sum(hold => if hold.start < @month.end { hold.minutes_within(from, until) } else { 0 })
 }
 
 // Whether a request at `now` fits in the allowance, and still leaves enough for the holds.
@@ -57,5 +59,5 @@ pub fn Usage.can_pay(self, now: Minute, sleep_after: SleepAfter, holds: [Span]) 
   claim if result { @month.start <= now < @month.end }
 
   cost = request_minutes(sleep_after)
-  @month.has(now) and cost + @reserved(holds, now + cost) <= @left(now)
+  @month.has(now) and cost + @reserved(holds, now + cost, sleep_after) <= @left(now)
 }

@@ -31,7 +31,8 @@ test "held minutes can't be spent" {
   expect not with_left(97).can_pay(100, 15, holds)
 }
 
-test "only the part of a hold that's still to come this month is saved" {
+test "a hold is saved from now until the month's last request has run out" {
   holds = [Span { start: 0, end: 50 }, Span { start: 90, end: 110 }, Span { start: 995, end: 1200 }]
-  expect with_left(0).reserved(holds, 100) == 15
+  expect with_left(0).reserved(holds, 100, 15) == 10 + 5 + 18
+  expect with_left(0).reserved([Span { start: 1000, end: 1200 }], 100, 15) == 0
 }

@@ -86,7 +86,7 @@ fn Facts.mark(self, slot: Span, avoided: Int, slow: Int) -> Mark {
 }
 
 fn Facts.summary(self, days: [Day]) -> List<Text> {
-  reserved = @usage.reserved(demos.holds(@schedule.demos, @sleep_after), @now)
+  reserved = @usage.reserved(demos.holds(@schedule.demos, @sleep_after), @now, @sleep_after)
   var lines: List<Text> = [
     "Used: {hours(@usage.used)} of {hours(@usage.allowance)}, as of {@when(@usage.as_of)}",
     "Slow starts this month: {days.sum(day => day.avoided)} avoided, {days.sum(day => day.slow)} not",

@@ -51,7 +51,7 @@ pub fn holds(demos: [Demo], sleep_after: SleepAfter) -> List<Span> {
 // How many more minutes this month's demonstrations need than the worker can be sure are left.
 pub fn Schedule.shortfall(self, usage: Usage, now: Minute, sleep_after: SleepAfter) -> Size {
   left = max(usage.left(now), 0)
-  max(usage.reserved(holds(@demos, sleep_after), now) - left, 0)
+  max(usage.reserved(holds(@demos, sleep_after), now, sleep_after) - left, 0)
 }
 
 // A demonstration that's over gives up its name, so a weekly one can use the same name each time.

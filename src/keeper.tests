@@ -65,3 +65,10 @@ test "the minutes held for a demonstration keep the app awake for all of it" (le
     if is_running { left -= 1 }
   }
 }
+
+test "the minutes held at the month's end pay for the request" {
+  viva = demo_at(on(31, 23, 55), 4)
+  now = on(31, 23, 52)
+  held = u32(usage_with(0, now).reserved([viva.hold(15)], now, 15))
+  expect decide(at(now, held, [viva])) == :send_for_demo(0)
+}

@@ -4,6 +4,7 @@ import cli
 import error
 import sockets
 import zone { Zone }
+import ./allowance
 import ./calendar
 import ./history { History }
 import ./config { Config }
@@ -56,7 +57,7 @@ fn reserve(config: Config, name: demos.Name, request: Reserve) {
   report = config.store.usage()
   config.store.change_schedule(schedule => {
     schedule.reserve(Demo { name, span }, now)
-    if report is some(usage) and usage.month.overlaps(span) {
+    if report is some(usage) and usage.month.has(now) and start - allowance.lead < usage.month.end {
       missing = schedule.shortfall(usage, now, config.sleep_after)
       if missing > 0 { fail demos.Refusal.does_not_fit(missing, usage.age(now)) }
     }

@@ -242,6 +242,30 @@ test "a worker that starts during a demonstration wakes the app at once" {
   })
 }
 
+test "a demonstration at the month's end is only accepted if its last request can be paid for" {
+  (start, length, needed) = each(
+    (on(31, 23, 55), 4, 25),
+    (on(31, 23, 55), 60, 26),
+    (on(32, 0), 30, 21),  // It's in April, but the app is woken for it in March.
+  )
+  command = "reserve viva --at {minutes.moment(start)} --minutes {length}"
+  scene(() => {
+    now = on(31, 23, 50)
+    move_clock(1m * (now - on(1, 9)))
+    Peers.allowance = needed - 1
+    process = start_command("run")
+    wait(30s)
+    expect_refusal(command, "1 min short")
+
+    Peers.allowance = needed
+    pass(1)
+    expect run_command(command).exit_code == 0
+    pass(7)
+    expect Peers.pings() == [start - 3]
+    stop(process)
+  })
+}
+
 test "the app isn't woken until the database answers" {
   trouble: PeerResponse = each(:status(500), :status(401), :stall, :down)
   scene(() => {

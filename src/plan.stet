@@ -71,11 +71,12 @@ pub fn make(
 
   // The plan only spends what's left once every demonstration has its minutes.
   claim result.slots.is_empty()
-    or minutes_in(result.slots) + usage.reserved(demos.holds(scheduled, sleep_after), now)
+    or minutes_in(result.slots)
+        + usage.reserved(demos.holds(scheduled, sleep_after), now, sleep_after)
       <= usage.left(now)
 
   cost = allowance.request_minutes(sleep_after)
-  reserved = usage.reserved(demos.holds(scheduled, sleep_after), now)
+  reserved = usage.reserved(demos.holds(scheduled, sleep_after), now, sleep_after)
   cushion = if reserved > 0 { surprise_visits * cost } else { 0 }
 
   // The plan stops in time for the app to be asleep before next month's allowance begins.
