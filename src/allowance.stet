@@ -52,7 +52,11 @@ pub fn Usage.can_pay(self, now: Minute, sleep_after: SleepAfter, holds: [Span]) 
   // What it leaves is enough for all that's held of the rest of the month.
   claim if result {
     @allowance - @used - max(now - @as_of, 0) - (sleep_after + 3)
-      >= holds.sum(hold => hold.minutes_within(now + sleep_after + 3, @month.end))
+      >= holds.sum(hold => if hold.start >= @month.end {
+        0
+      } else {
+        hold.minutes_within(now + sleep_after + 3, @month.end + sleep_after + 3)
+      })
   }
 
   // A report on one month never pays for a request in another.

@@ -2,6 +2,7 @@
 import json { Json }
 import ./allowance { SleepAfter, Usage }
 import ./minutes { Minute, Span }
+import ./terms
 
 pub type Name = Text
   where not it.is_blank() and not it.char_list().any(c => c.is_unsafe_to_print()),
@@ -50,6 +51,9 @@ pub fn holds(demos: [Demo], sleep_after: SleepAfter) -> List<Span> {
 
 // How many more minutes this month's demonstrations need than the worker can be sure are left.
 pub fn Schedule.shortfall(self, usage: Usage, now: Minute, sleep_after: SleepAfter) -> Size {
+  claim result
+    == max(terms.held(@demos, usage, now, sleep_after) - max(terms.left(usage, now), 0), 0)
+
   left = max(usage.left(now), 0)
   max(usage.reserved(holds(@demos, sleep_after), now, sleep_after) - left, 0)
 }

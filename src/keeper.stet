@@ -3,6 +3,7 @@ import ./allowance { SleepAfter, Usage }
 import ./demos { Demo }
 import ./minutes { Minute, Span }
 import ./plan { Plan }
+import ./terms
 
 pub data Situation {
   now: Minute,
@@ -76,21 +77,11 @@ fn Situation.at_risk(self) -> Span? {
   if start < end { Span { start, end } } else { none }
 }
 
-// The claims' own terms, which share nothing with the code that they judge.
-
 spec fn Situation.runs_until(self) -> Int { @now + @sleep_after + 3 }
 
-spec fn Situation.left_afterward(self) -> Int {
-  @usage.allowance - @usage.used - (@runs_until() - min(@usage.as_of, @now))
-}
+spec fn Situation.left_afterward(self) -> Int { terms.left(@usage, @now) - (@sleep_after + 3) }
 
 // The minutes that these demonstrations need this month, once a request sent now has run out.
 spec fn Situation.still_held(self, scheduled: [Demo]) -> Int {
-  scheduled.sum(
-    demo => max(
-      min(demo.span.end + @sleep_after + 3, @usage.month.end)
-        - max(demo.span.start - 3, @runs_until()),
-      0,
-    )
-  )
+  terms.held(scheduled, @usage, @runs_until(), @sleep_after)
 }

@@ -3,6 +3,7 @@ import ./allowance { SleepAfter, Usage }
 import ./demos { Demo }
 import ./minutes { Minute, Span }
 import ./pattern { Expected, Pattern }
+import ./terms
 
 // Visitors wake the app whatever the plan says, so room is left for them, with this much over.
 const visitor_margin = 1.25
@@ -71,9 +72,8 @@ pub fn make(
 
   // The plan only spends what's left once every demonstration has its minutes.
   claim result.slots.is_empty()
-    or minutes_in(result.slots)
-        + usage.reserved(demos.holds(scheduled, sleep_after), now, sleep_after)
-      <= usage.left(now)
+    or minutes_in(result.slots) + terms.held(scheduled, usage, now, sleep_after)
+      <= terms.left(usage, now)
 
   cost = allowance.request_minutes(sleep_after)
   reserved = usage.reserved(demos.holds(scheduled, sleep_after), now, sleep_after)
