@@ -59,18 +59,64 @@ pub fn Schedule.shortfall(self, usage: Usage, now: Minute, sleep_after: SleepAft
 }
 
 // A demonstration that's over gives up its name, so a weekly one can use the same name each time.
-pub fn Schedule.reserve(edit self, take demo: Demo, now: Minute) {
+pub fn Schedule.reserve(
+  edit self,
+  demo: Demo,
+  report: Usage?,
+  now: Minute,
+  sleep_after: SleepAfter,
+) {
+  // It's accepted exactly when it isn't over, its name and its minutes are free, and it fits beside
+  // the others in any current report that has to pay for it.
+  claim succeeds
+    == (now < demo.span.end
+      and not (old @demos).any(other => other.name == demo.name and now < other.span.end)
+      and not (old @demos).any(other => terms.share_a_minute(other, demo))
+      and if report is some(usage) and max(now, demo.span.start - 3) < usage.month.end {
+        terms.held(old @demos + [demo], usage, now, sleep_after) <= terms.left(usage, now)
+      })
+
+  // No minute is given to two demonstrations.
+  claim if succeeds {
+    every other in old @demos {
+      every minute in demo.span.start..demo.span.end {
+        not other.span.start <= minute < other.span.end
+      }
+    }
+  }
+
+  // The others are left as they were.
+  claim if succeeds { is_permutation(@demos, old @demos + [demo]) } else { @demos == old @demos }
+
   if demo.span.end <= now { fail Refusal.already_over }
   for other in @demos {
     if other.name == demo.name and other.span.end > now { fail Refusal.name_taken }
     if other.span.overlaps(demo.span) { fail Refusal.clashes(other.name) }
   }
 
-  @demos.push(demo)
-  @demos.sort_by(each => each.span.start)
+  proposed = Schedule { demos: @demos + [demo] }
+  if report is some(usage) and max(now, demo.hold(sleep_after).start) < usage.month.end {
+    missing = proposed.shortfall(usage, now, sleep_after)
+    if missing > 0 { fail Refusal.does_not_fit(missing, usage.age(now)) }
+  }
+
+  @demos = proposed.demos.sorted_by(each => each.span.start)
 }
 
 pub fn Schedule.cancel(edit self, name: Str, now: Minute) {
+  claim succeeds == (old @demos).any(demo => demo.name == name and now < demo.span.end)
+
+  // It removes one demonstration, which has that name and isn't over, and changes no other.
+  claim if succeeds {
+    any at in 0..(old @demos).size {
+      (old @demos)[at].name == name
+        and now < (old @demos)[at].span.end
+        and @demos == (old @demos).without(at)
+    }
+  } else {
+    @demos == old @demos
+  }
+
   at = @demos.find_where(demo => demo.name == name and demo.span.end > now)
     else fail Refusal.unknown_name
   _ = @demos.remove(at)

@@ -4,7 +4,6 @@ import cli
 import error
 import sockets
 import zone { Zone }
-import ./allowance
 import ./calendar
 import ./history { History }
 import ./config { Config }
@@ -56,11 +55,7 @@ fn reserve(config: Config, name: demos.Name, request: Reserve) {
   now = minutes.of(Clock.now())
   report = config.store.usage()
   config.store.change_schedule(schedule => {
-    schedule.reserve(Demo { name, span }, now)
-    if report is some(usage) and usage.month.has(now) and start - allowance.lead < usage.month.end {
-      missing = schedule.shortfall(usage, now, config.sleep_after)
-      if missing > 0 { fail demos.Refusal.does_not_fit(missing, usage.age(now)) }
-    }
+    schedule.reserve(Demo { name, span }, report, now, config.sleep_after)
   })
 
   shown = config.zone.format("%a %-d %b %Y %H:%M %Z", minutes.moment(start))

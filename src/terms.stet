@@ -17,3 +17,14 @@ pub spec fn held_for(demo: Demo, usage: Usage, from: Int, sleep_after: Int) -> I
 pub spec fn held(scheduled: [Demo], usage: Usage, from: Int, sleep_after: Int) -> Int {
   scheduled.sum(demo => held_for(demo, usage, from, sleep_after))
 }
+
+// What `reserve` and the calendar promise: there's a report on this month, and what's left of it
+// covers all of its demonstrations.
+pub spec fn all_fit(scheduled: [Demo], usage: Usage, now: Int, sleep_after: Int) -> Bool {
+  usage.month.start <= now < usage.month.end
+    and held(scheduled, usage, now, sleep_after) <= max(left(usage, now), 0)
+}
+
+pub spec fn share_a_minute(a: Demo, b: Demo) -> Bool {
+  max(a.span.start, b.span.start) < min(a.span.end, b.span.end)
+}
