@@ -46,6 +46,26 @@ pub fn decide(situation: Situation) -> Decision {
     result is :not_needed
   }
 
+  // While the demonstrations fit, each gets every request that it needs.
+  claim if situation.has_demo_in_need()
+      and terms.all_fit(
+        situation.scheduled, situation.usage, situation.now, situation.sleep_after,
+      ) {
+    result is :send_for_demo(_)
+  }
+
+  // So does the plan, if the request ends this month and takes none of their minutes.
+  claim if situation.has_slot_in_need()
+      and situation.usage.month.start <= situation.now
+      and situation.runs_until() <= situation.usage.month.end
+      and situation.left_afterward() >= situation.still_held(situation.scheduled) {
+    result is :send_for_plan | :send_for_demo(_)
+  }
+
+  // Nothing else is sent, and a request that's needed is never skipped in silence.
+  claim (result is not :not_needed)
+    == (situation.has_demo_in_need() or situation.has_slot_in_need())
+
   Situation { now, sleep_after, usage, scheduled, .. } = situation
   at_risk = situation.at_risk() else return :not_needed
 
@@ -68,14 +88,54 @@ pub fn decide(situation: Situation) -> Decision {
 
 // The minutes just ahead in which the app may be asleep unless a request is sent now.
 fn Situation.at_risk(self) -> Span? {
-  var start = @now
-  for last in [@last_visitor, @last_answered] {
-    if last is some(minute) { start = max(start, minute + @sleep_after) }
+  claim every span: Span {
+    @needs_request(span) == (result is some(risky) and span.overlaps(risky))
+  } by {
+    prove if result is some(risky) and span.overlaps(risky) {
+      @may_sleep_in(span, max(span.start, risky.start))
+    }
   }
+
+  var start = @now
+  if @last_visitor is some(visit) { start = max(start, visit + @sleep_after) }
+  if @last_answered is some(sent) { start = max(start, sent + @sleep_after) }
 
   end = @now + allowance.lead + 1
   if start < end { Span { start, end } } else { none }
 }
+
+// If the demonstrations fit once it's time to wake the app for one, that one is kept awake to its
+// end or the month's. It needs no further report, and survives any that bills no more than the time
+// that has passed, whatever the plan and the visitors do.
+pub proof fn demo_is_seen_through(demo: Demo, usage: Usage, since: Minute, later: Situation) {
+  require later.scheduled.has(demo)
+  require terms.all_fit(later.scheduled, usage, since, later.sleep_after)
+  require demo.span.start - 3 <= since <= later.now < usage.month.end
+  require later.usage == usage
+    or (later.usage.month == usage.month
+      and terms.left(later.usage, later.now) >= terms.left(usage, since) - (later.now - since))
+
+  claim if later.needs_request(demo.span) and decide(later) returns decision {
+    decision is :send_for_demo(_)
+  }
+}
+
+spec fn Situation.may_sleep_in(self, span: Span, minute: Int) -> Bool {
+  span.start <= minute < span.end
+    and not (@last_visitor is some(visit) and minute < visit + @sleep_after)
+    and not (@last_answered is some(sent) and minute < sent + @sleep_after)
+}
+
+// Whether the app may be asleep during the span, in this minute or the next three.
+spec fn Situation.needs_request(self, span: Span) -> Bool {
+  any minute in @now..=@now + 3 { @may_sleep_in(span, minute) }
+}
+
+spec fn Situation.has_demo_in_need(self) -> Bool {
+  @scheduled.any(demo => @needs_request(demo.span))
+}
+
+spec fn Situation.has_slot_in_need(self) -> Bool { @plan.slots.any(slot => @needs_request(slot)) }
 
 spec fn Situation.runs_until(self) -> Int { @now + @sleep_after + 3 }
 

@@ -1,3 +1,4 @@
+import ./demos { Schedule }
 import ./samples { demo_at, on, usage_with }
 
 // The plan is to be awake from 10:00 to 11:00.
@@ -71,4 +72,44 @@ test "the minutes held at the month's end pay for the request" {
   now = on(31, 23, 52)
   held = u32(usage_with(0, now).reserved([viva.hold(15)], now, 15))
   expect decide(at(now, held, [viva])) == :send_for_demo(0)
+}
+
+// The second demonstration may run over into next month, which isn't this report's to pay for.
+test "the least allowance that `reserve` accepts keeps two demonstrations awake" (
+  lengths: (u8, u8),
+  gap: u8,
+  before_month_end: u8,
+  report_age: u8,
+  sleep_after: SleepAfter,
+) {
+  second = Demo { ..demo_at(on(32, 0) - before_month_end, Int(lengths.1) + 1), name: "second" }
+  first = demo_at(second.span.start - gap - lengths.0 - 1, Int(lengths.0) + 1)
+  began = first.span.start - 3
+  var schedule = Schedule { demos: [first] }, left: u32 = 0
+  loop {
+    schedule.reserve(
+      second,
+      usage_with(left, began - report_age),
+      began,
+      sleep_after,
+    ) catch :does_not_fit(_, _) {
+      left += 1
+      continue
+    }
+
+    break
+  }
+
+  // The host's reports always lag by `report_age` minutes.
+  var ran = List<Minute>(), last_answered: Minute? = none
+  for now in began..on(32, 0) {
+    as_of = now - report_age
+    usage = Usage { ..usage_with(left, as_of), used: u32(ran.count(minute => minute < as_of)) }
+    situation = Situation { ..at(now, left, schedule.demos), usage, sleep_after, last_answered }
+    if decide(situation) is :send_for_demo(_) { last_answered = now }
+
+    is_running = last_answered is some(sent) and now - sent < sleep_after
+    expect is_running or not (first.span.has(now) or second.span.has(now))
+    if is_running { ran.push(now) }
+  }
 }
