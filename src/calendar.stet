@@ -8,6 +8,7 @@ import ./history { History }
 import ./minutes { Minute, Span }
 import ./pattern
 import ./plan { Plan }
+import ./terms
 
 // If several apply to a cell, it shows the last.
 pub table Mark | symbol: Str | meaning: Str {
@@ -53,6 +54,10 @@ pub fn gather(config: Config, usage: Usage, past: History) -> Facts {
 }
 
 pub fn make(facts: Facts) -> Calendar {
+  // It warns unless the worker will pay for this month's demonstrations.
+  claim terms.are_covered(facts.schedule.demos, facts.usage, facts.now, facts.sleep_after)
+    or (result.summary.last() is some(line) and line.starts_with("Warning: "))
+
   days = facts.days()
   Calendar { summary: facts.summary(days), days }
 }
@@ -101,27 +106,24 @@ fn Facts.summary(self, days: [Day]) -> List<Text> {
     )
   }
 
-  lines + @warnings(reserved)
+  if @warning(reserved) is some(warning) { lines.push("Warning: {warning}.") }
+  lines
 }
 
-fn Facts.warnings(self, reserved: Int) -> List<Text> {
-  if @now >= @usage.month.end {
-    return ["Warning: the host hasn't reported on the new month."]
-  }
-
+fn Facts.warning(self, reserved: Int) -> Text? {
   age = @usage.age(@now)
-  missing = @schedule.shortfall(@usage, @now, @sleep_after)
-  if missing > 0 {
-    short = "Warning: the demonstrations need {hours(missing)} more than is left"
-    if age == 0 { return ["{short}."] }
-    return ["{short}, if the app has run for the {hours(age)} since the host's last report."]
+  match @schedule.outlook(@usage, @now, @sleep_after) {
+    :month_unknown if @now < @usage.month.start =>
+      "the host's report is on a month that hasn't begun"
+    :month_unknown => "the host hasn't reported on the new month"
+    :short(missing) if age == 0 => "the demonstrations need {hours(missing)} more than is left"
+    :short(missing) => "the demonstrations need {hours(missing)} more than is left, if the app has run for the {hours(age)} since the host's last report"
+    :needs_newer_report =>
+      "the host's last report is {hours(age)} old, and the demonstrations need a newer one"
+    :covered if reserved + @plan.for_visitors > max(@usage.left(@now), 0) =>
+      "visitors alone may use up the unreserved hours before the month ends"
+    :covered => none
   }
-
-  if reserved + @plan.for_visitors > max(@usage.left(@now), 0) {
-    return ["Warning: visitors alone may use up the unreserved hours before the month ends."]
-  }
-
-  []
 }
 
 fn Facts.when(self, minute: Minute) -> Text {

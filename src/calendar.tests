@@ -58,4 +58,10 @@ test "it warns when the hours won't last" {
   expect last_line(Facts { ..sample(), usage: usage_with(40, now) }).contains("need 11 min more")
   expect last_line(Facts { ..sample(), usage: usage_with(250, now) }).contains("visitors alone")
   expect last_line(Facts { ..sample(), now: on(32, 0) }).contains("the new month")
+  expect last_line(Facts { ..sample(), now: on(0, 23) }).contains("hasn't begun")
+}
+
+test "a newer report is counted on until the last one is over an hour old" {
+  expect last_line(Facts { ..sample(), now: on(2, 13) }).starts_with("Demonstration")
+  expect last_line(Facts { ..sample(), now: on(2, 13, 1) }).contains("need a newer one")
 }

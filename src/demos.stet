@@ -50,12 +50,37 @@ pub fn holds(demos: [Demo], sleep_after: SleepAfter) -> List<Span> {
 }
 
 // How many more minutes this month's demonstrations need than the worker can be sure are left.
-pub fn Schedule.shortfall(self, usage: Usage, now: Minute, sleep_after: SleepAfter) -> Size {
+fn Schedule.shortfall(self, usage: Usage, now: Minute, sleep_after: SleepAfter) -> Size {
   claim result
     == max(terms.held(@demos, usage, now, sleep_after) - max(terms.left(usage, now), 0), 0)
 
   left = max(usage.left(now), 0)
   max(usage.reserved(holds(@demos, sleep_after), now, sleep_after) - left, 0)
+}
+
+// Once a report is more than this many minutes old, a newer one can't be counted on.
+const report_overdue_after = 60
+
+// Whether the worker will pay for this month's demonstrations.
+pub type Outlook = covered | needs_newer_report | short(missing: Size) | month_unknown
+
+pub fn Schedule.outlook(self, usage: Usage, now: Minute, sleep_after: SleepAfter) -> Outlook {
+  claim (result is :covered | :needs_newer_report) == terms.all_fit(@demos, usage, now, sleep_after)
+  claim (result is :covered) == terms.are_covered(@demos, usage, now, sleep_after)
+
+  if not usage.month.has(now) { return :month_unknown }
+  missing = @shortfall(usage, now, sleep_after)
+  if missing > 0 { return :short(missing) }
+  if usage.age(now) <= report_overdue_after { return :covered }
+
+  for demo in @demos {
+    woken = demo.hold(sleep_after).start
+    if now < woken < usage.month.end and @shortfall(usage, woken, sleep_after) > 0 {
+      return :needs_newer_report
+    }
+  }
+
+  :covered
 }
 
 // A demonstration that's over gives up its name, so a weekly one can use the same name each time.

@@ -4,13 +4,15 @@ import cli
 import error
 import sockets
 import zone { Zone }
+import ./allowance { SleepAfter, Usage }
 import ./calendar
 import ./history { History }
 import ./config { Config }
 import ./hosting { Hosting }
 import ./sleepers { Sleepers }
-import ./demos { Demo }
-import ./minutes { Span }
+import ./demos { Demo, Schedule }
+import ./minutes { Minute, Span }
+import ./terms
 import ./worker
 
 // Apart from the polls, every request goes through `wake_if_due`, whose claims say when it may.
@@ -54,7 +56,7 @@ fn reserve(config: Config, name: demos.Name, request: Reserve) {
 
   now = minutes.of(Clock.now())
   report = config.store.usage()
-  config.store.change_schedule(schedule => {
+  saved = config.store.change_schedule(schedule => {
     schedule.reserve(Demo { name, span }, report, now, config.sleep_after)
   })
 
@@ -62,16 +64,36 @@ fn reserve(config: Config, name: demos.Name, request: Reserve) {
   Console.print(
     "Reserved {request.minutes.with_noun("minute", "minutes")} for {name}, from {shown}."
   )
-  if not (report is some(usage) and span.end <= usage.month.end) {
-    Console.print(
-      "That month's allowance isn't known yet. The calendar will warn if it's too small."
-    )
+  if caveat(saved, span, report, now, config.sleep_after) is some(line) { Console.print(line) }
+}
+
+// What still stands between an accepted reservation and the worker's paying for it.
+fn caveat(
+  saved: Schedule,
+  span: Span,
+  report: Usage?,
+  now: Minute,
+  sleep_after: SleepAfter,
+) -> Str? {
+  claim (result is none)
+    == (report is some(usage)
+      and span.end <= usage.month.end
+      and terms.are_covered(saved.demos, usage, now, sleep_after))
+
+  unknown = "That month's allowance isn't known yet. The calendar will warn if it's too small."
+  usage = report else return unknown
+  if span.end > usage.month.end { return unknown }
+  match saved.outlook(usage, now, sleep_after) {
+    :covered => none
+    :month_unknown => unknown
+    :needs_newer_report | :short(_) =>
+      "The worker needs a newer report from the host before it can pay for every demonstration."
   }
 }
 
 fn cancel(config: Config, name: Str) {
   now = minutes.of(Clock.now())
-  config.store.change_schedule(schedule => schedule.cancel(name, now))
+  _ = config.store.change_schedule(schedule => schedule.cancel(name, now))
   Console.print("Canceled {name}.")
 }
 

@@ -110,6 +110,18 @@ test "minutes that may have been used since an old report can't be reserved" {
   })
 }
 
+test "an overdue report that won't last until a demonstration gets a warning" {
+  scene(() => {
+    write_file("data/usage.json", json.encode(samples.usage_with(600, on(1, 0))))
+    expect run_command("reserve soon --at 2027-03-01T09:12 --minutes 30").stdout.ends_with("UTC.\n")
+    expect run_command("cancel soon").exit_code == 0
+
+    run = run_command("reserve later --at 2027-03-01T09:13 --minutes 30")
+    expect run.exit_code == 0 and run.stdout.contains("needs a newer report")
+    expect run_command("calendar").stdout.contains("Warning: the host's last report is 9 h old")
+  })
+}
+
 test "a damaged schedule is reported and left alone" {
   scene(() => {
     write_file("data/demos.json", "oops")

@@ -16,14 +16,17 @@ pub fn Store.open(folder: Path) -> Store {
 
 pub fn Store.schedule(self) -> Schedule { load<Schedule>("{@folder}/demos.json") else Schedule {} }
 
-// Commands that change the schedule at the same time take turns.
-pub fn Store.change_schedule<E>(self, change: readonly fn(edit Schedule) fails E) {
+// Returns what was saved. Commands that change the schedule at the same time take turns.
+pub fn Store.change_schedule<E>(self, change: readonly fn(edit Schedule) fails E) -> Schedule {
   path: Path = "{@folder}/demos.json"
+  var schedule = Schedule {}
   io.update(path, saved => {
-    var schedule = if saved is some(bytes) { decode<Schedule>(path, bytes) } else { Schedule {} }
+    schedule = if saved is some(bytes) { decode<Schedule>(path, bytes) } else { Schedule {} }
     change(edit schedule)
     json.encode(schedule).into_bytes()
   })
+
+  schedule
 }
 
 // Only one worker may use the folder. The system releases the lock however the process ends.

@@ -18,11 +18,20 @@ pub spec fn held(scheduled: [Demo], usage: Usage, from: Int, sleep_after: Int) -
   scheduled.sum(demo => held_for(demo, usage, from, sleep_after))
 }
 
-// What `reserve` and the calendar promise: there's a report on this month, and what's left of it
-// covers all of its demonstrations.
+// The report is on this month, and what's left of it is enough for all of its demonstrations.
 pub spec fn all_fit(scheduled: [Demo], usage: Usage, now: Int, sleep_after: Int) -> Bool {
   usage.month.start <= now < usage.month.end
     and held(scheduled, usage, now, sleep_after) <= max(left(usage, now), 0)
+}
+
+// What `reserve` and the calendar promise when they give no warning. The demonstrations fit now,
+// and if the report is over an hour old, they'll still fit without a newer one as each is woken.
+pub spec fn are_covered(scheduled: [Demo], usage: Usage, now: Int, sleep_after: Int) -> Bool {
+  all_fit(scheduled, usage, now, sleep_after) and every demo in scheduled {
+    if now - usage.as_of > 60 and now < demo.span.start - 3 < usage.month.end {
+      all_fit(scheduled, usage, demo.span.start - 3, sleep_after)
+    }
+  }
 }
 
 pub spec fn share_a_minute(a: Demo, b: Demo) -> Bool {
