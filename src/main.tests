@@ -6,6 +6,7 @@ import server/scenarios {
   peer_address, move_clock, read_file, run_command, set_peer, set_peer_behavior, start_command,
   wait, write_file,
 }
+import ./demos { Schedule }
 import ./fake_services { Services }
 import ./history { History }
 import ./samples { on }
@@ -349,6 +350,26 @@ test "setting the clock back gives no extra minutes" {
     pass(20)
     expect Peers.pings() == [on(1, 9)]
     stop(process)
+  })
+}
+
+test "a restart and the other commands know that the worker saw the clock set back" {
+  scene(() => {
+    Peers.allowance = 35
+    first = start_command("run")
+    pass(1)
+    set_peer("host", :down)
+    pass(19)
+    move_clock(-20m)
+    pass(1)
+    expect_refusal("reserve viva --at 2027-03-01T09:01 --minutes 5", "for the 21 min since")
+    stop(first)
+
+    write_file("data/demos.json", json.encode(Schedule { demos: [samples.demo_at(on(1, 9), 30)] }))
+    second = start_command("run")
+    pass(1)
+    expect Peers.pings() == [] and second.stderr().contains("enough unreserved minutes")
+    stop(second)
   })
 }
 

@@ -77,9 +77,14 @@ fn report(problem: LogLine) {
   if not tasks.is_canceled() { Log.line(problem) }
 }
 
+// It saves even if the host is silent, so that the other commands and the next run learn of a clock
+// that has been set back.
 fn poll_usage(config: Config, host: Hosting) {
-  usage = host.usage() catch e { return report("can't use the host's usage report: {e}") }
-  Board.set_usage(Received(usage))
+  Board.set_usage(Received(host.usage())) catch e {
+    report("can't use the host's usage report: {e}")
+  }
+
+  usage = Board.usage()?.corrected() else return
   config.store.save_usage(usage) catch e { report("can't save the usage: {e}") }
 }
 
