@@ -54,7 +54,18 @@ fn visitor_minutes(counts: [Count], span: Span) -> List<Minute> {
     }
   }
 
+  claim result == visits_in(counts, span.start, span.end)
+
   minutes_with_requests(counts.filter(count => not count.is_own()), span)
+}
+
+// The same for claims, which mustn't share the code's helpers.
+spec fn visits_in(counts: [Count], from: Int, until: Int) -> [Minute] {
+  counts
+    .filter(count => not count.user_agent.contains(own_agent))
+    .filter(count => count.requests > 0 and from <= count.minute < until)
+    .map(count => count.minute)
+    .sorted()
 }
 
 fn minutes_with_requests(counts: [Count], span: Span) -> List<Minute> {
@@ -72,12 +83,31 @@ pub fn History.add(edit self, counts: [Count], until: Minute, sleep_after: Sleep
     identical(@visitors, old @visitors) and identical(@avoided, old @avoided)
   }
 
+  // In a poll that has both, what's learned about visitors depends on their own counts alone.
+  spec visits = visits_in(counts, old @counted_until, until)
+  claim if (old @visitors).after(visits, sleep_after) returns unaided {
+    identical(@visitors, unaided)
+  }
+
+  // The last visitor is the latest real one, whatever the worker sent before or after.
+  claim @visitors.last == (visits.last() else old @visitors.last)
+
+  // The worker can only take credit in a slot that had a real visitor.
+  claim every slot: Minute {
+    @avoided.get(slot) == (old @avoided).get(slot) or visits.any(visit => slot <= visit < slot + 30)
+  }
+
+  prove if counts.all(count => count.user_agent.contains(own_agent)) { visits.is_empty() }
   if until <= @counted_until { return }
   span = Span { start: @counted_until, end: until }
   own = minutes_with_requests(counts.filter(count => count.is_own()), span)
 
-  for minute in visitor_minutes(counts, span) {
-    if not @visitors.add(minute, sleep_after) { continue }
+  for minute in @visitors.add_all(visitor_minutes(counts, span), sleep_after) {
+    invariant if visits.is_empty() { identical(@avoided, old @avoided) }
+    invariant every slot: Minute {
+      @avoided.get(slot) == (old @avoided).get(slot)
+        or visits.any(visit => slot <= visit < slot + 30)
+    }
 
     // A request in the visitor's own minute may have come second, so it gets no credit.
     earlier = own.last_where(sent => sent < minute) else @last_own
@@ -99,6 +129,30 @@ fn Visitors.add(edit self, minute: Minute, sleep_after: SleepAfter) -> Bool {
   for running in first_new..minute + sleep_after { @tally(running).busy += 1 }
   @last = minute
   is_arrival
+}
+
+// A claim can't call `add_all`, which edits.
+fn Visitors.after(self, visits: [Minute], sleep_after: SleepAfter) -> Visitors {
+  var visitors = copy self
+  _ = visitors.add_all(visits, sleep_after)
+  visitors
+}
+
+// Returns the visits that would have found the app asleep.
+fn Visitors.add_all(edit self, visits: [Minute], sleep_after: SleepAfter) -> List<Minute> {
+  claim @last == (visits.last() else old @last)
+  claim every minute in result { visits.has(minute) }
+  claim if visits.is_empty() { identical(self, old self) and result.is_empty() }
+
+  var arrivals = List<Minute>()
+  for at, minute in visits {
+    invariant @last == (visits[..at].last() else old @last)
+    invariant every arrival in arrivals { visits.has(arrival) }
+
+    if @add(minute, sleep_after) { arrivals.push(minute) }
+  }
+
+  arrivals
 }
 
 fn Visitors.tally(edit self, minute: Minute) -> edit Tally {

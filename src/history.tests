@@ -49,6 +49,10 @@ test "adding the worker's requests changes nothing about visitors" (visits: [u8]
   expect history_of(sent.map(minute => own(minute)) + real).visitors == history_of(real).visitors
 }
 
+test "the worker's later requests don't hide the last visitor, or pass for one" {
+  expect history_of([own(50), visit(20), own(5), visit(10), visit(300)]).visitors.last == 20
+}
+
 test "how the counts are split between polls makes no difference" (
   visits: [u8],
   sent: [u8],
