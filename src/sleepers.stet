@@ -7,6 +7,9 @@ import ./history
 pub type Sleepers { database: web.Client, app: web.Client }
 
 pub fn connect() -> Sleepers {
+  // A retry would be a request that no decision had paid for.
+  claim if succeeds { result.app.retry is none }
+
   app_url = settings.url("APP_URL") else fail settings.invalid("APP_URL", "it isn't set")
   database_url = settings.url("DATABASE_WAKE_URL")
     else fail settings.invalid("DATABASE_WAKE_URL", "it isn't set")
@@ -22,8 +25,10 @@ pub fn connect() -> Sleepers {
 // Only a 2xx will do, since a gateway can refuse a request without waking what's behind it.
 pub fn Sleepers.wake_database(self) {
   claim if succeeds {
-    any ping(_) returned status { 200 <= status < 300 }
+    any ping(target) returned status { identical(target, @database) and 200 <= status < 300 }
   }
+
+  claim before ping(target) { identical(target, @database) }
 
   status = ping(@database) catch e { fail error.other("the database didn't wake: {e}") }
   if not 200 <= status < 300 {
@@ -33,6 +38,11 @@ pub fn Sleepers.wake_database(self) {
 
 // An app that answers with a redirect or a 404 is awake all the same.
 pub fn Sleepers.wake_app(self) {
+  claim ping.calls.size <= 1
+  claim if succeeds {
+    any ping(target) returned status { identical(target, @app) and status < 500 }
+  }
+
   status = ping(@app) catch e { fail error.other("the app didn't wake: {e}") }
   if status >= 500 { fail error.other("the app didn't wake: status {status}") }
 }
@@ -43,6 +53,8 @@ fn ping(client: web.Client) -> u16 {
   claim before web.Client.send(_, _, call) {
     call.headers.any(header => header.0 == "user-agent" and header.1 == history.own_agent)
   }
+
+  claim web.Client.send.calls.size <= 1
 
   // A cache in front of the app could otherwise answer in its place.
   headers: [(Str, Str)] = [("user-agent", history.own_agent), ("cache-control", "no-cache")]

@@ -12,6 +12,7 @@ import ./minutes { Minute, Span }
 import ./page
 import ./plan { Plan }
 import ./sleepers { Sleepers }
+import ./store { Store }
 
 // A usage report, and what both clocks read when the worker got it.
 data Received { usage: Usage, date: Moment, tick: MonotonicTime }
@@ -22,8 +23,16 @@ fn Received.new(usage: Usage) -> Received {
 
 // Dates the report earlier by as much as the clock has since been set back, so that none of the
 // time since then goes uncounted. The monotonic clock alone would miss a laptop's time asleep.
-fn Received.corrected(self) -> Usage {
-  set_back = (Clock.monotonic() - @tick) - (Clock.now() - @date)
+fn Received.corrected(self, date: Moment, tick: MonotonicTime) -> Usage {
+  claim result.month == @usage.month
+    and result.allowance == @usage.allowance
+    and result.used == @usage.used
+
+  // The report is moved back by the seconds that the clock has lost, rounded up to a minute.
+  spec lost = max(((tick - @tick) - (date - @date)).seconds(), 0)
+  claim lost <= (@usage.as_of - result.as_of) * 60 < lost + 60
+
+  set_back = (tick - @tick) - (date - @date)
   Usage { ..@usage, as_of: @usage.as_of - max(set_back.seconds(), 0).ceil_div(60) }
 }
 
@@ -80,11 +89,17 @@ fn report(problem: LogLine) {
 // It saves even if the host is silent, so that the other commands and the next run learn of a clock
 // that has been set back.
 fn poll_usage(config: Config, host: Hosting) {
+  claim before Board.set_usage(received) {
+    last Hosting.usage returned fresh and received.usage == fresh
+  }
+
+  claim after Hosting.usage(_) returned _ { Board.set_usage called }
+
   Board.set_usage(Received(host.usage())) catch e {
     report("can't use the host's usage report: {e}")
   }
 
-  usage = Board.usage()?.corrected() else return
+  usage = Board.usage()?.corrected(Clock.now(), Clock.monotonic()) else return
   config.store.save_usage(usage) catch e { report("can't save the usage: {e}") }
 }
 
@@ -112,7 +127,7 @@ fn catch_up(config: Config, host: Hosting) {
 }
 
 fn replan(config: Config) {
-  usage = Board.usage()?.corrected() else return
+  usage = Board.usage()?.corrected(Clock.now(), Clock.monotonic()) else return
   facts = calendar.gather(config, usage, Board.history()) catch e {
     return report("can't plan: {e}")
   }
@@ -125,6 +140,11 @@ fn replan(config: Config) {
 
 // The first turn comes at once, since the worker may have been restarted during a demonstration.
 fn keep_awake(config: Config, targets: Sleepers) {
+  // A turn is never told of a request that wasn't answered.
+  claim before wake_if_due(_, _, answered) {
+    answered is none or any wake_if_due(_, _, _) returned minute { minute == answered }
+  }
+
   var last_answered: Minute? = none
   loop {
     sent = wake_if_due(config, targets, last_answered) catch e {
@@ -152,6 +172,36 @@ pub fn wake_if_due(config: Config, targets: Sleepers, last_answered: Minute?) ->
 
   claim Sleepers.wake_app.calls.size <= 1
 
+  // Each decision is given the latest look, and there's a new one once the database has answered.
+  claim before keeper.decide(situation) {
+    last look returned some(seen)
+      and identical(situation, seen)
+      and after Sleepers.wake_database(_) returned _ { look called }
+  }
+
+  claim before look(settings, answered) {
+    identical(settings, config) and answered == last_answered
+  }
+
+  // The app is woken unless there's no report or no need, or one of these stops it.
+  claim if fails {
+    last keeper.decide returned :cannot_pay
+      or Store.schedule failed _
+      or Sleepers.wake_database failed _
+      or Sleepers.wake_app failed _
+  }
+
+  claim if succeeds and result is none {
+    last look returned none or last keeper.decide returned :not_needed
+  }
+
+  // The next request is only put off by one that the app answered, and it's dated by its decision.
+  claim if succeeds and result is some(minute) {
+    Sleepers.wake_app returned _
+      and last keeper.decide(situation) returned _
+      and minute == situation.now
+  }
+
   _ = try reason_to_send(try look(config, last_answered))
   targets.wake_database()
 
@@ -166,11 +216,39 @@ pub fn wake_if_due(config: Config, targets: Sleepers, last_answered: Minute?) ->
 // Returns none until the host has reported the usage. The schedule is read afresh, so a reservation
 // is respected even before the plan has caught up with it.
 fn look(config: Config, last_answered: Minute?) -> Situation? {
+  claim if succeeds and result is none { last Board.usage returned none }
+
+  // The time is the clock's, and the usage is the latest report, corrected for that same time.
+  claim if succeeds and result is some(seen) {
+    last Clock.now returned date
+      and seen.now == date.seconds().floor_div(60)
+      and last Clock.monotonic returned tick
+      and last Board.usage returned some(received)
+      and seen.usage == received.corrected(date, tick)
+  }
+
+  claim if succeeds and result is some(seen) {
+    last Store.schedule(source) returned schedule
+      and identical(source, config.store)
+      and seen.scheduled == schedule.demos
+  }
+
+  claim if succeeds and result is some(seen) {
+    last Board.plan returned current
+      and identical(seen.plan, current)
+      and last Board.history returned past
+      and seen.last_visitor == past.visitors.last
+      and seen.last_answered == last_answered
+      and seen.sleep_after == config.sleep_after
+  }
+
   scheduled = config.store.schedule().demos
+  date = Clock.now()
+  tick = Clock.monotonic()
   Situation {
-    now: minutes.of(Clock.now()),
+    now: minutes.of(date),
     sleep_after: config.sleep_after,
-    usage: try Board.usage()?.corrected(),
+    usage: try Board.usage()?.corrected(date, tick),
     plan: Board.plan(),
     scheduled,
     last_visitor: Board.history().visitors.last,
