@@ -8,6 +8,7 @@ import ./history { History }
 import ./minutes { Minute, Span }
 import ./pattern
 import ./plan { Plan }
+import ./store { Store }
 import ./terms
 
 // If several apply to a cell, it shows the last.
@@ -38,6 +39,15 @@ pub data Facts {
 
 // Reads the schedule, and plans the rest of the month.
 pub fn gather(config: Config, usage: Usage, past: History) -> Facts {
+  claim if succeeds {
+    last Store.schedule returned schedule
+      and result.schedule == schedule
+      and last Clock.now returned date
+      and result.now == date.seconds().floor_div(60)
+      and result.usage == usage
+      and result.sleep_after == config.sleep_after
+  }
+
   schedule = config.store.schedule()
   now = minutes.of(Clock.now())
   learned = pattern.learn(past, config.zone)

@@ -2,6 +2,7 @@
 // describes the commands and their settings.
 import cli
 import error
+import io
 import sockets
 import zone { Zone }
 import ./allowance { SleepAfter, Usage }
@@ -12,6 +13,7 @@ import ./hosting { Hosting }
 import ./sleepers { Sleepers }
 import ./demos { Demo, Schedule }
 import ./minutes { Minute, Span }
+import ./store { Store }
 import ./terms
 import ./worker
 
@@ -21,6 +23,9 @@ claim never uses Sleepers.wake_app except [worker.wake_if_due]
 
 claim never uses sleepers.ping except [Sleepers.wake_app, Sleepers.wake_database]
 claim never uses network except [Hosting.usage, Hosting.counts, sleepers.ping]
+
+// Only these two commands change the schedule.
+claim never uses Store.change_schedule except [reserve, cancel]
 
 // Keeps an app awake when visitors are likeliest, and saves enough hours for demonstrations.
 data Options { command: Command }
@@ -50,6 +55,31 @@ fn parse_start(text: Str, local: Zone) -> Moment {
 }
 
 fn reserve(config: Config, name: demos.Name, request: Reserve) {
+  // What was asked for is judged by the clock, the saved report and the setting.
+  claim before Schedule.reserve(_, demo, report, now, sleep_after) {
+    demo.name == name
+      and last parse_start returned asked
+      and demo.span.start == asked.seconds().floor_div(60)
+      and demo.span.end == demo.span.start + request.minutes
+      and last Store.usage returned usage
+      and report == usage
+      and any Clock.now returned date { now == date.seconds().floor_div(60) }
+      and sleep_after == config.sleep_after
+  }
+
+  // Nothing is confirmed until it has been accepted and saved.
+  claim before Console.print(_) { Schedule.reserve returned _ and io.update returned _ }
+
+  // Any caveat is printed, and it's about the schedule that was saved, judged by the same facts.
+  claim before caveat(schedule, span, report, now, sleep_after) {
+    any Schedule.reserve(left, demo, judged_by, judged_at, _) returned _ {
+      schedule == left and span == demo.span and report == judged_by and now == judged_at
+    } and sleep_after == config.sleep_after
+  }
+
+  claim if succeeds { caveat called }
+  claim after caveat(_, _, _, _, _) returned some(line) { Console.print(line) called }
+
   start = minutes.of(parse_start(request.at, config.zone))
   span = Span { start, end: start + request.minutes }
   error.check(minutes.is_dated(span), "that time is outside the years 0 to 9999")
@@ -92,6 +122,8 @@ fn caveat(
 }
 
 fn cancel(config: Config, name: Str) {
+  claim before Console.print(_) { Schedule.cancel(_, name) returned _ and io.update returned _ }
+
   now = minutes.of(Clock.now())
   _ = config.store.change_schedule(schedule => schedule.cancel(name, now))
   Console.print("Canceled {name}.")

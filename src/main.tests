@@ -140,6 +140,67 @@ test "two reservations at once can't both have the same minutes" {
   )
 }
 
+test "commands at once don't overbook the allowance, or undo each other" {
+  other = each("reserve b --at 2027-03-05T14:00 --minutes 30", "cancel old")
+  scene(() => {
+    write_file("data/usage.json", json.encode(samples.usage_with(120, on(1, 9))))
+    expect run_command("reserve old --at 2027-03-03T14:00 --minutes 30").exit_code == 0
+    check_concurrent("reserve a --at 2027-03-04T14:00 --minutes 30", other)
+  })
+}
+
+type Title = lab | pitch | viva
+type Tens = Int where 1 <= it <= 6
+type Step = book(Title, start: Tens, length: Tens) | drop(Title) | idle
+type Steps = List<Step> where it.size <= 16
+data Booking { name: Text, start: Int, end: Int }
+
+// The model is written from NOTES.md, for a report of 150 minutes left at 09:00.
+fn has_room(bookings: [Booking], wanted: Booking, now: Int) -> Bool {
+  var needed = 0
+  for minute in now..now + 200 {
+    needed += (bookings + [wanted]).count(booked => booked.start - 3 <= minute < booked.end + 18)
+  }
+
+  wanted.end > now
+    and bookings.all(booked => booked.name != wanted.name or booked.end <= now)
+    and bookings.all(booked => booked.end <= wanted.start or wanted.end <= booked.start)
+    and needed <= 150 - (now - on(1, 9))
+}
+
+test "the saved schedule agrees with a plain list" (steps: Steps) {
+  scene(() => {
+    write_file("data/usage.json", json.encode(samples.usage_with(150, on(1, 9))))
+    var model = List<Booking>()
+    for step in steps {
+      now = minutes.of(Clock.now())
+      match step {
+        :book(title, tens, length) => {
+          start = on(1, 9, tens * 10)
+          wanted = Booking { name: title.name, start, end: start + length * 10 }
+          run = run_command("reserve {title} --at {minutes.moment(start)} --minutes {length * 10}")
+          is_accepted = has_room(model, wanted, now)
+          expect run.exit_code == if is_accepted { 0 } else { 1 }
+          if is_accepted { model.push(wanted) }
+        }
+        :drop(title) => {
+          kept = model.filter(booked => booked.name != title.name or booked.end <= now)
+          expect run_command("cancel {title}").exit_code == if kept != model { 0 } else { 1 }
+          model = kept
+        }
+        :idle => wait(10m)
+      }
+
+      saved = json.decode<Schedule>(read_file("data/demos.json") else `{}`).demos
+      expect saved.map(demo => Booking {
+        name: demo.name,
+        start: demo.span.start,
+        end: demo.span.end,
+      }) == model.sorted_by(booked => booked.start)
+    }
+  })
+}
+
 test "a crash never loses or tears a reservation" {
   scene(() => {
     expect run_command("reserve a --at 2027-03-04T14:00 --minutes 30").exit_code == 0

@@ -14,13 +14,27 @@ pub fn Store.open(folder: Path) -> Store {
   Store { folder }
 }
 
-pub fn Store.schedule(self) -> Schedule { load<Schedule>("{@folder}/demos.json") else Schedule {} }
+fn Store.schedule_path(self) -> Path { "{@folder}/demos.json" }
+
+pub fn Store.schedule(self) -> Schedule {
+  // Only a missing file means that nothing is reserved.
+  claim if succeeds {
+    (last io.read returned bytes and json.means_as_saved(json.unmarked(bytes), result))
+      or (io.read failed io.Error { reason: :missing, .. } and result.demos.is_empty())
+  }
+
+  claim before io.read(path, _) { path == @schedule_path() }
+
+  load<Schedule>(@schedule_path()) else Schedule {}
+}
 
 // Returns what was saved. Commands that change the schedule at the same time take turns.
 pub fn Store.change_schedule<E>(self, change: readonly fn(edit Schedule) fails E) -> Schedule {
-  path: Path = "{@folder}/demos.json"
+  path = @schedule_path()
   var schedule = Schedule {}
   io.update(path, saved => {
+    claim if succeeds { json.spells(result, schedule) }
+
     schedule = if saved is some(bytes) { decode<Schedule>(path, bytes) } else { Schedule {} }
     change(edit schedule)
     json.encode(schedule).into_bytes()
