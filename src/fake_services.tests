@@ -11,6 +11,7 @@ pub data Hit { at: Moment, user_agent: Text }
 pub shared type Services {
   pub allowance: Int = 6000,
   pub untouchable: Int = 0,  // minutes that the worker mustn't spend
+  pub lag: Size = 0,         // how many minutes behind the host's reports are
   pub database_delay: Duration = 2s,
   pub database_ready: List<MonotonicTime> = [],  // not dates, which a simulation may move
   pub hits: List<Hit> = [],  // the app's requests, which may include visits that are still to come
@@ -44,11 +45,11 @@ fn Services.usage(self, now: Minute) -> Text {
 fn Services.requests(self, request: PeerRequest) -> Text {
   from = time.parse(request.query.get("from") else "") else panic("from is a time")
   to = time.parse(request.query.get("to") else "") else panic("to is a time")
-  counts = @hits.filter(hit => from <= hit.at < min(to, request.at)).map(hit => """
+  counts = @hits.filter(hit => from <= hit.at < min(to, request.at - 1m * @lag)).map(hit => """
     \{"minute": "{stamp(minutes.of(hit.at))}", "user_agent": {json.quote(hit.user_agent)}, "requests": 1\}
     """)
   json.object()
-    .put("complete_until", stamp(minutes.of(request.at)))
+    .put("complete_until", stamp(minutes.of(request.at) - @lag))
     .raw_list("counts", counts)
     .finish()
 }
@@ -80,7 +81,7 @@ pub Services is Peers {
 
     expect request.header("authorization") == "Bearer placeholder-token"
     match request.route {
-      ["GET", "usage"] => FakeResponse { body: @usage(minutes.of(request.at)) }
+      ["GET", "usage"] => FakeResponse { body: @usage(minutes.of(request.at) - @lag) }
       ["GET", "requests"] => FakeResponse { body: @requests(request) }
       else => FakeResponse { status: 404 }
     }

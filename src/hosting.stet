@@ -26,6 +26,16 @@ data UsageReply is Json {
 fn minute_of(stamp: Timestamp) -> Minute { minutes.of(stamp.moment()) }
 
 pub fn Hosting.usage(self) -> Usage {
+  // The report is the host's own, and is dated by the host however long it took to come.
+  claim if succeeds {
+    last web.Client.get_json<UsageReply> returned reply
+      and result.allowance == reply.allowance_minutes
+      and result.used == reply.used_minutes
+      and result.as_of == reply.as_of.moment().seconds().floor_div(60)
+      and result.month.start == reply.period_start.moment().seconds().floor_div(60)
+      and result.month.end == reply.period_end.moment().seconds().floor_div(60)
+  }
+
   reply = @api.get_json<UsageReply>("/usage")
   start = minute_of(reply.period_start)
   end = minute_of(reply.period_end)

@@ -123,6 +123,14 @@ test "an overdue report that won't last until a demonstration gets a warning" {
   })
 }
 
+test "a report on a month that hasn't begun promises nothing" {
+  scene(() => {
+    write_file("data/usage.json", json.encode(samples.usage_with(600, on(1, 9))))
+    move_clock(-10h)
+    expect run_command("reserve a --at 2027-02-28T23:10 --minutes 30").stdout.ends_with(unchecked)
+  })
+}
+
 test "a damaged schedule is reported and left alone" {
   scene(() => {
     write_file("data/demos.json", "oops")
@@ -237,6 +245,21 @@ test "each visit is counted once, from before the first run and across outages a
     expect arrivals() == 3 and second.stderr() == ""
     expect (read_file("data/usage.json") else "").contains(`"used":32`)
     stop(second)
+  })
+}
+
+test "a host that reports late loses no visit, and gives no extra minutes" {
+  scene(() => {
+    Peers.lag = 5
+    Peers.allowance = 55
+    Peers.add_visit(on(1, 8, 58))
+    process = start_command("run")
+    wait(30s)
+    expect arrivals() == 0
+    expect_refusal("reserve viva --at 2027-03-01T14:00 --minutes 30", "1 min short")
+    pass(4)
+    expect arrivals() == 1
+    stop(process)
   })
 }
 
@@ -377,6 +400,37 @@ test "a visitor who comes while the database is waking makes the request unneces
     process = start_command("run")
     pass(3)
     expect Peers.database_ready.size == 1 and Peers.pings() == []
+    stop(process)
+  })
+}
+
+test "the second decision sees what changed while the database was waking" {
+  change = each("nothing", "schedule", "usage", "time")
+  scene(() => {
+    reserve_today("09:00", if change == "time" { 1 } else { 30 })
+    Peers.database_delay = 55s
+    wait(15s)  // So the next poll comes before the database answers.
+    process = start_command("run")
+    wait(20s)
+    if change == "schedule" { expect run_command("cancel viva").exit_code == 0 }
+    if change == "usage" { Peers.allowance = 17 }
+    pass(2)
+    expect Peers.database_ready.size == 1
+    expect Peers.pings().size == if change == "nothing" { 1 } else { 0 }
+    stop(process)
+  })
+}
+
+test "SLEEP_AFTER_MINUTES sets what a demonstration holds, and how often the app is woken" {
+  scene(() => {
+    Peers.allowance = 66
+    process = start_command("SLEEP_AFTER_MINUTES=30 run")
+    wait(5s)
+    command = "SLEEP_AFTER_MINUTES=30 reserve viva --at 2027-03-01T09:03"
+    expect_refusal("{command} --minutes 31", "1 min short")
+    expect run_command("{command} --minutes 30").exit_code == 0
+    pass(35)
+    expect Peers.pings() == [on(1, 9), on(1, 9, 27)]
     stop(process)
   })
 }
