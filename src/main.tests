@@ -463,7 +463,24 @@ test "setting the clock back gives no extra minutes" {
     pass(4)
     move_clock(-10m)
     pass(20)
-    expect Peers.pings() == [on(1, 9)]
+
+    // The second is really at 09:12. A third is due at 09:14 by the clock, when 21 minutes seem to
+    // be left, but only 11 are.
+    expect Peers.pings() == [on(1, 9), on(1, 9, 2)]
+    expect process.stderr().contains("enough unreserved minutes")
+    expect (read_file("data/calendar.html") else "").contains("for the 24 min since")
+    stop(process)
+  })
+}
+
+test "setting the clock back doesn't let the app fall asleep during a demonstration" {
+  scene(() => {
+    reserve_today("08:00", 120)
+    process = start_command("run")
+    pass(5)
+    move_clock(-30m)
+    pass(8)
+    expect Peers.pings() == [on(1, 9), on(1, 8, 42)]  // These are really 12 minutes apart.
     stop(process)
   })
 }

@@ -14,26 +14,32 @@ import ./plan { Plan }
 import ./sleepers { Sleepers }
 import ./store { Store }
 
-// A usage report, and what both clocks read when the worker got it.
-data Received { usage: Usage, date: Moment, tick: MonotonicTime }
+// What both clocks read at one time. The monotonic clock alone would miss a laptop's time asleep.
+data Clocks { date: Moment, tick: MonotonicTime }
 
-fn Received.new(usage: Usage) -> Received {
-  Received { usage, date: Clock.now(), tick: Clock.monotonic() }
+fn Clocks.read() -> Clocks { Clocks { date: Clock.now(), tick: Clock.monotonic() } }
+
+// How far the clock has been set back since then, in whole seconds rounded up to minutes.
+fn Clocks.set_back_since(self, then: Clocks) -> Size {
+  spec lost = max(((@tick - then.tick) - (@date - then.date)).seconds(), 0)
+  claim lost <= result * 60 < lost + 60
+
+  set_back = (@tick - then.tick) - (@date - then.date)
+  max(set_back.seconds(), 0).ceil_div(60)
 }
 
+// A usage report, and when the worker got it.
+data Received { usage: Usage, at: Clocks }
+
+fn Received.new(usage: Usage) -> Received { Received { usage, at: Clocks.read() } }
+
 // Dates the report earlier by as much as the clock has since been set back, so that none of the
-// time since then goes uncounted. The monotonic clock alone would miss a laptop's time asleep.
-fn Received.corrected(self, date: Moment, tick: MonotonicTime) -> Usage {
-  claim result.month == @usage.month
-    and result.allowance == @usage.allowance
-    and result.used == @usage.used
+// time since then goes uncounted.
+fn Received.corrected(self, now: Clocks) -> Usage {
+  claim result == Usage { ..@usage, as_of: result.as_of }
+  claim result.as_of == @usage.as_of - now.set_back_since(@at)
 
-  // The report is moved back by the seconds that the clock has lost, rounded up to a minute.
-  spec lost = max(((tick - @tick) - (date - @date)).seconds(), 0)
-  claim lost <= (@usage.as_of - result.as_of) * 60 < lost + 60
-
-  set_back = (tick - @tick) - (date - @date)
-  Usage { ..@usage, as_of: @usage.as_of - max(set_back.seconds(), 0).ceil_div(60) }
+  Usage { ..@usage, as_of: @usage.as_of - now.set_back_since(@at) }
 }
 
 // What the tasks share. Each field is written by just one of them.
@@ -99,7 +105,7 @@ fn poll_usage(config: Config, host: Hosting) {
     report("can't use the host's usage report: {e}")
   }
 
-  usage = Board.usage()?.corrected(Clock.now(), Clock.monotonic()) else return
+  usage = Board.usage()?.corrected(Clocks.read()) else return
   config.store.save_usage(usage) catch e { report("can't save the usage: {e}") }
 }
 
@@ -127,7 +133,7 @@ fn catch_up(config: Config, host: Hosting) {
 }
 
 fn replan(config: Config) {
-  usage = Board.usage()?.corrected(Clock.now(), Clock.monotonic()) else return
+  usage = Board.usage()?.corrected(Clocks.read()) else return
   facts = calendar.gather(config, usage, Board.history()) catch e {
     return report("can't plan: {e}")
   }
@@ -140,19 +146,28 @@ fn replan(config: Config) {
 
 // The first turn comes at once, since the worker may have been restarted during a demonstration.
 fn keep_awake(config: Config, targets: Sleepers) {
-  // A turn is never told of a request that wasn't answered.
-  claim before wake_if_due(_, _, answered) {
-    answered is none or any wake_if_due(_, _, _) returned minute { minute == answered }
+  // A turn is never told of a later request than one that was answered.
+  claim before wake_if_due(_, _, told) {
+    if told is some(minute) {
+      any wake_if_due(_, _, _) returned some(sent) { minute <= sent }
+    }
   }
 
-  var last_answered: Minute? = none
+  var answered: (Minute, Clocks)? = none
   loop {
+    invariant if answered is some(pair) {
+      any wake_if_due(_, _, _) returned some(sent) { pair.0 == sent }
+    }
+
+    // Setting the clock back doesn't keep the app awake any longer.
+    clocks = Clocks.read()
+    last_answered = answered.map(((minute, then)) => Minute(minute - clocks.set_back_since(then)))
     sent = wake_if_due(config, targets, last_answered) catch e {
       report("can't keep the app awake: {e}")
       none
     }
 
-    last_answered = sent else last_answered
+    if sent is some(minute) { answered = (minute, clocks) }
     if not wait_for_second(15) { return }
   }
 }
@@ -224,7 +239,7 @@ fn look(config: Config, last_answered: Minute?) -> Situation? {
       and seen.now == date.seconds().floor_div(60)
       and last Clock.monotonic returned tick
       and last Board.usage returned some(received)
-      and seen.usage == received.corrected(date, tick)
+      and seen.usage == received.corrected(Clocks { date, tick })
   }
 
   claim if succeeds and result is some(seen) {
@@ -243,12 +258,11 @@ fn look(config: Config, last_answered: Minute?) -> Situation? {
   }
 
   scheduled = config.store.schedule().demos
-  date = Clock.now()
-  tick = Clock.monotonic()
+  clocks = Clocks.read()
   Situation {
-    now: minutes.of(date),
+    now: minutes.of(clocks.date),
     sleep_after: config.sleep_after,
-    usage: try Board.usage()?.corrected(date, tick),
+    usage: try Board.usage()?.corrected(clocks),
     plan: Board.plan(),
     scheduled,
     last_visitor: Board.history().visitors.last,
