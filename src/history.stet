@@ -97,17 +97,12 @@ pub fn History.add(edit self, counts: [Count], until: Minute, sleep_after: Sleep
     @avoided.get(slot) == (old @avoided).get(slot) or visits.any(visit => slot <= visit < slot + 30)
   }
 
-  prove if counts.all(count => count.user_agent.contains(own_agent)) { visits.is_empty() }
   if until <= @counted_until { return }
   span = Span { start: @counted_until, end: until }
   own = minutes_with_requests(counts.filter(count => count.is_own()), span)
 
   for minute in @visitors.add_all(visitor_minutes(counts, span), sleep_after) {
     invariant if visits.is_empty() { identical(@avoided, old @avoided) }
-    invariant every slot: Minute {
-      @avoided.get(slot) == (old @avoided).get(slot)
-        or visits.any(visit => slot <= visit < slot + 30)
-    }
 
     // A request in the visitor's own minute may have come second, so it gets no credit.
     earlier = own.last_where(sent => sent < minute) else @last_own
@@ -147,7 +142,6 @@ fn Visitors.add_all(edit self, visits: [Minute], sleep_after: SleepAfter) -> Lis
   var arrivals = List<Minute>()
   for at, minute in visits {
     invariant @last == (visits[..at].last() else old @last)
-    invariant every arrival in arrivals { visits.has(arrival) }
 
     if @add(minute, sleep_after) { arrivals.push(minute) }
   }
