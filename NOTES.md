@@ -3,6 +3,7 @@
 ## Open questions
 - **Which host?** The spec names none, so the worker polls a small API of two routes, which README.md describes. A real host needs an adapter that serves them.
 - **Visitors can spend a demonstration's minutes.** The worker can't turn them away. It leaves room for the visitors that it expects, and the calendar warns when the reservations no longer fit.
+- **Should an old usage report stop a reservation?** It does, even for one that's days away, since the worker can't know that the minutes are still there. Running the worker gets a new report.
 - **Which demonstration suffers if they no longer all fit?** "Never planned for anything else" is taken to include other demonstrations, so the earlier one is cut short and the later one stays whole.
 - **Should the app be kept awake when its database won't wake?** It isn't, even for a demonstration. The worker tries again each minute.
 
@@ -12,15 +13,19 @@
 3. The worker's own requests never count as visitors.
 4. My app is only woken once its database has answered.
 5. No keep-awake request is sent while real visitors are keeping my app awake.
+6. `reserve` and the calendar never promise me minutes that the worker would refuse to spend.
+7. While my demonstrations fit in what's left, each gets every request that it needs.
+8. Reserving or canceling one demonstration leaves my others as they were, and no two overlap.
 
 ## Other rules
 - A request is costed at `SLEEP_AFTER_MINUTES` plus 3 minutes. The database's own hours aren't counted.
-- Nothing is sent without a usage report for the current month, or while the schedule can't be read. While the host is silent, what's left is taken to shrink by a minute each minute.
-- A usage report is refused if it's over a minute ahead of this machine's clock, or its period is longer than 32 days. A clock that's set back gives no extra minutes, but the worker can only notice that while it's running.
+- Nothing is sent without a usage report for the current month, or while the schedule can't be read. While the host is silent, what's left is taken to shrink by a minute each minute, by `reserve` and the calendar too.
+- Once a report is over an hour old, `reserve` and the calendar warn if the demonstrations would need a newer one by the time that one of them starts.
+- A usage report is refused if it's over a minute ahead of this machine's clock, or its period is longer than 32 days. A clock that's set back gives no extra minutes and delays no request. The worker can only notice that while it's running, and saves it for the other commands at its next poll.
 - The app is woken 3 minutes before a period, and again when it's 3 minutes from sleep. Visits are known a minute or so late, so a request can closely follow a visitor.
 - Any status under 500 means that the app is awake. Redirects aren't followed.
-- A demonstration holds its own minutes, 3 before, and the cost of one request after.
-- Demonstrations can't overlap, and a name is taken until its demonstration is over. One that doesn't fit in what's left of this month is refused. One in a month with no report yet is accepted.
+- A demonstration holds its own minutes, 3 before, and the cost of one request after. A month pays in full for a request in its last minute, so that cost is held even where it runs past the month's end.
+- A name is taken until its demonstration is over. One that doesn't fit in what's left of this month is refused. One in a month with no report yet is accepted with a caveat, unless the app has to be woken for it this month and that doesn't fit.
 - A local time that a clock change skips or repeats needs an offset.
 - The plan is made of half hours, ranked by slow starts avoided for each extra minute. Until there has been a visitor, nothing is planned but demonstrations.
 - The plan leaves room for 125% of the running time expected from visitors, and for three more visits while a demonstration is ahead. It stops in time for the app to be asleep when the month ends.
