@@ -12,6 +12,7 @@ pub shared type Services {
   pub allowance: Int = 6000,
   pub untouchable: Int = 0,  // minutes that the worker mustn't spend
   pub lag: Size = 0,         // how many minutes behind the host's reports are
+  pub ahead: Size = 0,       // how many minutes the true time is ahead of the worker's clock
   pub database_delay: Duration = 2s,
   pub database_ready: List<MonotonicTime> = [],  // not dates, which a simulation may move
   pub hits: List<Hit> = [],  // the app's requests, which may include visits that are still to come
@@ -33,6 +34,8 @@ pub fn Services.used(self, end: Minute) -> Int {
   running.size
 }
 
+fn Services.time_of(self, request: PeerRequest) -> Moment { request.at + 1m * @ahead }
+
 fn stamp(minute: Minute) -> Text { time.format(minutes.moment(minute)) }
 
 fn Services.usage(self, now: Minute) -> Text {
@@ -45,11 +48,13 @@ fn Services.usage(self, now: Minute) -> Text {
 fn Services.requests(self, request: PeerRequest) -> Text {
   from = time.parse(request.query.get("from") else "") else panic("from is a time")
   to = time.parse(request.query.get("to") else "") else panic("to is a time")
-  counts = @hits.filter(hit => from <= hit.at < min(to, request.at - 1m * @lag)).map(hit => """
-    \{"minute": "{stamp(minutes.of(hit.at))}", "user_agent": {json.quote(hit.user_agent)}, "requests": 1\}
-    """)
+  counts = @hits
+    .filter(hit => from <= hit.at < min(to, @time_of(request) - 1m * @lag))
+    .map(hit => """
+      \{"minute": "{stamp(minutes.of(hit.at))}", "user_agent": {json.quote(hit.user_agent)}, "requests": 1\}
+      """)
   json.object()
-    .put("complete_until", stamp(minutes.of(request.at) - @lag))
+    .put("complete_until", stamp(minutes.of(@time_of(request)) - @lag))
     .raw_list("counts", counts)
     .finish()
 }
@@ -69,8 +74,8 @@ fn Services.wake_app(edit self, request: PeerRequest) -> FakeResponse {
   expect request.header("authorization") is none
   now = Clock.monotonic()
   expect @database_ready.any(ready => ready <= now <= ready + 1m)
-  @hits.push(Hit { at: request.at, user_agent: request.header("user-agent") else "" })
-  expect @used(minutes.of(request.at) + 16) + @untouchable <= @allowance
+  @hits.push(Hit { at: @time_of(request), user_agent: request.header("user-agent") else "" })
+  expect @used(minutes.of(@time_of(request)) + 16) + @untouchable <= @allowance
   FakeResponse {}
 }
 
@@ -81,7 +86,7 @@ pub Services is Peers {
 
     expect request.header("authorization") == "Bearer placeholder-token"
     match request.route {
-      ["GET", "usage"] => FakeResponse { body: @usage(minutes.of(request.at) - @lag) }
+      ["GET", "usage"] => FakeResponse { body: @usage(minutes.of(@time_of(request)) - @lag) }
       ["GET", "requests"] => FakeResponse { body: @requests(request) }
       else => FakeResponse { status: 404 }
     }

@@ -505,6 +505,44 @@ test "a restart and the other commands know that the worker saw the clock set ba
   })
 }
 
+// Visitors keep the app running for these minutes, while the worker's clock stands still.
+fn lose_time(count: Size) {
+  now = minutes.of(Clock.now()) + Peers.ahead
+  for minute in now..now + count by 10 { Peers.add_visit(minute) }
+  Peers.ahead += count
+}
+
+test "a machine that starts again with the time when it stopped gets no extra minutes" {
+  scene(() => {
+    Peers.allowance = 100
+    first = start_command("run")
+    pass(1)
+    reserve_today("09:01", 30)
+    stop(first)
+
+    lose_time(360)
+    second = start_command("run")
+    pass(2)
+    expect Peers.pings() == [] and second.stderr().contains("enough unreserved minutes")
+    expect run_command("calendar").stdout.contains("Warning: the demonstrations need")
+    stop(second)
+  })
+}
+
+test "a saved report that's ahead of the clock pays for nothing" {
+  scene(() => {
+    Peers.allowance = 20
+    write_file("data/usage.json", json.encode(samples.usage_with(20, on(1, 11))))
+    write_file("data/demos.json", json.encode(Schedule { demos: [samples.demo_at(on(1, 9), 60)] }))
+    set_peer("host", :down)
+    process = start_command("run")
+    pass(30)
+    expect Peers.pings() == [] and process.stderr().contains("ahead of this machine's clock")
+    expect run_command("reserve b --at 2027-03-02T09:00 --minutes 5").stdout.ends_with(unchecked)
+    stop(process)
+  })
+}
+
 test "a reservation takes its minutes away from the plan" {
   scene(() => {
     add_morning_habit()
