@@ -529,6 +529,46 @@ test "a machine that starts again with the time when it stopped gets no extra mi
   })
 }
 
+type Lost = Int where 2 <= it <= 300
+type Mishap = stand_still(Lost) | set_back(Lost) | restart
+type Mishaps = List<Mishap> where 1 <= it.size <= 4
+type Small = Int where 10 <= it <= 120
+
+// The app checks each request against what has truly been used.
+test "however the clock falls behind, no request overspends while the host answers" (
+  mishaps: Mishaps,
+  allowance: Small,
+) {
+  scene(() => {
+    Peers.allowance = allowance
+    write_file("data/demos.json", json.encode(Schedule {
+      demos: [samples.demo_at(on(0, 0), 3000)],
+    }))
+
+    var process = start_command("run")
+    pass(1)
+    expect Peers.pings().size == if allowance >= 18 { 1 } else { 0 }
+
+    for mishap in mishaps {
+      match mishap {
+        :stand_still(count) => lose_time(count)
+        :set_back(count) => {
+          move_clock(-1m * count)
+          Peers.ahead += count
+        }
+        :restart => {
+          stop(process)
+          process = start_command("run")
+        }
+      }
+
+      pass(13)  // By then another request is due.
+    }
+
+    stop(process)
+  })
+}
+
 test "a saved report that's ahead of the clock pays for nothing" {
   scene(() => {
     Peers.allowance = 20

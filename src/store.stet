@@ -50,7 +50,14 @@ pub fn Store.lock_for_worker(self) -> io.Lock {
   }
 }
 
-pub fn Store.usage(self) -> Usage? { load<Usage>("{@folder}/usage.json") }
+pub fn Store.usage(self) -> Usage? {
+  // No command is given a report from the future, which would seem new for too long.
+  claim if succeeds and result is some(usage) {
+    last Clock.now returned date and usage.as_of <= date.seconds().floor_div(60) + 1
+  }
+
+  load<Usage>("{@folder}/usage.json")
+}
 
 pub fn Store.save_usage(self, usage: Usage) { io.save("{@folder}/usage.json", json.encode(usage)) }
 
