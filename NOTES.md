@@ -21,7 +21,8 @@
 - A request is costed at `SLEEP_AFTER_MINUTES` plus 3 minutes. The database's own hours aren't counted.
 - Nothing is sent without a usage report for the current month, or while the schedule can't be read. While the host is silent, what's left is taken to shrink by a minute each minute, by `reserve` and the calendar too.
 - Once a report is over an hour old, `reserve` and the calendar warn if the demonstrations would need a newer one by the time that one of them starts.
-- A usage report is refused if it's over a minute ahead of this machine's clock, or its period is longer than 32 days. A clock that's set back gives no extra minutes, and doesn't make the worker's last request seem newer. The worker can only notice that while it's running, and saves it for the other commands at its next poll.
+- A usage report is refused if it's over a minute ahead of this machine's clock, or its period is longer than 32 days. That goes for a saved report too.
+- A clock that falls behind gives no extra minutes, and one that's set back doesn't make the worker's last request seem newer. The worker notices if it's running then, or if the host's next report is ahead of the clock, and saves that for the other commands.
 - The app is woken 3 minutes before a period, and again when it's 3 minutes from sleep. Visits are known a minute or so late, so a request can closely follow a visitor. They're dated by the host, so a clock that's behind the host's delays the request after one.
 - Any status under 500 means that the app is awake. Redirects aren't followed.
 - A demonstration holds its own minutes, 3 before, and the cost of one request after. A month pays in full for a request in its last minute, so that cost is held even where it runs past the month's end.

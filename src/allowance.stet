@@ -28,6 +28,9 @@ pub fn request_minutes(sleep_after: SleepAfter) -> Size { sleep_after + slack }
 // The minutes that have passed since the report.
 pub fn Usage.age(self, now: Minute) -> Size { max(now - @as_of, 0) }
 
+// A report that's dated after `now` shows that the clock is behind, so its age can't be told.
+pub fn Usage.is_ahead_of(self, now: Minute) -> Bool { @as_of > now + 1 }
+
 // The fewest minutes that can be left at `now`, which is negative if they may be overspent. The app
 // is taken to have run ever since the report, so this needs no record of the requests since then,
 // and is still safe after a restart or while the host isn't answering.

@@ -42,9 +42,6 @@ pub fn Hosting.usage(self) -> Usage {
   as_of = minute_of(reply.as_of)
   if not 0 < end - start <= allowance.longest_month { fail error.other("its period isn't a month") }
 
-  // If this machine's clock were behind, the time since a report would be undercounted.
-  if as_of > minutes.of(Clock.now()) + 1 { fail error.other("it's ahead of this machine's clock") }
-
   Usage {
     month: Span { start, end },
     as_of,

@@ -284,6 +284,24 @@ test "a usage report that makes no sense isn't used" {
   })
 }
 
+test "a report from the far future only stops the worker until the next one" {
+  body = """
+    \{"period_start": "2027-03-01T00:00:00Z", "period_end": "2027-04-01T00:00:00Z",
+     "as_of": "9999-12-31T00:00:00Z", "allowance_minutes": 6000, "used_minutes": 0\}
+    """
+  scene(() => {
+    reserve_today("09:05", 30)
+    process = start_command("run")
+    pass(1)
+    set_peer_behavior("host", Behavior { path: "/usage", body })
+    pass(3)
+    set_peer_behavior("host", Behavior {})
+    pass(1)
+    expect Peers.pings() == [on(1, 9, 4)]
+    stop(process)
+  })
+}
+
 test "only one worker runs at a time" {
   scene(() => {
     process = start_command("run")

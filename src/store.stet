@@ -6,6 +6,7 @@ import markup
 import ./allowance { Usage }
 import ./demos { Schedule }
 import ./history { History }
+import ./minutes
 
 pub type Store { folder: Path }
 
@@ -56,7 +57,13 @@ pub fn Store.usage(self) -> Usage? {
     last Clock.now returned date and usage.as_of <= date.seconds().floor_div(60) + 1
   }
 
-  load<Usage>("{@folder}/usage.json")
+  usage = try load<Usage>("{@folder}/usage.json")
+  if usage.is_ahead_of(minutes.of(Clock.now())) {
+    Log.line("can't use the saved usage report: it's ahead of this machine's clock")
+    return none
+  }
+
+  usage
 }
 
 pub fn Store.save_usage(self, usage: Usage) { io.save("{@folder}/usage.json", json.encode(usage)) }

@@ -28,18 +28,31 @@ fn Clocks.set_back_since(self, then: Clocks) -> Size {
   max(set_back.seconds(), 0).ceil_div(60)
 }
 
-// A usage report, and when the worker got it.
-data Received { usage: Usage, at: Clocks }
+// A usage report, and when the worker got it. `missed` is the time since the report that neither
+// clock saw pass, as when a machine starts again with the time when it stopped.
+data Received { usage: Usage, at: Clocks, missed: Size = 0 }
 
 fn Received.new(usage: Usage) -> Received { Received { usage, at: Clocks.read() } }
 
-// Dates the report earlier by as much as the clock has since been set back, so that none of the
+// Dates the report earlier by as much as the clock has since fallen behind, so that none of the
 // time since then goes uncounted.
 fn Received.corrected(self, now: Clocks) -> Usage {
   claim result == Usage { ..@usage, as_of: result.as_of }
-  claim result.as_of == @usage.as_of - now.set_back_since(@at)
+  claim result.as_of == @usage.as_of - now.set_back_since(@at) - @missed
 
-  Usage { ..@usage, as_of: @usage.as_of - now.set_back_since(@at) }
+  Usage { ..@usage, as_of: @usage.as_of - now.set_back_since(@at) - @missed }
+}
+
+// The same report, once the host has said that the time is at least `host_time`.
+fn Received.aged_to(self, host_time: Minute, now: Clocks) -> Received {
+  claim result.usage == @usage and result.missed >= @missed
+
+  // Its date is corrected by as much as the clock is behind. No month can bill more than 32 days.
+  claim now.set_back_since(result.at) + result.missed
+    >= min(host_time - now.date.seconds().floor_div(60), 32 * 24 * 60)
+
+  behind = min(host_time - minutes.of(now.date), allowance.longest_month)
+  Received { ..self, missed: max(@missed, behind - now.set_back_since(@at)) }
 }
 
 // What the tasks share. Each field is written by just one of them.
@@ -93,20 +106,40 @@ fn report(problem: LogLine) {
 }
 
 // It saves even if the host is silent, so that the other commands and the next run learn of a clock
-// that has been set back.
+// that has fallen behind.
 fn poll_usage(config: Config, host: Hosting) {
-  claim before Board.set_usage(received) {
-    last Hosting.usage returned fresh and received.usage == fresh
-  }
+  claim before take_report(fresh) { last Hosting.usage returned usage and fresh == usage }
+  claim after Hosting.usage(_) returned _ { take_report called }
 
-  claim after Hosting.usage(_) returned _ { Board.set_usage called }
-
-  Board.set_usage(Received(host.usage())) catch e {
-    report("can't use the host's usage report: {e}")
-  }
-
+  take_report(host.usage()) catch e { report("can't use the host's usage report: {e}") }
   usage = Board.usage()?.corrected(Clocks.read()) else return
   config.store.save_usage(usage) catch e { report("can't save the usage: {e}") }
+}
+
+fn take_report(fresh: Usage) {
+  claim last Clock.now returned date
+    and succeeds == (fresh.as_of <= date.seconds().floor_div(60) + 1)
+
+  claim if succeeds {
+    last Board.set_usage(received) returned _ and received.usage == fresh
+  }
+
+  // A report that's refused only makes the one that the worker has older.
+  claim if fails {
+    Board.set_usage never called
+      or (last Board.usage returned some(held)
+        and last Board.set_usage(received) returned _
+        and received.usage == held.usage
+        and received.missed >= held.missed)
+  }
+
+  clocks = Clocks.read()
+  if fresh.is_ahead_of(minutes.of(clocks.date)) {
+    if Board.usage() is some(held) { Board.set_usage(held.aged_to(fresh.as_of, clocks)) }
+    fail error.other("it's ahead of this machine's clock")
+  }
+
+  Board.set_usage(Received { usage: fresh, at: clocks })
 }
 
 fn poll_visits(config: Config, host: Hosting) {
