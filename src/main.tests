@@ -614,6 +614,30 @@ test "a reservation takes its minutes away from the plan" {
   })
 }
 
+test "the worker's last request doesn't spend the minutes of a reservation that follows it" {
+  scene(() => {
+    add_morning_habit()
+    process = start_command("run")
+    wait(30s)
+    expect Peers.pings() == [on(1, 9)]
+
+    // Reserve all that's left.
+    Peers.allowance = 61
+    pass(1)
+    var length = 45
+    while run_command("reserve viva --at 2027-03-01T09:30 --minutes {length}").exit_code != 0 {
+      length -= 1
+    }
+
+    pass(70)
+    for minute in on(1, 9, 30)..on(1, 9, 30 + length) {
+      expect Peers.pings().any(sent => sent <= minute < sent + 15)
+    }
+
+    stop(process)
+  })
+}
+
 test "nothing is sent without a usage report for this month, or with a damaged schedule" {
   trouble = each("no report", "old report", "damaged")
   scene(() => {
