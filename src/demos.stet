@@ -101,6 +101,11 @@ pub fn Schedule.reserve(
         terms.held(old @demos + [demo], usage, now, sleep_after) <= terms.left(usage, now)
       })
 
+  // A request that was sent just before can't spend the minutes of this one or any other.
+  claim if succeeds and report is some(usage) and max(now, demo.span.start - 3) < usage.month.end {
+    terms.outlast_a_request(old @demos + [demo], usage, now, sleep_after)
+  }
+
   // No minute is given to two demonstrations.
   claim if succeeds {
     every other in old @demos {

@@ -24,6 +24,13 @@ pub spec fn all_fit(scheduled: [Demo], usage: Usage, now: Int, sleep_after: Int)
     and held(scheduled, usage, now, sleep_after) <= max(left(usage, now), 0)
 }
 
+// The demonstrations have their minutes for as long as a request sent now keeps the app running.
+pub spec fn outlast_a_request(scheduled: [Demo], usage: Usage, now: Int, sleep_after: Int) -> Bool {
+  every later in now..=now + sleep_after + 3 {
+    held(scheduled, usage, later, sleep_after) <= left(usage, later)
+  }
+}
+
 // What `reserve` and the calendar promise when they give no warning. The demonstrations fit now,
 // and if the report is over an hour old, they'll still fit without a newer one as each is woken.
 pub spec fn are_covered(scheduled: [Demo], usage: Usage, now: Int, sleep_after: Int) -> Bool {
