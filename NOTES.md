@@ -26,6 +26,7 @@
 - The app is woken 3 minutes before a period, and again when it's 3 minutes from sleep. Visits are known a minute or so late, so a request can closely follow a visitor. They're dated by the host, so a clock that's behind the host's delays the request after one.
 - Any status under 500 means that the app is awake. Redirects aren't followed.
 - A demonstration holds its own minutes, 3 before, and the cost of one request after. A month pays in full for a request in its last minute, so that cost is held even where it runs past the month's end.
+- `reserve` takes the app to have just had a request, so the cost of one can't be reserved, apart from minutes that a demonstration holds anyway.
 - A name is taken until its demonstration is over. One that doesn't fit in what's left of this month is refused. One in a month with no report yet is accepted with a caveat, unless the app has to be woken for it this month and that doesn't fit.
 - A local time that a clock change skips or repeats needs an offset.
 - The plan is made of half hours, ranked by slow starts avoided for each extra minute. Until there has been a visitor, nothing is planned but demonstrations.

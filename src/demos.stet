@@ -27,8 +27,9 @@ pub Refusal is Shown {
       :already_over => "that time has already passed"
       :name_taken => "there's already a demonstration with that name"
       :clashes(other) => "those minutes are already reserved for {other}"
-      :does_not_fit(missing, 0) => "this month's allowance is {missing} min short of that"
-      :does_not_fit(missing, age) => "this month's allowance is {missing} min short of that, if the app has run for the {age} min since the host's last report"
+      :does_not_fit(missing, 0) =>
+        "this month's allowance is {missing} min short of that, if the app is awake now"
+      :does_not_fit(missing, age) => "this month's allowance is {missing} min short of that, if the app has run for the {age} min since the host's last report and is awake now"
       :unknown_name => "there's no demonstration with that name"
     }
   }
@@ -56,6 +57,24 @@ fn Schedule.shortfall(self, usage: Usage, now: Minute, sleep_after: SleepAfter) 
 
   left = max(usage.left(now), 0)
   max(usage.reserved(holds(@demos, sleep_after), now, sleep_after) - left, 0)
+}
+
+// The app may have just had a request, whose running time isn't in any report yet.
+fn Schedule.shortfall_if_awake(self, usage: Usage, now: Minute, sleep_after: SleepAfter) -> Size {
+  claim (result == 0) == every later in now..=now + sleep_after + 3 {
+    terms.held(@demos, usage, later, sleep_after) <= max(terms.left(usage, later), 0)
+  }
+
+  var missing: Size = 0
+  for later in now..=now + allowance.request_minutes(sleep_after) {
+    invariant (missing == 0) == every earlier in now..later {
+      terms.held(@demos, usage, earlier, sleep_after) <= max(terms.left(usage, earlier), 0)
+    }
+
+    missing = max(missing, @shortfall(usage, later, sleep_after))
+  }
+
+  missing
 }
 
 // Once a report is more than this many minutes old, a newer one can't be counted on.
@@ -92,19 +111,14 @@ pub fn Schedule.reserve(
   sleep_after: SleepAfter,
 ) {
   // It's accepted exactly when it isn't over, its name and its minutes are free, and it fits beside
-  // the others in any current report that has to pay for it.
+  // the others in any current report that has to pay for it, even if a request was just sent.
   claim succeeds
     == (now < demo.span.end
       and not (old @demos).any(other => other.name == demo.name and now < other.span.end)
       and not (old @demos).any(other => terms.share_a_minute(other, demo))
       and if report is some(usage) and max(now, demo.span.start - 3) < usage.month.end {
-        terms.held(old @demos + [demo], usage, now, sleep_after) <= terms.left(usage, now)
+        terms.outlast_a_request(old @demos + [demo], usage, now, sleep_after)
       })
-
-  // A request that was sent just before can't spend the minutes of this one or any other.
-  claim if succeeds and report is some(usage) and max(now, demo.span.start - 3) < usage.month.end {
-    terms.outlast_a_request(old @demos + [demo], usage, now, sleep_after)
-  }
 
   // No minute is given to two demonstrations.
   claim if succeeds {
@@ -126,7 +140,7 @@ pub fn Schedule.reserve(
 
   proposed = Schedule { demos: @demos + [demo] }
   if report is some(usage) and max(now, demo.hold(sleep_after).start) < usage.month.end {
-    missing = proposed.shortfall(usage, now, sleep_after)
+    missing = proposed.shortfall_if_awake(usage, now, sleep_after)
     if missing > 0 { fail Refusal.does_not_fit(missing, usage.age(now)) }
   }
 

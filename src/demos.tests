@@ -8,7 +8,7 @@ test "reservations may touch, and are kept in order of time" {
   early = named("early", on(2, 9), 60)
   late = named("late", on(2, 10), 60)
   var schedule = Schedule { demos: [late] }
-  expect schedule.reserve(early, usage_with(162, on(1, 9)), on(1, 9), 15) succeeds
+  expect schedule.reserve(early, usage_with(180, on(1, 9)), on(1, 9), 15) succeeds
   expect schedule.demos == [early, late]
 }
 

@@ -85,7 +85,7 @@ test "a time that's past, unclear or out of range is refused" {
 
 test "reservations have to fit in what's left of this month, with the time to wake and to sleep" {
   scene(() => {
-    write_file("data/usage.json", json.encode(samples.usage_with(100, on(1, 9))))
+    write_file("data/usage.json", json.encode(samples.usage_with(118, on(1, 9))))
     expect run_command("reserve a --at 2027-03-04T14:00 --minutes 40")
       == CommandResult { stdout: "Reserved 40 minutes for a, from Thu 4 Mar 2027 14:00 UTC.\n" }
     expect_refusal("reserve b --at 2027-03-05T14:00 --minutes 19", "1 min short")
@@ -113,11 +113,11 @@ test "minutes that may have been used since an old report can't be reserved" {
 
 test "an overdue report that won't last until a demonstration gets a warning" {
   scene(() => {
-    write_file("data/usage.json", json.encode(samples.usage_with(600, on(1, 0))))
-    expect run_command("reserve soon --at 2027-03-01T09:12 --minutes 30").stdout.ends_with("UTC.\n")
+    write_file("data/usage.json", json.encode(samples.usage_with(610, on(1, 0))))
+    expect run_command("reserve soon --at 2027-03-01T09:22 --minutes 30").stdout.ends_with("UTC.\n")
     expect run_command("cancel soon").exit_code == 0
 
-    run = run_command("reserve later --at 2027-03-01T09:13 --minutes 30")
+    run = run_command("reserve later --at 2027-03-01T09:23 --minutes 30")
     expect run.exit_code == 0 and run.stdout.contains("needs a newer report")
     expect run_command("calendar").stdout.contains("Warning: the host's last report is 9 h old")
   })
@@ -151,7 +151,7 @@ test "two reservations at once can't both have the same minutes" {
 test "commands at once don't overbook the allowance, or undo each other" {
   other = each("reserve b --at 2027-03-05T14:00 --minutes 30", "cancel old")
   scene(() => {
-    write_file("data/usage.json", json.encode(samples.usage_with(120, on(1, 9))))
+    write_file("data/usage.json", json.encode(samples.usage_with(138, on(1, 9))))
     expect run_command("reserve old --at 2027-03-03T14:00 --minutes 30").exit_code == 0
     check_concurrent("reserve a --at 2027-03-04T14:00 --minutes 30", other)
   })
@@ -166,8 +166,13 @@ data Booking { name: Text, start: Int, end: Int }
 // The model is written from NOTES.md, for a report of 150 minutes left at 09:00.
 fn has_room(bookings: [Booking], wanted: Booking, now: Int) -> Bool {
   var needed = 0
-  for minute in now..now + 200 {
-    needed += (bookings + [wanted]).count(booked => booked.start - 3 <= minute < booked.end + 18)
+  for asleep in now..=now + 18 {
+    var total = asleep - now
+    for minute in asleep..now + 200 {
+      total += (bookings + [wanted]).count(booked => booked.start - 3 <= minute < booked.end + 18)
+    }
+
+    needed = max(needed, total)
   }
 
   wanted.end > now
@@ -251,7 +256,7 @@ test "each visit is counted once, from before the first run and across outages a
 test "a host that reports late loses no visit, and gives no extra minutes" {
   scene(() => {
     Peers.lag = 5
-    Peers.allowance = 55
+    Peers.allowance = 73
     Peers.add_visit(on(1, 8, 58))
     process = start_command("run")
     wait(30s)
@@ -358,7 +363,7 @@ test "a worker that starts during a demonstration wakes the app at once" {
 }
 
 test "a demonstration at the month's end is only accepted if its last request can be paid for" {
-  (start, length, needed) = each(
+  (start, length, held) = each(
     (on(31, 23, 55), 4, 25),
     (on(31, 23, 55), 60, 26),
     (on(32, 0), 30, 21),  // It's in April, but the app is woken for it in March.
@@ -367,14 +372,17 @@ test "a demonstration at the month's end is only accepted if its last request ca
   scene(() => {
     now = on(31, 23, 50)
     move_clock(1m * (now - on(1, 9)))
-    Peers.allowance = needed - 1
+
+    // The app may be awake until it's woken for the demonstration, which is a minute less each
+    // minute.
+    Peers.allowance = held + (start - 3 - now) - 1
     process = start_command("run")
     wait(30s)
     expect_refusal(command, "1 min short")
 
-    Peers.allowance = needed
     pass(1)
     expect run_command(command).exit_code == 0
+    Peers.allowance = held
     pass(7)
     expect Peers.pings() == [start - 3]
     stop(process)
