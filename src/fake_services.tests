@@ -13,6 +13,8 @@ pub shared type Services {
   pub untouchable: Int = 0,  // minutes that the worker mustn't spend
   pub lag: Size = 0,         // how many minutes behind the host's reports are
   pub ahead: Size = 0,       // how many minutes the true time is ahead of the worker's clock
+  pub usage_delay: Duration = 0s,
+  pub counts_delay: Duration = 0s,
   pub database_delay: Duration = 2s,
   pub database_ready: List<MonotonicTime> = [],  // not dates, which a simulation may move
   pub hits: List<Hit> = [],  // the app's requests, which may include visits that are still to come
@@ -86,8 +88,11 @@ pub Services is Peers {
 
     expect request.header("authorization") == "Bearer placeholder-token"
     match request.route {
-      ["GET", "usage"] => FakeResponse { body: @usage(minutes.of(@time_of(request)) - @lag) }
-      ["GET", "requests"] => FakeResponse { body: @requests(request) }
+      ["GET", "usage"] => FakeResponse {
+        body: @usage(minutes.of(@time_of(request)) - @lag),
+        delay_ms: @usage_delay.ms(),
+      }
+      ["GET", "requests"] => FakeResponse { body: @requests(request), delay_ms: @counts_delay.ms() }
       else => FakeResponse { status: 404 }
     }
   }

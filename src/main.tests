@@ -362,6 +362,19 @@ test "a worker that starts during a demonstration wakes the app at once" {
   })
 }
 
+test "five weeks of slow visit counts don't hold up a demonstration" {
+  scene(() => {
+    reserve_today("09:00", 30)
+    Peers.counts_delay = 8s
+    process = start_command("run")
+    pass(1)
+    expect Peers.pings() == [on(1, 9)]
+    pass(6)
+    expect saved_history().counted_until >= on(1, 9)
+    stop(process)
+  })
+}
+
 test "a demonstration at the month's end is only accepted if its last request can be paid for" {
   (start, length, held) = each(
     (on(31, 23, 55), 4, 25),
