@@ -375,6 +375,27 @@ test "five weeks of slow visit counts don't hold up a demonstration" {
   })
 }
 
+type Seconds = Int where 0 <= it <= 15
+type Days = Int where 0 <= it <= 40
+
+test "however slow the host is, a saved report gets the app woken within half a minute" (
+  usage_delay: Seconds,
+  counts_delay: Seconds,
+  stopped_for: Days,
+) {
+  scene(() => {
+    write_file("data/usage.json", json.encode(samples.usage_with(6000, on(1, 9))))
+    write_file("data/history.json", json.encode(History { counted_until: on(1 - stopped_for, 9) }))
+    reserve_today("09:00", 30)
+    Peers.usage_delay = 1s * usage_delay
+    Peers.counts_delay = 1s * counts_delay
+    process = start_command("run")
+    wait(30s)
+    expect Peers.pings() == [on(1, 9)]
+    stop(process)
+  })
+}
+
 test "a demonstration at the month's end is only accepted if its last request can be paid for" {
   (start, length, held) = each(
     (on(31, 23, 55), 4, 25),
