@@ -24,6 +24,7 @@
 - A usage report is refused if it's over a minute ahead of this machine's clock, or its period is longer than 32 days. That goes for a saved report too.
 - A clock that falls behind gives no extra minutes, and one that's set back doesn't make the worker's last request seem newer. The worker notices if it's running then, or if the host's next report is ahead of the clock, and saves that for the other commands.
 - The app is woken 3 minutes before a period, and again when it's 3 minutes from sleep. Visits are known a minute or so late, so a request can closely follow a visitor. They're dated by the host, so a clock that's behind the host's delays the request after one.
+- A worker that has just started waits at most 10 seconds for the host before its first turn, so that turn may not know of a recent visitor.
 - Any status under 500 means that the app is awake. Redirects aren't followed.
 - A demonstration holds its own minutes, 3 before, and the cost of one request after. A month pays in full for a request in its last minute, so that cost is held even where it runs past the month's end.
 - `reserve` takes the app to have just had a request, so the cost of one can't be reserved, apart from minutes that a demonstration holds anyway.

@@ -72,6 +72,9 @@ fn Latest.plan(self) -> Plan { @current }
 
 fn Latest.set_plan(edit self, take current: Plan) { @current = current }
 
+// How long the first turn waits for weeks of counts. The next poll goes on from where this one got.
+const first_count_limit = 10s
+
 // Runs until it's canceled.
 pub fn run(config: Config) {
   host = hosting.connect()
@@ -80,7 +83,10 @@ pub fn run(config: Config) {
   past = config.store.history() else History.new(minutes.of(Clock.now()))
 
   with Board = Latest { report: config.store.usage().map(usage => Received(usage)), past } {
-    _ = tasks.all(() => poll_usage(config, host), () => poll_visits(config, host))
+    _ = tasks.all(
+      () => poll_usage(config, host),
+      () => tasks.limit_waits(first_count_limit, () => poll_visits(config, host)),
+    )
     replan(config)
 
     // In each minute the polls come first, so that the others have the latest news.
