@@ -15,7 +15,6 @@ pub shared type Services {
   pub ahead: Size = 0,       // how many minutes the true time is ahead of the worker's clock
   pub usage_delay: Duration = 0s,
   pub counts_delay: Duration = 0s,
-  pub is_strict: Bool = false,  // whether it refuses to count what README.md doesn't ask of it
   pub database_delay: Duration = 2s,
   pub database_ready: List<MonotonicTime> = [],  // not dates, which a simulation may move
   pub hits: List<Hit> = [],  // the app's requests, which may include visits that are still to come
@@ -51,9 +50,7 @@ fn Services.usage(self, now: Minute) -> Text {
 fn Services.requests(self, request: PeerRequest) -> FakeResponse {
   from = time.parse(request.query.get("from") else "") else panic("from is a time")
   to = time.parse(request.query.get("to") else "") else panic("to is a time")
-  if @is_strict and (from < @time_of(request) - 24h * 35 or to - from > 24h) {
-    return FakeResponse { status: 400 }
-  }
+  if from < @time_of(request) - 24h * 35 or to - from > 24h { return FakeResponse { status: 400 } }
 
   counts = @hits
     .filter(hit => from <= hit.at < min(to, @time_of(request) - 1m * @lag))

@@ -155,6 +155,12 @@ fn Visitors.tally(edit self, minute: Minute) -> edit Tally {
 
 // Forgets what's too old to be of use. After a long stop, that also skips minutes not yet counted.
 pub fn History.forget_old(edit self, now: Minute) {
+  // What's left to count is within the host's five weeks, and less than an hour of those is
+  // skipped.
+  claim @counted_until > now - 35 * 24 * 60
+  claim @counted_until == old @counted_until
+    or old @counted_until < @counted_until < now - 35 * 24 * 60 + 60
+
   oldest = oldest_slot(now)
   @counted_until = max(@counted_until, oldest)
   @visitors.tallies.retain((slot, _) => slot >= oldest)

@@ -255,7 +255,6 @@ test "each visit is counted once, from before the first run and across outages a
 
 test "visits are counted by a host that serves just the last five weeks" {
   scene(() => {
-    Peers.is_strict = true
     Peers.add_visit(on(-20, 3))
     process = start_command("run")
     pass(2)
