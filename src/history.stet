@@ -33,7 +33,10 @@ pub History is Json { is_saved = true }
 
 pub fn History.new(now: Minute) -> History { History { counted_until: oldest_slot(now) } }
 
-fn oldest_slot(now: Minute) -> Minute { minutes.slot_start(now - weeks_kept * minutes.week) }
+// The first whole slot that the host still has to have.
+fn oldest_slot(now: Minute) -> Minute {
+  minutes.slot_start(now - weeks_kept * minutes.week) + minutes.slot
+}
 
 // A proxy may add to a user agent, so the worker's can be anywhere in it.
 fn Count.is_own(self) -> Bool { @user_agent.contains(own_agent) }
