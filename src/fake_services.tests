@@ -14,7 +14,7 @@ pub shared type Services {
   pub lag: Size = 0,         // how many minutes behind the host's reports are
   pub ahead: Size = 0,       // how many minutes the true time is ahead of the worker's clock
   pub usage_delay: Duration = 0s,
-  pub counts_delay: Duration = 0s,
+  pub counts_delay: Duration = 0s,  // for a whole day's counts
   pub database_delay: Duration = 2s,
   pub database_ready: List<MonotonicTime> = [],  // not dates, which a simulation may move
   pub hits: List<Hit> = [],  // the app's requests, which may include visits that are still to come
@@ -61,7 +61,7 @@ fn Services.requests(self, request: PeerRequest) -> FakeResponse {
     .put("complete_until", stamp(minutes.of(@time_of(request)) - @lag))
     .raw_list("counts", counts)
     .finish()
-  FakeResponse { body, delay_ms: @counts_delay.ms() }
+  FakeResponse { body, delay_ms: @counts_delay.ms() * (to - from).seconds() / 24h.seconds() }
 }
 
 // The minutes in which the app got a request from anyone but a visitor.

@@ -263,6 +263,18 @@ test "visits are counted by a host that serves just the last five weeks" {
   })
 }
 
+test "a day that's too much to count in one request is counted in parts" {
+  scene(() => {
+    write_file("data/history.json", json.encode(History { counted_until: on(-1, 9) }))
+    Peers.counts_delay = 30s
+    Peers.add_visit(on(0, 12))
+    process = start_command("run")
+    pass(4)
+    expect arrivals() == 1
+    stop(process)
+  })
+}
+
 test "a host that reports late loses no visit, and gives no extra minutes" {
   scene(() => {
     Peers.lag = 5

@@ -1,6 +1,8 @@
 #!/usr/bin/env python3
 # Runs the built worker over real sockets, against one server that stands in for the host, the
 # database and the app. The history is as full as one can be: requests in every minute of five weeks.
+# On one day a scanner adds 20 MB of user agents, which is more than one reply may hold.
+import contextlib
 import http.server
 import json
 import os
@@ -13,12 +15,15 @@ from datetime import datetime, timedelta, timezone
 minute = timedelta(minutes=1)
 began = datetime.now(timezone.utc).replace(second=0, microsecond=0)
 last_visit = began - 60 * minute
+scanned = began - timedelta(days=10) + 60 * minute
 woken = []
 
 
 def counts(start, end):
     while start < end:
         agents = ["wakeful-keep-awake"] + ([f"Browser {n}" for n in range(10)] if start <= last_visit else [])
+        if scanned <= start < scanned + 200 * minute:
+            agents += [f"Scanner {n} {'x' * 2000}" for n in range(50)]
         yield from ({"minute": start.isoformat(), "user_agent": agent, "requests": 500} for agent in agents)
         start += minute
 
@@ -46,7 +51,8 @@ class Services(http.server.BaseHTTPRequestHandler):
         self.send_response(200)
         self.send_header("Content-Length", str(len(body)))
         self.end_headers()
-        self.wfile.write(body)
+        with contextlib.suppress(ConnectionError):  # The worker hangs up on a reply that's too large.
+            self.wfile.write(body)
 
     def log_message(self, *_):
         pass
