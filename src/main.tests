@@ -275,6 +275,25 @@ test "a day that's too much to count in one request is counted in parts" {
   })
 }
 
+type SlowSeconds = Int where 0 <= it <= 300
+
+test "however long a day takes to count, each visit is counted once" (
+  delay: SlowSeconds,
+  visits: [u8],
+) {
+  scene(() => {
+    write_file("data/history.json", json.encode(History { counted_until: on(0, 9) }))
+    Peers.counts_delay = 1s * delay
+    made = visits.map(at => on(0, 9, 5 * Int(at)))
+    for minute in made { Peers.add_visit(minute) }
+    process = start_command("run")
+    pass(8)
+    expect saved_history().counted_until >= on(1, 9)
+    expect saved_history().visitors == samples.history_of(made, on(1, 9)).visitors
+    stop(process)
+  })
+}
+
 test "a host that reports late loses no visit, and gives no extra minutes" {
   scene(() => {
     Peers.lag = 5
