@@ -153,15 +153,20 @@ fn poll_visits(config: Config, host: Hosting) {
   config.store.save_history(Board.history()) catch e { report("can't save the visits: {e}") }
 }
 
-// Asks for a day at a time, so that no reply is large, even on the first run.
+// Asks for a day at a time, or for less once a reply has been too large or too slow.
 fn catch_up(config: Config, host: Hosting) {
   now = minutes.of(Clock.now())
-  var past = Board.history()
+  var past = Board.history(), longest = minutes.day
   past.forget_old(now)
 
   while past.counted_until < now {
-    asked = Span { start: past.counted_until, end: min(past.counted_until + minutes.day, now) }
-    (counts, until) = host.counts(asked)
+    asked = Span { start: past.counted_until, end: min(past.counted_until + longest, now) }
+    (counts, until) = host.counts(asked) catch e {
+      if asked.length() == 1 or e.cause is not :too_large | :timed_out { fail e }
+      longest = asked.length() / 2
+      continue
+    }
+
     if until > asked.start {
       past.add(counts, until, config.sleep_after)
       Board.set_history(past)
