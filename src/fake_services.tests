@@ -12,7 +12,7 @@ pub shared type Services {
   pub allowance: Int = 6000,
   pub untouchable: Int = 0,  // minutes that the worker mustn't spend
   pub lag: Size = 0,         // how many minutes behind the host's reports are
-  pub ahead: Size = 0,       // how many minutes the true time is ahead of the worker's clock
+  pub ahead: Int = 0,        // how many minutes the true time is ahead of the worker's clock
   pub usage_delay: Duration = 0s,
   pub counts_delay: Duration = 0s,  // for a whole day's counts
   pub database_delay: Duration = 2s,

@@ -294,6 +294,33 @@ test "however long a day takes to count, each visit is counted once" (
   })
 }
 
+// One visit comes after a spell with the wrong date, and any earlier run has counted two before it.
+fn count_visits_despite(days_ahead: Int, is_first_run: Bool) {
+  scene(() => {
+    Peers.add_visit(on(1, 9, 3))
+    if not is_first_run {
+      for minute in [on(-30, 3), on(-2, 3)] { Peers.add_visit(minute) }
+      earlier = start_command("run")
+      pass(1)
+      stop(earlier)
+    }
+
+    move_clock(24h * days_ahead)
+    Peers.ahead = -days_ahead * minutes.day
+    process = start_command("run")
+    pass(2)
+    move_clock(24h * -days_ahead)
+    Peers.ahead = 0
+    pass(4)
+    expect arrivals() == if is_first_run { 1 } else { 3 }
+    stop(process)
+  })
+}
+
+test "a first run with the wrong year doesn't stop the counting" { count_visits_despite(365, true) }
+
+test "a spell with the wrong month doesn't erase the history" { count_visits_despite(28, false) }
+
 test "a host that reports late loses no visit, and gives no extra minutes" {
   scene(() => {
     Peers.lag = 5
