@@ -321,6 +321,12 @@ test "a first run with the wrong year doesn't stop the counting" { count_visits_
 
 test "a spell with the wrong month doesn't erase the history" { count_visits_despite(28, false) }
 
+type DaysOff = Int where -400 <= it <= 400
+
+test "no wrong date outlasts its spell" (days_ahead: DaysOff, is_first_run: Bool) {
+  count_visits_despite(days_ahead, is_first_run)
+}
+
 test "a host that reports late loses no visit, and gives no extra minutes" {
   scene(() => {
     Peers.lag = 5
