@@ -4,7 +4,7 @@ import ./samples { berlin, demo_at, on, usage_with }
 // At noon on the 2nd, one slow start has been avoided and one hasn't.
 fn sample() -> Facts {
   now = on(2, 12)
-  var past = History.new(now)
+  var past = History.new()
   own = Count { minute: on(1, 18), user_agent: history.own_agent, requests: 1 }
   visits = [on(0, 9), on(1, 3), on(1, 18, 5)].map(minute => Count {
     minute,

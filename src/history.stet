@@ -31,7 +31,8 @@ pub data History {
 
 pub History is Json { is_saved = true }
 
-pub fn History.new(now: Minute) -> History { History { counted_until: oldest_slot(now) } }
+// It takes nothing from the clock, which may be wrong until the host has confirmed a date.
+pub fn History.new() -> History { History { counted_until: 0 } }
 
 // The first whole slot that the host still has to have.
 fn oldest_slot(now: Minute) -> Minute {
@@ -164,8 +165,10 @@ pub fn History.forget_old(edit self, now: Minute) {
   claim @counted_until == old @counted_until
     or old @counted_until < @counted_until < now - 35 * 24 * 60 + 60
 
-  oldest = oldest_slot(now)
-  @counted_until = max(@counted_until, oldest)
+  @counted_until = max(@counted_until, oldest_slot(now))
+
+  // Age is measured from what the host has counted, since the clock may be ahead.
+  oldest = oldest_slot(@counted_until)
   @visitors.tallies.retain((slot, _) => slot >= oldest)
   @avoided.retain((slot, _) => slot >= oldest)
 }

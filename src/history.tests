@@ -37,11 +37,12 @@ test "a slow start is avoided only if the worker's request surely made the diffe
 
 test "old slots are forgotten" {
   var history = history_of([own(5), visit(10), own(95), visit(100)])
+  history.add([], 5 * minutes.week + 65, 15)
   history.forget_old(5 * minutes.week + 65)
   expect history.visitors.tallies.keys() == [90] and history.avoided.keys() == [90]
 
-  history.forget_old(6 * minutes.week)
-  expect history.counted_until == minutes.week + 30
+  history.forget_old(11 * minutes.week)
+  expect history.counted_until == 6 * minutes.week + 30
 }
 
 test "adding the worker's requests changes nothing about visitors" (visits: [u8], sent: [u8]) {

@@ -132,7 +132,7 @@ fn cancel(config: Config, name: Str) {
 fn show_calendar(config: Config) {
   usage = config.store.usage()
     else fail error.other("there's no calendar until `wakeful run` has heard from the host")
-  past = config.store.history() else History.new(minutes.of(Clock.now()))
+  past = config.store.history() else History.new()
   Console.print(calendar.make(calendar.gather(config, usage, past)).text())
 }
 

@@ -19,7 +19,7 @@ pub fn berlin() -> Zone {
 }
 
 pub fn history_of(visits: [Minute], now: Minute) -> History {
-  var past = History.new(now)
+  var past = History.new()
   past.add(visits.map(minute => Count { minute, user_agent: "Firefox", requests: 1 }), now, 15)
   past
 }

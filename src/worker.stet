@@ -80,7 +80,7 @@ pub fn run(config: Config) {
   host = hosting.connect()
   targets = sleepers.connect()
   _lock = config.store.lock_for_worker()
-  past = config.store.history() else History.new(minutes.of(Clock.now()))
+  past = config.store.history() else History.new()
 
   with Board = Latest { report: config.store.usage().map(usage => Received(usage)), past } {
     _ = tasks.all(
