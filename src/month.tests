@@ -14,6 +14,7 @@ import ./samples { demo_at, march, on, usage_with }
 data Outcome {
   used: u32 = 0,
   requests: Int = 0,
+  off_peak_requests: Int = 0,
   slow_starts: Int = 0,
   reported_avoided: Int = 0,
   // avoided in the app's last minute awake, which the history can't be sure of
@@ -28,7 +29,7 @@ fn has_visitor(edit rng: random.Rng, minute: Minute) -> Bool {
   rng.below(if is_evening { 30 } else { 2880 }) == 0
 }
 
-fn live_through_march(seed: u64, hours: u32, scheduled: [Demo]) -> Outcome {
+fn live_through_march(seed: u64, hours: u32, scheduled: [Demo], replan_every: Int = 60) -> Outcome {
   var rng = random.new(seed), earlier = List<Minute>()
   for minute in on(-27, 0)..march {
     if has_visitor(edit rng, minute) { earlier.push(minute) }
@@ -43,7 +44,7 @@ fn live_through_march(seed: u64, hours: u32, scheduled: [Demo]) -> Outcome {
 
     // The worker does both of these every minute, which would make this test slow.
     if now % minutes.day == 0 { learned = pattern.learn(past, Zone.new_utc()) }
-    if now % 60 == 45 { current = plan.make(learned, usage, scheduled, now, 15) }
+    if (now - 45) % replan_every == 0 { current = plan.make(learned, usage, scheduled, now, 15) }
 
     var counts = List<Count>()
     last_visitor = past.visitors.last
@@ -62,6 +63,7 @@ fn live_through_march(seed: u64, hours: u32, scheduled: [Demo]) -> Outcome {
       counts.push(Count { minute: now, user_agent: history.own_agent, requests: 1 })
       last_answered = now
       outcome.requests += 1
+      if not 18 * 60 - 3 <= now % minutes.day < 20 * 60 { outcome.off_peak_requests += 1 }
     }
 
     if has_visitor(edit rng, now) {
@@ -91,4 +93,10 @@ test "sixty hours avoid most slow starts, and last until a demonstration on the 
   expect aided.demo_minutes_asleep == 0 and 55 * 60 <= aided.used <= 60 * 60
   expect aided.slow_starts < unaided.slow_starts / 2
   expect aided.reported_avoided + aided.close_calls == unaided.slow_starts - aided.slow_starts
+}
+
+test "replanning every minute doesn't fritter a tight allowance away outside the evenings" {
+  set_time_limit(120s)
+  aided = live_through_march(u64(each(1..=3)), 28, [], replan_every: 1)
+  expect aided.requests >= 10 and aided.off_peak_requests * 10 <= aided.requests
 }

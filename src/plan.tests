@@ -47,6 +47,11 @@ test "a plan begins now, and there's none once the month is over" {
   expect make(habits(), usage_with(5000, now), [], on(32, 1), 15) == Plan {}
 }
 
+test "the minutes that are too few for the best time aren't spent on the end of a poor one" {
+  now = on(31, 8, 59)
+  expect starts(make(habits(), usage_with(55, now), [], now, 15)) == []
+}
+
 type Left = u32 where it <= 1500
 
 test "the plan fits, with the time to wake and to fall asleep" (left: Left, demo_hour: u8) {
