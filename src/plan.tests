@@ -52,6 +52,24 @@ test "the minutes that are too few for the best time aren't spent on the end of 
   expect starts(make(habits(), usage_with(55, now), [], now, 15)) == []
 }
 
+type MinuteOfDay = Int where 0 <= it < 1440
+type Tight = u32 where it <= 300
+
+test "the rest of a half hour is only planned if every likelier one is" (
+  left: Tight,
+  minute: MinuteOfDay,
+) {
+  learned = habits()
+  for now in on(31, 0, minute)..on(32, 0) by 37 {
+    plan = make(learned, usage_with(left, now), [], now, 15)
+    if now % 30 == 0 or not plan.has(now) { continue }
+
+    for later in now..on(31, 23, 30) by 30 {
+      expect plan.has(later) or learned.at(later).arrivals <= learned.at(now).arrivals
+    }
+  }
+}
+
 type Left = u32 where it <= 1500
 
 test "the plan fits, with the time to wake and to fall asleep" (left: Left, demo_hour: u8) {
