@@ -30,7 +30,7 @@
 - `reserve` takes the app to have just had a request, so the cost of one can't be reserved, apart from minutes that a demonstration holds anyway.
 - A name is taken until its demonstration is over. One that doesn't fit in what's left of this month is refused. One in a month with no report yet is accepted with a caveat, unless the app has to be woken for it this month and that doesn't fit.
 - A local time that a clock change skips or repeats needs an offset.
-- The plan is made of half hours, ranked by slow starts avoided for each extra minute. Until there has been a visitor, nothing is planned but demonstrations.
+- The plan is made of half hours, ranked by slow starts avoided for each extra minute. Part of a half hour is only planned if every better one is. Until there has been a visitor, nothing is planned but demonstrations.
 - The plan leaves room for 125% of the running time expected from visitors, and for three more visits while a demonstration is ahead. It stops in time for the app to be asleep when the month ends.
 - The pattern comes from the last five weeks, and recent weeks count for more. Minutes that the host no longer has count as quiet.
 - Every user agent but the worker's is a visitor, including a crawler's.

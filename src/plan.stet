@@ -90,6 +90,7 @@ fn choose(slots: [Candidate], scheduled: [Demo], budget: Int, overhead: Size) ->
   claim result.slots.is_empty() or minutes_in(result.slots) <= budget
 
   var plan = Plan {}, is_chosen = List.filled(slots.size, false), planned = 0
+  var is_saving_up = false  // for a better slot that didn't fit
   var runs: Size = 0, visitor_seconds: Size = slots.sum(slot => slot.visitor_seconds)
 
   for slot in slots.filter(each => each.arrivals > 0.0).sorted_by(each => -each.value()) {
@@ -101,8 +102,13 @@ fn choose(slots: [Candidate], scheduled: [Demo], budget: Int, overhead: Size) ->
     new_runs: Size = runs + 1 - neighbors
     new_seconds: Size = visitor_seconds - slot.visitor_seconds
     if planned + slot.span.length() + new_runs * overhead + new_seconds.ceil_div(60) > budget {
+      is_saving_up = true
       continue
     }
+
+    // The current slot shrinks until it fits any remainder, which would then never buy a better
+    // one.
+    if is_saving_up and slot.span.length() < minutes.slot { continue }
 
     plan.slots.push(slot.span)
     plan.expected_avoided += slot.arrivals
