@@ -819,6 +819,19 @@ test "the worker redraws the calendar's page as it replans" {
   })
 }
 
+test "the page warns while a damaged schedule stops the worker" {
+  scene(() => {
+    reserve_today("09:10", 30)
+    process = start_command("run")
+    pass(1)
+    write_file("data/demos.json", "oops")
+    pass(1)
+    page = read_file("data/calendar.html") else ""
+    expect page.contains("Warning: ") and not page.contains("Demonstration viva")
+    stop(process)
+  })
+}
+
 test "both calendars warn of a demonstration that an old report can't pay for" {
   scene(() => {
     write_file("data/usage.json", json.encode(samples.usage_with(600, on(1, 9))))
