@@ -177,6 +177,9 @@ fn catch_up(config: Config, host: Hosting) {
 }
 
 fn replan(config: Config) {
+  // An old page could promise what the worker has stopped doing.
+  claim Store.save_page called
+
   usage = Board.usage()?.corrected(Clocks.read()) else return
   facts = calendar.gather(config, usage, Board.history()) catch e {
     return report("can't plan: {e}")
