@@ -19,7 +19,7 @@
 
 ## Other rules
 - A request is costed at `SLEEP_AFTER_MINUTES` plus 3 minutes. The database's own hours aren't counted.
-- Nothing is sent without a usage report for the current month, or while the schedule can't be read. While the host is silent, what's left is taken to shrink by a minute each minute, by `reserve` and the calendar too.
+- Nothing is sent without a usage report for the current month, or while the schedule can't be read, and the calendar's page says so. While the host is silent, what's left is taken to shrink by a minute each minute, by `reserve` and the calendar too.
 - Once a report is over an hour old, `reserve` and the calendar warn if the demonstrations would need a newer one by the time that one of them starts.
 - A usage report is refused if it's over a minute ahead of this machine's clock, or its period is longer than 32 days. That goes for a saved report too.
 - A clock that falls behind gives no extra minutes, and one that's set back doesn't make the worker's last request seem newer. The worker notices if it's running then, or if the host's next report is ahead of the clock, and saves that for the other commands.

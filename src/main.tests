@@ -827,7 +827,9 @@ test "the page warns while a damaged schedule stops the worker" {
     write_file("data/demos.json", "oops")
     pass(1)
     page = read_file("data/calendar.html") else ""
-    expect page.contains("Warning: ") and not page.contains("Demonstration viva")
+    expect page.contains("Warning: ")
+      and page.contains("is damaged")
+      and not page.contains("Demonstration viva")
     stop(process)
   })
 }

@@ -3,7 +3,7 @@
 import error
 import tasks
 import ./allowance { Usage }
-import ./calendar
+import ./calendar { Calendar }
 import ./config { Config }
 import ./history { History }
 import ./hosting { Hosting }
@@ -180,15 +180,20 @@ fn replan(config: Config) {
   // An old page could promise what the worker has stopped doing.
   claim Store.save_page called
 
-  usage = Board.usage()?.corrected(Clocks.read()) else return
-  facts = calendar.gather(config, usage, Board.history()) catch e {
-    return report("can't plan: {e}")
+  shown = renew_plan(config) catch e {
+    report("can't plan: {e}")
+    Calendar { summary: ["Warning: the app isn't being kept awake: {e}."], days: [] }
   }
 
+  config.store.save_page(page.render(shown)) catch e { report("can't save the calendar: {e}") }
+}
+
+fn renew_plan(config: Config) -> Calendar {
+  usage = Board.usage()?.corrected(Clocks.read())
+    else fail error.other("there's no usage report from the host")
+  facts = calendar.gather(config, usage, Board.history())
   Board.set_plan(facts.plan)
-  config.store.save_page(page.render(calendar.make(facts))) catch e {
-    report("can't save the calendar: {e}")
-  }
+  calendar.make(facts)
 }
 
 // The first turn comes at once, since the worker may have been restarted during a demonstration.
