@@ -6,6 +6,12 @@
 - **Should an old usage report stop a reservation?** It does, even for one that's days away, since the worker can't know that the minutes are still there. Running the worker gets a new report.
 - **Which demonstration suffers if they no longer all fit?** "Never planned for anything else" is taken to include other demonstrations, so the earlier one is cut short and the later one stays whole.
 - **Should the app be kept awake when its database won't wake?** It isn't, even for a demonstration. The worker tries again each minute.
+- **Should a restarted worker trust its saved report while the host is silent?** It does, so that a demonstration survives both. But if the clock stood still while it was stopped, it can then overspend. The alternative is to send nothing until the host has answered.
+- **What if the host reports only every few hours?** The app is taken to have run since the report, so a demonstration can be refused minutes that are really there. The calendar only warns once the report is an hour old. The alternative is to work out the running time from the request counts.
+- **Should a demonstration go on into a month that has no report yet?** It stops until the host reports on the new month. `reserve` adds a caveat, but the calendar doesn't warn beforehand. The alternative is to assume last month's allowance.
+- **Does a redirect or a 429 mean that the app is awake?** It's taken to. If a gateway gives that answer, as for an `APP_URL` with http in place of https, the log says that the app was kept awake while it sleeps. The alternative is to ask for a 2xx, as of the database.
+- **Should the calendar say when the visit counts are behind?** Only the log does. While the host fails to give them, the calendar shows too few slow starts and plans from old visits.
+- **Should visits be redated for a clock that's behind the host's?** They aren't, so the request after a visitor is late by that much, and the app can fall asleep in a demonstration. The log says each minute that the clock is behind.
 
 ## Rules that must always hold
 1. Minutes that I reserved for a demonstration are never planned or spent by the worker for anything else.
@@ -22,8 +28,8 @@
 - Nothing is sent without a usage report for the current month, or while the schedule can't be read, and the calendar's page says so. While the host is silent, what's left is taken to shrink by a minute each minute, by `reserve` and the calendar too.
 - Once a report is over an hour old, `reserve` and the calendar warn if the demonstrations would need a newer one by the time that one of them starts.
 - A usage report is refused if it's over a minute ahead of this machine's clock, or its period is longer than 32 days. That goes for a saved report too.
-- A clock that falls behind gives no extra minutes, and one that's set back doesn't make the worker's last request seem newer. The worker notices if it's running then, or if the host's next report is ahead of the clock, and saves that for the other commands.
-- The app is woken 3 minutes before a period, and again when it's 3 minutes from sleep. Visits are known a minute or so late, so a request can closely follow a visitor. They're dated by the host, so a clock that's behind the host's delays the request after one.
+- A clock that falls behind gives no extra minutes once the worker has noticed, and it saves that for the other commands. It notices when a report is ahead of the clock, or when the clock is set back while it runs. Setting it back doesn't make the last request seem newer.
+- The app is woken 3 minutes before a period, and again when it's 3 minutes from sleep. Visits are known a minute or so late, so a request can closely follow a visitor.
 - A worker that has just started waits at most 10 seconds for the host before its first turn, so that turn may not know of a recent visitor.
 - Any status under 500 means that the app is awake. Redirects aren't followed.
 - A demonstration holds its own minutes, 3 before, and the cost of one request after. A month pays in full for a request in its last minute, so that cost is held even where it runs past the month's end.
@@ -35,4 +41,4 @@
 - The pattern comes from the last five weeks, and recent weeks count for more. Minutes that the host no longer has count as quiet.
 - Every user agent but the worker's is a visitor, including a crawler's.
 - A slow start counts as avoided if the last visitor was more than `SLEEP_AFTER_MINUTES` earlier, and the worker's last request was less than that, in an earlier minute.
-- Only one worker can use a data folder. SIGINT and SIGTERM stop it with exit code 0. A damaged file is reported and never overwritten.
+- Only one worker can use a data folder. SIGINT and SIGTERM stop it with exit code 0. A damaged file is reported and left alone, except that a running worker goes on saving its own usage and history.
