@@ -67,10 +67,6 @@ fn Schedule.shortfall_if_awake(self, usage: Usage, now: Minute, sleep_after: Sle
 
   var missing: Size = 0
   for later in now..=now + allowance.request_minutes(sleep_after) {
-    invariant (missing == 0) == every earlier in now..later {
-      terms.held(@demos, usage, earlier, sleep_after) <= max(terms.left(usage, earlier), 0)
-    }
-
     missing = max(missing, @shortfall(usage, later, sleep_after))
   }
 

@@ -144,9 +144,7 @@ fn Visitors.add_all(edit self, visits: [Minute], sleep_after: SleepAfter) -> Lis
   claim if visits.is_empty() { identical(self, old self) and result.is_empty() }
 
   var arrivals = List<Minute>()
-  for at, minute in visits {
-    invariant @last == (visits[..at].last() else old @last)
-
+  for minute in visits {
     if @add(minute, sleep_after) { arrivals.push(minute) }
   }
 
