@@ -17,6 +17,7 @@ pub shared type Services {
   pub counts_delay: Duration = 0s,  // for a whole day's counts
   pub database_delay: Duration = 2s,
   pub database_ready: List<MonotonicTime> = [],  // not dates, which a simulation may move
+  pub app_statuses: List<Int> = [],  // the app's first answers, after which it gives a 200
   pub hits: List<Hit> = [],  // the app's requests, which may include visits that are still to come
 }
 
@@ -75,13 +76,15 @@ fn Services.wake_database(edit self, request: PeerRequest) -> FakeResponse {
   FakeResponse { delay_ms: @database_delay.ms() }
 }
 
+// Whatever the status, the host counts the request and bills for it.
 fn Services.wake_app(edit self, request: PeerRequest) -> FakeResponse {
   expect request.header("authorization") is none
   now = Clock.monotonic()
   expect @database_ready.any(ready => ready <= now <= ready + 1m)
+  status = @app_statuses.get(@pings().size) else 200
   @hits.push(Hit { at: @time_of(request), user_agent: request.header("user-agent") else "" })
   expect @used(minutes.of(@time_of(request)) + 16) + @untouchable <= @allowance
-  FakeResponse {}
+  FakeResponse { status, headers: [("location", "/elsewhere")] }
 }
 
 pub Services is Peers {

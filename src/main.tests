@@ -525,6 +525,26 @@ test "an app that fails to wake is tried again a minute later" {
   })
 }
 
+fn refused(status: Int) -> Text {
+  "can't keep the app awake: the app didn't wake: status {status}"
+}
+
+const kept_awake = "kept the app awake for the demonstration viva"
+
+test "a redirect or a 429 doesn't mean that the app is awake" {
+  scene(() => {
+    reserve_today("09:00", 30)
+    Peers.app_statuses = [301, 429, 204]
+    wait(15s)
+    process = start_command("run")
+    pass(3)
+    expect process.stderr().lines() == [refused(301), refused(429), kept_awake]
+    pass(12)
+    expect Peers.pings() == [on(1, 9), on(1, 9, 1), on(1, 9, 2), on(1, 9, 14)]
+    stop(process)
+  })
+}
+
 test "a visitor who comes while the database is waking makes the request unnecessary" {
   scene(() => {
     reserve_today("09:00", 30)
