@@ -545,6 +545,56 @@ test "a redirect or a 429 doesn't mean that the app is awake" {
   })
 }
 
+type Healthy = Int where 200 <= it <= 299
+type Unhealthy = Int where 300 <= it <= 599
+type Failures = List<Unhealthy> where 1 <= it.size <= 4
+
+test "the app is tried each minute until a 2xx, and the log says which answer it gave" (
+  failures: Failures,
+  success: Healthy,
+) {
+  scene(() => {
+    reserve_today("09:00", 30)
+    Peers.app_statuses = failures.map(status => Int(status)) + [success]
+    wait(15s)
+    process = start_command("run")
+    pass(6)
+    expect process.stderr()
+      == failures.map(status => "{refused(status)}\n").join("") + "{kept_awake}\n"
+    expect Peers.pings() == List.filled_by(failures.size + 1, minute => on(1, 9, minute))
+    stop(process)
+  })
+}
+
+type Spare = Int where 16 <= it <= 26
+
+// The app checks each request against what has truly been used.
+test "trying again stops short of the allowance, and of a later demonstration's minutes" (
+  status: Unhealthy,
+  spare: Spare,
+  has_later_demo: Bool,
+  goes_silent: Bool,
+) {
+  scene(() => {
+    reserve_today("09:00", 30)
+    if has_later_demo {
+      expect run_command("reserve fair --at 2027-03-20T10:00 --minutes 30").exit_code == 0
+      Peers.untouchable = 3 + 30 + 18
+    }
+
+    Peers.allowance = Peers.untouchable + spare
+    Peers.app_statuses = List.filled(30, Int(status))
+    wait(15s)
+    process = start_command("run")
+    pass(1)
+    if goes_silent { set_peer("host", :down) }
+    pass(10)
+    expect Peers.pings().size == max(spare - 17, 0)
+    expect process.stderr().contains("enough unreserved minutes")
+    stop(process)
+  })
+}
+
 test "a visitor who comes while the database is waking makes the request unnecessary" {
   scene(() => {
     reserve_today("09:00", 30)

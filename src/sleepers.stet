@@ -40,7 +40,7 @@ pub fn Sleepers.wake_database(self) {
 pub fn Sleepers.wake_app(self) {
   claim ping.calls.size <= 1
   claim if succeeds {
-    any ping(target) returned status { identical(target, @app) and status < 500 }
+    any ping(target) returned status { identical(target, @app) and 200 <= status < 300 }
   }
 
   status = ping(@app) catch e { fail error.other("the app didn't wake: {e}") }
@@ -55,6 +55,12 @@ fn ping(client: web.Client) -> u16 {
   }
 
   claim web.Client.send.calls.size <= 1
+
+  // The status is that address's own, and not one from the end of a redirect.
+  claim before web.Client.send(_, _, call) { call.max_redirects == 0 }
+  claim if succeeds {
+    last web.Client.send returned :response(answer) and result == answer.status
+  }
 
   // A cache in front of the app could otherwise answer in its place.
   headers: [(Str, Str)] = [("user-agent", history.own_agent), ("cache-control", "no-cache")]

@@ -269,6 +269,9 @@ pub fn wake_if_due(config: Config, targets: Sleepers, last_answered: Minute?) ->
       and minute == situation.now
   }
 
+  // The log only says that the app is awake once it is.
+  claim before Log.line(_) { Sleepers.wake_app returned _ }
+
   _ = try reason_to_send(try look(config, last_answered))
   targets.wake_database()
 
