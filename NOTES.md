@@ -9,7 +9,6 @@
 - **Should a restarted worker trust its saved report while the host is silent?** It does, so that a demonstration survives both. But if the clock stood still while it was stopped, it can then overspend. The alternative is to send nothing until the host has answered.
 - **What if the host reports only every few hours?** The app is taken to have run since the report, so a demonstration can be refused minutes that are really there. The calendar only warns once the report is an hour old. The alternative is to work out the running time from the request counts.
 - **Should a demonstration go on into a month that has no report yet?** It stops until the host reports on the new month. `reserve` adds a caveat, but the calendar doesn't warn beforehand. The alternative is to assume last month's allowance.
-- **Does a redirect or a 429 mean that the app is awake?** It's taken to. If a gateway gives that answer, as for an `APP_URL` with http in place of https, the log says that the app was kept awake while it sleeps. The alternative is to ask for a 2xx, as of the database.
 - **Should the calendar say when the visit counts are behind?** Only the log does. While the host fails to give them, the calendar shows too few slow starts and plans from old visits.
 - **Should visits be redated for a clock that's behind the host's?** They aren't, so the request after a visitor is late by that much, and the app can fall asleep in a demonstration. The log says each minute that the clock is behind.
 
@@ -22,6 +21,8 @@
 6. `reserve` and the calendar never promise me minutes that the worker would refuse to spend.
 7. While my demonstrations fit in what's left, each gets every request that it needs.
 8. Reserving or canceling one demonstration leaves my others as they were, and no two overlap.
+9. The worker only takes my app to be awake because of its request, or logs that it is, after a 2xx.
+10. Trying again never overspends my allowance or takes another demonstration's minutes.
 
 ## Other rules
 - A request is costed at `SLEEP_AFTER_MINUTES` plus 3 minutes. The database's own hours aren't counted.
@@ -30,8 +31,7 @@
 - A usage report is refused if it's over a minute ahead of this machine's clock, or its period is longer than 32 days. That goes for a saved report too.
 - A clock that falls behind gives no extra minutes once the worker has noticed, and it saves that for the other commands. It notices when a report is ahead of the clock, or when the clock is set back while it runs. Setting it back doesn't make the last request seem newer.
 - The app is woken 3 minutes before a period, and again when it's 3 minutes from sleep. Visits are known a minute or so late, so a request can closely follow a visitor.
-- A worker that has just started waits at most 10 seconds for the host before its first turn, so that turn may not know of a recent visitor.
-- Any status under 500 means that the app is awake. Redirects aren't followed.
+- A worker that has just started waits at most 10 seconds for the host before its first turn, so that turn may not know of a recent visitor. The other turns are at 15 seconds past each minute, so its first retry can come in less than a minute.
 - A demonstration holds its own minutes, 3 before, and the cost of one request after. A month pays in full for a request in its last minute, so that cost is held even where it runs past the month's end.
 - `reserve` takes the app to have just had a request, so the cost of one can't be reserved, apart from minutes that a demonstration holds anyway.
 - A name is taken until its demonstration is over. One that doesn't fit in what's left of this month is refused. One in a month with no report yet is accepted with a caveat, unless the app has to be woken for it this month and that doesn't fit.

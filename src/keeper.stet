@@ -12,7 +12,7 @@ pub data Situation {
   plan: Plan,
   scheduled: List<Demo>,
   last_visitor: Minute?,
-  last_answered: Minute?,  // when the worker last sent a request that the app answered
+  last_answered: Minute?,  // when the worker last sent a request that the app answered with a 2xx
 }
 
 pub type Decision = not_needed | cannot_pay | send_for_plan | send_for_demo(index: Size)

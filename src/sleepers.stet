@@ -22,7 +22,9 @@ pub fn connect() -> Sleepers {
   Sleepers { database, app: web.Client { site: web.site(app_url) } }
 }
 
-// Only a 2xx will do, since a gateway can refuse a request without waking what's behind it.
+// Only a 2xx will do, since a gateway can redirect or refuse without waking what's behind it.
+fn means_awake(status: u16) -> Bool { 200 <= status < 300 }
+
 pub fn Sleepers.wake_database(self) {
   claim if succeeds {
     any ping(target) returned status { identical(target, @database) and 200 <= status < 300 }
@@ -31,12 +33,11 @@ pub fn Sleepers.wake_database(self) {
   claim before ping(target) { identical(target, @database) }
 
   status = ping(@database) catch e { fail error.other("the database didn't wake: {e}") }
-  if not 200 <= status < 300 {
+  if not means_awake(status) {
     fail error.other("the database didn't wake: status {status}")
   }
 }
 
-// An app that answers with a redirect or a 404 is awake all the same.
 pub fn Sleepers.wake_app(self) {
   claim ping.calls.size <= 1
   claim if succeeds {
@@ -44,7 +45,7 @@ pub fn Sleepers.wake_app(self) {
   }
 
   status = ping(@app) catch e { fail error.other("the app didn't wake: {e}") }
-  if status >= 500 { fail error.other("the app didn't wake: status {status}") }
+  if not means_awake(status) { fail error.other("the app didn't wake: status {status}") }
 }
 
 // Sends one request, and returns its status. The allowance pays for one request that takes at most
