@@ -595,6 +595,18 @@ test "trying again stops short of the allowance, and of a later demonstration's 
   })
 }
 
+test "a request that was turned away avoids no slow start, even if the host counts it" {
+  scene(() => {
+    reserve_today("09:00", 30)
+    Peers.app_statuses = List.filled(10, 429)
+    Peers.add_visit(on(1, 9, 2))
+    process = start_command("run")
+    pass(4)
+    expect run_command("calendar").stdout.contains("Slow starts this month: 0 avoided, 1 not")
+    stop(process)
+  })
+}
+
 test "a visitor who comes while the database is waking makes the request unnecessary" {
   scene(() => {
     reserve_today("09:00", 30)
