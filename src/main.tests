@@ -607,6 +607,31 @@ test "a request that was turned away avoids no slow start, even if the host coun
   })
 }
 
+type Early = Int where 1 <= it <= 17
+
+test "a slow start is avoided exactly when a recent request got a 2xx" (
+  are_healthy: [Bool; 4],
+  visit_after: Early,
+) {
+  scene(() => {
+    reserve_today("09:00", 30)
+    statuses = are_healthy.map(is_healthy => if is_healthy { 204 } else { 301 })
+    Peers.app_statuses = statuses + List.filled(20, 429)
+    visit = on(1, 9, visit_after)
+    Peers.add_visit(visit)
+    process = start_command("run")
+    pass(visit_after + 2)
+
+    var was_awake = false
+    for at, sent in Peers.pings() {
+      if statuses.get(at) == 204 and sent < visit < sent + 15 { was_awake = true }
+    }
+
+    expect arrivals() == 1 and saved_history().avoided.size == if was_awake { 1 } else { 0 }
+    stop(process)
+  })
+}
+
 test "a visitor who comes while the database is waking makes the request unnecessary" {
   scene(() => {
     reserve_today("09:00", 30)
