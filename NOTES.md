@@ -1,6 +1,7 @@
 # Notes
 
 ## Open questions
+- **Should failed requests be remembered across a restart?** They aren't saved, and the host's counts have no status. So if the worker stops before a failed request has been counted, and the host then counts it, the calendar can call a slow start avoided that wasn't. It changes no request and no line of the log.
 - **Which host?** The spec names none, so the worker polls a small API of two routes, which README.md describes. A real host needs an adapter that serves them.
 - **Visitors can spend a demonstration's minutes.** The worker can't turn them away. It leaves room for the visitors that it expects, and the calendar warns when the reservations no longer fit.
 - **Should an old usage report stop a reservation?** It does, even for one that's days away, since the worker can't know that the minutes are still there. Running the worker gets a new report.
@@ -40,5 +41,5 @@
 - The plan leaves room for 125% of the running time expected from visitors, and for three more visits while a demonstration is ahead. It stops in time for the app to be asleep when the month ends.
 - The pattern comes from the last five weeks, and recent weeks count for more. Minutes that the host no longer has count as quiet.
 - Every user agent but the worker's is a visitor, including a crawler's.
-- A slow start counts as avoided if the last visitor was more than `SLEEP_AFTER_MINUTES` earlier, and the worker's last request was less than that, in an earlier minute.
+- A slow start counts as avoided if the last visitor was more than `SLEEP_AFTER_MINUTES` earlier, and the worker's last request was less than that, in an earlier minute. A request that it saw fail is left out, even if the host counted it.
 - Only one worker can use a data folder. SIGINT and SIGTERM stop it with exit code 0. A damaged file is reported and left alone, except that a running worker goes on saving its own usage and history.

@@ -80,8 +80,15 @@ fn minutes_with_requests(counts: [Count], span: Span) -> List<Minute> {
 }
 
 // Adds the counts from `counted_until` up to `until`, in any order. Those of other minutes are left
-// out, so no minute is ever counted twice.
-pub fn History.add(edit self, counts: [Count], until: Minute, sleep_after: SleepAfter) {
+// out, so no minute is ever counted twice. The worker's requests in the `failed` minutes get no
+// credit.
+pub fn History.add(
+  edit self,
+  counts: [Count],
+  until: Minute,
+  sleep_after: SleepAfter,
+  failed: Set<Minute> = Set(),
+) {
   // The worker's own requests change nothing that's known about visitors.
   claim if counts.all(count => count.user_agent.contains(own_agent)) {
     identical(@visitors, old @visitors) and identical(@avoided, old @avoided)
@@ -104,13 +111,16 @@ pub fn History.add(edit self, counts: [Count], until: Minute, sleep_after: Sleep
   if until <= @counted_until { return }
   span = Span { start: @counted_until, end: until }
   own = minutes_with_requests(counts.filter(count => count.is_own()), span)
+    .filter(sent => not failed.has(sent))
 
   for minute in @visitors.add_all(visitor_minutes(counts, span), sleep_after) {
     invariant if visits.is_empty() { identical(@avoided, old @avoided) }
 
     // A request in the visitor's own minute may have come second, so it gets no credit.
     earlier = own.last_where(sent => sent < minute) else @last_own
-    if earlier is some(sent) and minute - sent < sleep_after {
+
+    // A slow request may have failed since it was counted.
+    if earlier is some(sent) and minute - sent < sleep_after and not failed.has(sent) {
       @avoided.get_or_insert(minutes.slot_start(minute), 0) += 1
     }
   }

@@ -35,6 +35,20 @@ test "a slow start is avoided only if the worker's request surely made the diffe
   expect avoided([visit(5), own(10), visit(20)]) == 0
 }
 
+test "a failed request neither gets credit, nor takes it from the one before" {
+  (visited, credit) = each((24, 1), (25, 0))
+  var history = History.new()
+  history.add([own(10), own(22), visit(visited)], 300, 15, Set.of([Minute(22)]))
+  expect history.avoided.size == credit
+}
+
+test "a request that fails after it was counted gets no credit" {
+  var history = History.new()
+  history.add([own(10)], 11, 15)
+  history.add([visit(11)], 12, 15, Set.of([Minute(10)]))
+  expect history.avoided.is_empty()
+}
+
 test "old slots are forgotten" {
   var history = history_of([own(5), visit(10), own(95), visit(100)])
   history.add([], 5 * minutes.week + 65, 15)

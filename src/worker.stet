@@ -56,9 +56,23 @@ fn Received.aged_to(self, host_time: Minute, now: Clocks) -> Received {
 }
 
 // What the tasks share. Each field is written by just one of them.
-type Latest { report: Received?, past: History, current: Plan = Plan {} }
+type Latest {
+  report: Received?,
+  past: History,
+  current: Plan = Plan {},
+  failed: Set<Minute> = Set(),  // the minutes in which the host may count a request that got no 2xx
+}
 
-shared port Board = Latest { usage, set_usage, history, set_history, plan, set_plan }
+shared port Board = Latest {
+  usage,
+  set_usage,
+  history,
+  set_history,
+  plan,
+  set_plan,
+  failures,
+  record_request,
+}
 
 fn Latest.usage(self) -> Received? { @report }
 
@@ -71,6 +85,15 @@ fn Latest.set_history(edit self, take past: History) { @past = past }
 fn Latest.plan(self) -> Plan { @current }
 
 fn Latest.set_plan(edit self, take current: Plan) { @current = current }
+
+fn Latest.failures(self) -> Set<Minute> { @failed }
+
+// A request can arrive in the minute after it was sent, so a failure marks both, until another
+// request is sent in one of them.
+fn Latest.record_request(edit self, sent: Minute, has_failed: Bool) {
+  @failed.retain(minute => sent - history.weeks_kept * minutes.week < minute < sent)
+  if has_failed { @failed.extend([sent, sent + 1]) }
+}
 
 // How long the first turn waits for weeks of counts. The next poll goes on from where this one got.
 const first_count_limit = 10s
@@ -168,7 +191,7 @@ fn catch_up(config: Config, host: Hosting) {
     }
 
     if until > asked.start {
-      past.add(counts, until, config.sleep_after)
+      past.add(counts, until, config.sleep_after, Board.failures())
       Board.set_history(past)
     }
 
@@ -278,7 +301,12 @@ pub fn wake_if_due(config: Config, targets: Sleepers, last_answered: Minute?) ->
   // That may have taken a minute, in which a visitor came or the allowance ran low.
   situation = try look(config, last_answered)
   reason = try reason_to_send(situation)
-  targets.wake_app()
+  targets.wake_app() catch e {
+    Board.record_request(situation.now, has_failed: true)
+    fail e
+  }
+
+  Board.record_request(situation.now, has_failed: false)
   Log.line("kept the app awake for {reason}")
   situation.now
 }
