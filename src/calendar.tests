@@ -1,5 +1,5 @@
 import ./history { Count }
-import ./samples { berlin, demo_at, on, usage_with }
+import ./samples { berlin, counts_warning, demo_at, on, usage_with }
 
 // At noon on the 2nd, one slow start has been avoided and one hasn't.
 fn sample() -> Facts {
@@ -64,4 +64,14 @@ test "it warns when the hours won't last" {
 test "a newer report is counted on until the last one is over an hour old" {
   expect last_line(Facts { ..sample(), now: on(2, 13) }).starts_with("Demonstration")
   expect last_line(Facts { ..sample(), now: on(2, 13, 1) }).contains("need a newer one")
+}
+
+fn warnings(facts: Facts) -> List<Text> {
+  make(facts).summary.filter(line => line.starts_with("Warning: "))
+}
+
+test "counts get a warning once they're over an hour behind" {
+  expect warnings(Facts { ..sample(), past: History { counted_until: on(2, 11) } }) == []
+  expect warnings(Facts { ..sample(), past: History { counted_until: on(2, 10, 59) } })
+    == [counts_warning]
 }

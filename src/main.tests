@@ -9,7 +9,7 @@ import server/scenarios {
 import ./demos { Schedule }
 import ./fake_services { Services }
 import ./history { History }
-import ./samples { on }
+import ./samples { counts_warning, on }
 
 with scenarios
 with Peers = Services {}
@@ -955,5 +955,82 @@ test "both calendars warn of a demonstration that an old report can't pay for" {
     expect run_command("calendar").stdout.contains(warning)
     expect (read_file("data/calendar.html") else "").contains(warning)
     stop(process)
+  })
+}
+
+// Expects that the command and the page both have the warning about counts, or that neither has.
+fn expect_counts_warning(is_due: Bool) {
+  run = run_command("calendar")
+  page = read_file("data/calendar.html") else panic("the worker has drawn its page")
+  expect run.exit_code == 0 and run.stdout.contains(counts_warning) == is_due
+  expect page.contains("<li>{counts_warning}</li>") == is_due
+}
+
+test "both calendars warn while the visit counts fail, until they catch up" {
+  null_agent = """
+    \{"complete_until": "2027-03-01T09:00:00Z",
+     "counts": [\{"minute": "2027-01-27T09:00:00Z", "user_agent": null, "requests": 1\}]\}
+    """
+  trouble = each(
+    Behavior { path: "/requests", response: :status(500) },
+    Behavior { path: "/requests", body: null_agent },
+  )
+  scene(() => {
+    set_peer_behavior("host", trouble)
+    process = start_command("run")
+    pass(1)
+    expect_counts_warning(true)
+
+    // The app has had no visitors, which is no cause for a warning.
+    set_peer_behavior("host", Behavior {})
+    pass(1)
+    expect_counts_warning(false)
+    stop(process)
+  })
+}
+
+test "a page with no plan still warns of the visit counts, and then says why there's no plan" {
+  scene(() => {
+    set_peer("host", :down)
+    process = start_command("run")
+    pass(1)
+    page = read_file("data/calendar.html") else ""
+    expect page.contains("<li>{counts_warning}</li><li>Warning: ")
+      and page.contains("no usage report")
+    stop(process)
+  })
+}
+
+// A month of two days, long ago, whose counts stopped at noon on the first.
+const old_usage =
+  `{"month": {"start": 29013120, "end": 29016000}, "as_of": 29015280, "allowance": 600, "used": 90}`
+
+const old_history = `{"counted_until": 29013840, "visitors": {"last": 29013665, "tallies": [[29013660, {"arrivals": 1, "busy": 15}]]}, "avoided": []}`
+
+test "counts that stopped, or never began, get a warning before the one about the month" {
+  (has_history, slow, first_day) = each(
+    (true, 1, "__________________!_____________________________  0 of 1"),
+    (false, 0, "________________________________________________"),
+  )
+  scene(() => {
+    write_file("data/usage.json", old_usage)
+    if has_history { write_file("data/history.json", old_history) }
+    stdout = """
+      Used: 1 h 30 min of 10 h, as of Sun 2 Mar 12:00 UTC
+      Slow starts this month: 0 avoided, {slow} not
+      Planned awake: 0 min, to avoid about 0 more
+      Left for visitors at other times: 0 min
+      Reserved for demonstrations: 0 min
+      {counts_warning}
+      Warning: the host hasn't reported on the new month.
+
+                  0     3     6     9     12    15    18    21      avoided
+      Sat  1 Mar  {first_day}
+      Sun  2 Mar  ________________________________________________
+
+      _ past   . left to sleep   # planned awake   + slow start avoided   ! slow start   D demonstration
+
+      """
+    expect run_command("calendar") == CommandResult { stdout }
   })
 }
