@@ -45,6 +45,7 @@ pub fn gather(config: Config, usage: Usage, past: History) -> Facts {
       and last Clock.now returned date
       and result.now == date.seconds().floor_div(60)
       and result.usage == usage
+      and identical(result.past, past)
       and result.sleep_after == config.sleep_after
   }
 
@@ -64,9 +65,14 @@ pub fn gather(config: Config, usage: Usage, past: History) -> Facts {
 }
 
 pub fn make(facts: Facts) -> Calendar {
-  // It warns unless the worker will pay for this month's demonstrations.
+  // It warns unless the worker will pay for this month's demonstrations, and the warning about
+  // counts can't stand in for that.
   claim terms.are_covered(facts.schedule.demos, facts.usage, facts.now, facts.sleep_after)
-    or (result.summary.last() is some(line) and line.starts_with("Warning: "))
+    or (result.summary.last() is some(line)
+      and line.starts_with("Warning: ")
+      and line != terms.counts_warning)
+
+  claim terms.is_frank_about_counts(result.summary, facts.past.counted_until, facts.now)
 
   days = facts.days()
   Calendar { summary: facts.summary(days), days }

@@ -1,5 +1,6 @@
 import ./history { Count }
-import ./samples { berlin, counts_warning, demo_at, on, usage_with }
+import ./samples { berlin, demo_at, on, usage_with }
+import ./terms { counts_warning }
 
 // At noon on the 2nd, one slow start has been avoided and one hasn't.
 fn sample() -> Facts {
@@ -74,4 +75,22 @@ test "counts get a warning once they're over an hour behind" {
   expect warnings(Facts { ..sample(), past: History { counted_until: on(2, 11) } }) == []
   expect warnings(Facts { ..sample(), past: History { counted_until: on(2, 10, 59) } })
     == [counts_warning]
+}
+
+test "late counts add their line before any other warning, and change nothing else" (late: u16) {
+  (left, now) = each(
+    (600, on(2, 12)),     // no other warning
+    (40, on(2, 12)),      // too few minutes for the demonstration
+    (250, on(2, 12)),     // too few for the visitors
+    (505, on(2, 13, 1)),  // an old report
+    (600, on(32, 0)),     // a new month
+    (600, on(0, 23)),     // a month that hasn't begun
+  )
+  var facts = Facts { ..sample(), now, usage: usage_with(u32(left), on(2, 12)) }
+  facts.past.counted_until = now
+  others = warnings(facts)
+  plain = make(facts).summary.filter(line => not others.has(line))
+
+  facts.past.counted_until = now - 61 - late
+  expect make(facts).summary == plain + [counts_warning] + others
 }

@@ -9,7 +9,8 @@ import server/scenarios {
 import ./demos { Schedule }
 import ./fake_services { Services }
 import ./history { History }
-import ./samples { counts_warning, on }
+import ./samples { on }
+import ./terms { counts_warning }
 
 with scenarios
 with Peers = Services {}

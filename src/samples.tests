@@ -34,6 +34,3 @@ pub fn usage_with(left: u32, now: Minute) -> Usage {
 pub fn demo_at(start: Minute, length: Size) -> Demo {
   Demo { name: "demo", span: Span { start, end: start + length } }
 }
-
-pub const counts_warning =
-  "Warning: the visit counts are over an hour behind, so the plan and the slow starts may be wrong."

@@ -44,3 +44,11 @@ pub spec fn are_covered(scheduled: [Demo], usage: Usage, now: Int, sleep_after: 
 pub spec fn share_a_minute(a: Demo, b: Demo) -> Bool {
   max(a.span.start, b.span.start) < min(a.span.end, b.span.end)
 }
+
+pub const counts_warning =
+  "Warning: the visit counts are over an hour behind, so the plan and the slow starts may be wrong."
+
+// The summary has that warning exactly when the counts are over an hour behind.
+pub spec fn is_frank_about_counts(summary: [Text], counted_until: Int, now: Int) -> Bool {
+  summary.any(line => line == counts_warning) == (now - counted_until > 60)
+}

@@ -13,6 +13,7 @@ import ./page
 import ./plan { Plan }
 import ./sleepers { Sleepers }
 import ./store { Store }
+import ./terms
 
 // What both clocks read at one time. The monotonic clock alone would miss a laptop's time asleep.
 data Clocks { date: Moment, tick: MonotonicTime }
@@ -202,6 +203,17 @@ fn catch_up(config: Config, host: Hosting) {
 fn replan(config: Config) {
   // An old page could promise what the worker has stopped doing.
   claim Store.save_page called
+
+  // Every page says if the counts are behind, even one that has no plan.
+  claim before page.render(drawn) {
+    last Board.history returned past
+      and last Clock.now returned date
+      and terms.is_frank_about_counts(
+        drawn.summary,
+        past.counted_until,
+        date.seconds().floor_div(60),
+      )
+  }
 
   shown = renew_plan(config) catch e {
     report("can't plan: {e}")
