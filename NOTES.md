@@ -10,7 +10,6 @@
 - **Should a restarted worker trust its saved report while the host is silent?** It does, so that a demonstration survives both. But if the clock stood still while it was stopped, it can then overspend. The alternative is to send nothing until the host has answered.
 - **What if the host reports only every few hours?** The app is taken to have run since the report, so a demonstration can be refused minutes that are really there. The calendar only warns once the report is an hour old. The alternative is to work out the running time from the request counts.
 - **Should a demonstration go on into a month that has no report yet?** It stops until the host reports on the new month. `reserve` adds a caveat, but the calendar doesn't warn beforehand. The alternative is to assume last month's allowance.
-- **Should the calendar say when the visit counts are behind?** Only the log does. While the host fails to give them, the calendar shows too few slow starts and plans from old visits.
 - **Should visits be redated for a clock that's behind the host's?** They aren't, so the request after a visitor is late by that much, and the app can fall asleep in a demonstration. The log says each minute that the clock is behind.
 
 ## Rules that must always hold
@@ -24,6 +23,7 @@
 8. Reserving or canceling one demonstration leaves my others as they were, and no two overlap.
 9. The worker only takes my app to be awake because of its request, or logs that it is, after a 2xx.
 10. Trying again never overspends my allowance or takes another demonstration's minutes.
+11. A calendar that's drawn from counts over an hour behind always says so, and no warning hides another.
 
 ## Other rules
 - A request is costed at `SLEEP_AFTER_MINUTES` plus 3 minutes. The database's own hours aren't counted.

@@ -78,6 +78,11 @@ pub fn make(facts: Facts) -> Calendar {
   Calendar { summary: facts.summary(days), days }
 }
 
+// What's shown in place of a calendar while the worker can't plan.
+pub fn without_plan(reason: Str, past: History, now: Minute) -> Calendar {
+  Calendar { summary: warnings(past, now, "the app isn't being kept awake: {reason}"), days: [] }
+}
+
 fn Facts.days(self) -> List<Day> {
   var days = Map<Date, Day>()
   for start in minutes.slot_start(@usage.month.start)..@usage.month.end by minutes.slot {
@@ -122,11 +127,23 @@ fn Facts.summary(self, days: [Day]) -> List<Text> {
     )
   }
 
-  if @warning(reserved) is some(warning) { lines.push("Warning: {warning}.") }
+  lines + warnings(@past, @now, @allowance_warning(reserved))
+}
+
+// The lines that end every summary.
+fn warnings(past: History, now: Minute, other: Text?) -> List<Text> {
+  var lines = List<Text>()
+  if now - past.counted_until > 60 {
+    lines.push(
+      "Warning: the visit counts are over an hour behind, so the plan and the slow starts may be wrong."
+    )
+  }
+
+  if other is some(warning) { lines.push("Warning: {warning}.") }
   lines
 }
 
-fn Facts.warning(self, reserved: Int) -> Text? {
+fn Facts.allowance_warning(self, reserved: Int) -> Text? {
   age = @usage.age(@now)
   match @schedule.outlook(@usage, @now, @sleep_after) {
     :month_unknown if @now < @usage.month.start =>

@@ -67,13 +67,13 @@ test "a newer report is counted on until the last one is over an hour old" {
   expect last_line(Facts { ..sample(), now: on(2, 13, 1) }).contains("need a newer one")
 }
 
-fn warnings(facts: Facts) -> List<Text> {
+fn warning_lines(facts: Facts) -> List<Text> {
   make(facts).summary.filter(line => line.starts_with("Warning: "))
 }
 
 test "counts get a warning once they're over an hour behind" {
-  expect warnings(Facts { ..sample(), past: History { counted_until: on(2, 11) } }) == []
-  expect warnings(Facts { ..sample(), past: History { counted_until: on(2, 10, 59) } })
+  expect warning_lines(Facts { ..sample(), past: History { counted_until: on(2, 11) } }) == []
+  expect warning_lines(Facts { ..sample(), past: History { counted_until: on(2, 10, 59) } })
     == [counts_warning]
 }
 
@@ -88,7 +88,7 @@ test "late counts add their line before any other warning, and change nothing el
   )
   var facts = Facts { ..sample(), now, usage: usage_with(u32(left), on(2, 12)) }
   facts.past.counted_until = now
-  others = warnings(facts)
+  others = warning_lines(facts)
   plain = make(facts).summary.filter(line => not others.has(line))
 
   facts.past.counted_until = now - 61 - late

@@ -217,7 +217,7 @@ fn replan(config: Config) {
 
   shown = renew_plan(config) catch e {
     report("can't plan: {e}")
-    Calendar { summary: ["Warning: the app isn't being kept awake: {e}."], days: [] }
+    calendar.without_plan("{e}", Board.history(), minutes.of(Clock.now()))
   }
 
   config.store.save_page(page.render(shown)) catch e { report("can't save the calendar: {e}") }
