@@ -94,3 +94,11 @@ test "late counts add their line before any other warning, and change nothing el
   facts.past.counted_until = now - 61 - late
   expect make(facts).summary == plain + [counts_warning] + others
 }
+
+test "a demonstration gets a note if it ends after the month does, even by a minute" {
+  (length, ending) =
+    each((20, "for 20 min"), (21, "for 21 min (needs the host's report on a later month)"))
+  schedule = Schedule { demos: [demo_at(on(31, 23, 40), length)] }
+  expect last_line(Facts { ..sample(), schedule })
+    == "Demonstration demo: Wed 31 Mar 23:40 UTC, {ending}"
+}

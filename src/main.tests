@@ -1035,3 +1035,47 @@ test "counts that stopped, or never began, get a warning before the one about th
     expect run_command("calendar") == CommandResult { stdout }
   })
 }
+
+test "a demonstration in a later month is listed with a note, until it's canceled" {
+  listed =
+    "Demonstration viva: Sat 4 Mar 14:00 UTC, for 1 h (needs the host's report on a later month)"
+  stdout = """
+    Used: 1 h 30 min of 10 h, as of Sun 2 Mar 12:00 UTC
+    Slow starts this month: 0 avoided, 1 not
+    Planned awake: 0 min, to avoid about 0 more
+    Left for visitors at other times: 0 min
+    Reserved for demonstrations: 0 min
+    {listed}
+    {counts_warning}
+    Warning: the host hasn't reported on the new month.
+
+                0     3     6     9     12    15    18    21      avoided
+    Sat  1 Mar  __________________!_____________________________  0 of 1
+    Sun  2 Mar  ____________________________DD__________________
+
+    _ past   . left to sleep   # planned awake   + slow start avoided   ! slow start   D demonstration
+
+    """
+  scene(() => {
+    write_file("data/usage.json", old_usage)
+    write_file("data/history.json", old_history)
+    write_file(
+      "data/demos.json",
+      `{"demos": [{"name": "rehearsal", "span": {"start": 29015400, "end": 29015445}}, {"name": "viva", "span": {"start": 63205320, "end": 63205380}}]}`,
+    )
+    expect run_command("calendar") == CommandResult { stdout }
+    expect run_command("cancel viva") == CommandResult { stdout: "Canceled viva.\n" }
+    expect run_command("calendar") == CommandResult { stdout: stdout.replace("{listed}\n", "") }
+  })
+}
+
+test "the page notes a demonstration that runs past the month's end" {
+  scene(() => {
+    expect run_command("reserve viva --at 2027-03-31T23:40 --minutes 60").exit_code == 0
+    process = start_command("run")
+    pass(1)
+    page = read_file("data/calendar.html") else ""
+    expect page.contains("23:40 UTC, for 1 h (needs the host&#39;s report on a later month)</li>")
+    stop(process)
+  })
+}
