@@ -102,3 +102,21 @@ test "a demonstration gets a note if it ends after the month does, even by a min
   expect last_line(Facts { ..sample(), schedule })
     == "Demonstration demo: Wed 31 Mar 23:40 UTC, {ending}"
 }
+
+type Near = Int where -40 <= it <= 40
+
+test "a listed demonstration has no note exactly when the worker could pay for its last minute" (
+  times: [(Near, u8)],
+  month_moved: Near,
+  is_in_berlin: Bool,
+) {
+  scheduled = times.map(((start, length)) => demo_at(on(32, 0, start), Int(length) + 1))
+  month = Span { start: on(1, 0), end: on(32, 0, month_moved) }
+  usage = Usage { ..usage_with(100_000, on(2, 12)), month }
+  local = if is_in_berlin { berlin() } else { Zone.new_utc() }
+  facts = Facts { ..sample(), zone: local, usage, schedule: Schedule { demos: scheduled } }
+
+  listed = make(facts).summary.filter(line => line.starts_with("Demonstration "))
+  expect listed.map(line => not line.ends_with(" (needs the host's report on a later month)"))
+    == scheduled.map(demo => usage.can_pay(demo.span.end - 1, 15, []))
+}
