@@ -9,7 +9,6 @@
 - **Should the app be kept awake when its database won't wake?** It isn't, even for a demonstration. The worker tries again each minute.
 - **Should a restarted worker trust its saved report while the host is silent?** It does, so that a demonstration survives both. But if the clock stood still while it was stopped, it can then overspend. The alternative is to send nothing until the host has answered.
 - **What if the host reports only every few hours?** The app is taken to have run since the report, so a demonstration can be refused minutes that are really there. The calendar only warns once the report is an hour old. The alternative is to work out the running time from the request counts.
-- **Should a demonstration go on into a month that has no report yet?** It stops until the host reports on the new month. `reserve` adds a caveat, but the calendar doesn't warn beforehand. The alternative is to assume last month's allowance.
 - **Should visits be redated for a clock that's behind the host's?** They aren't, so the request after a visitor is late by that much, and the app can fall asleep in a demonstration. The log says each minute that the clock is behind.
 
 ## Rules that must always hold

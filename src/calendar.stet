@@ -122,8 +122,10 @@ fn Facts.summary(self, days: [Day]) -> List<Text> {
   ]
 
   for demo in @schedule.demos.filter(each => each.span.end > @now) {
+    is_in_month = demo.span.end <= @usage.month.end
+    note = if is_in_month { "" } else { " (needs the host's report on a later month)" }
     lines.push(
-      "Demonstration {demo.name}: {@when(demo.span.start)}, for {hours(demo.span.length())}"
+      "Demonstration {demo.name}: {@when(demo.span.start)}, for {hours(demo.span.length())}{note}"
     )
   }
 
