@@ -2,14 +2,6 @@
 
 ## Open questions
 - **Should failed requests be remembered across a restart?** They aren't saved, and the host's counts have no status. So if the worker stops before a failed request has been counted, and the host then counts it, the calendar can call a slow start avoided that wasn't. It changes no request and no line of the log.
-- **Which host?** The spec names none, so the worker polls a small API of two routes, which README.md describes. A real host needs an adapter that serves them.
-- **Visitors can spend a demonstration's minutes.** The worker can't turn them away. It leaves room for the visitors that it expects, and the calendar warns when the reservations no longer fit.
-- **Should an old usage report stop a reservation?** It does, even for one that's days away, since the worker can't know that the minutes are still there. Running the worker gets a new report.
-- **Which demonstration suffers if they no longer all fit?** "Never planned for anything else" is taken to include other demonstrations, so the earlier one is cut short and the later one stays whole.
-- **Should the app be kept awake when its database won't wake?** It isn't, even for a demonstration. The worker tries again each minute.
-- **Should a restarted worker trust its saved report while the host is silent?** It does, so that a demonstration survives both. But if the clock stood still while it was stopped, it can then overspend. The alternative is to send nothing until the host has answered.
-- **What if the host reports only every few hours?** The app is taken to have run since the report, so a demonstration can be refused minutes that are really there. The calendar only warns once the report is an hour old. The alternative is to work out the running time from the request counts.
-- **Should visits be redated for a clock that's behind the host's?** They aren't, so the request after a visitor is late by that much, and the app can fall asleep in a demonstration. The log says each minute that the clock is behind.
 
 ## Rules that must always hold
 1. Minutes that I reserved for a demonstration are never planned or spent by the worker for anything else.
@@ -25,6 +17,13 @@
 11. A calendar that's drawn from counts over an hour behind always says so, and no warning hides another.
 
 ## Other rules
+- The host, or an adapter in front of it, serves README.md's two routes. Running time is never worked out from the request counts.
+- An old usage report can stop a reservation, even one that's days away, and can refuse a demonstration minutes that are really there. No month's allowance is assumed.
+- Visitors can spend a demonstration's minutes. If the demonstrations no longer all fit, the earlier ones suffer, since a later one's minutes are never spent on them.
+- While the database won't wake, the app isn't woken, even for a demonstration. The worker tries again each minute.
+- A restarted worker trusts its saved report while the host is silent, so that a demonstration survives both.
+- Visits aren't redated for a clock that's behind the host's.
+- The summary gives one verdict on the allowance, the first that applies: the report is on another month, the demonstrations don't fit, they need a newer report, or visitors may use up the rest. The warning about visit counts is separate, and is also on the page while the worker can't plan.
 - A request is costed at `SLEEP_AFTER_MINUTES` plus 3 minutes. The database's own hours aren't counted.
 - Nothing is sent without a usage report for the current month, or while the schedule can't be read, and the calendar's page says so. While the host is silent, what's left is taken to shrink by a minute each minute, by `reserve` and the calendar too.
 - Once a report is over an hour old, `reserve` and the calendar warn if the demonstrations would need a newer one by the time that one of them starts.
