@@ -1,7 +1,7 @@
 # Notes
 
 ## Open questions
-- **Should failed requests be remembered across a restart?** They aren't saved, and the host's counts have no status. So if the worker stops before a failed request has been counted, and the host then counts it, the calendar can call a slow start avoided that wasn't. It changes no request and no line of the log.
+None.
 
 ## Rules that must always hold
 1. Minutes that I reserved for a demonstration are never planned or spent by the worker for anything else.
@@ -15,6 +15,9 @@
 9. The worker only takes my app to be awake because of its request, or logs that it is, after a 2xx.
 10. Trying again never overspends my allowance or takes another demonstration's minutes.
 11. A calendar that's drawn from counts over an hour behind always says so, and no warning hides another.
+12. In my quiet hours, nothing is woken except for a demonstration.
+13. My hours never take a demonstration's minutes or requests, or overspend my allowance.
+14. Every wanted minute is planned, or the calendar warns me. The wanted minutes are this month's remaining awake minutes, except quiet ones, a demonstration's own, and those at the month's end that no plan uses.
 
 ## Other rules
 - The host, or an adapter in front of it, serves README.md's two routes. Running time is never worked out from the request counts.
@@ -23,19 +26,27 @@
 - While the database won't wake, the app isn't woken, even for a demonstration. The worker tries again each minute.
 - A restarted worker trusts its saved report while the host is silent, so that a demonstration survives both.
 - Visits aren't redated for a clock that's behind the host's.
-- The summary gives one verdict on the allowance, the first that applies: the report is on another month, the demonstrations don't fit, they need a newer report, or visitors may use up the rest. The warning about visit counts is separate, and is also on the page while the worker can't plan.
+- The summary gives one verdict on the allowance, the first that applies: the report is on another month, the demonstrations don't fit, they need a newer report, or visitors may use up the rest. The warnings about visit counts and about the weekly hours are separate, and come before it in that order. The one about counts is also on the page while the worker can't plan.
 - A request is costed at `SLEEP_AFTER_MINUTES` plus 3 minutes. The database's own hours aren't counted.
 - Nothing is sent without a usage report for the current month, or while the schedule can't be read, and the calendar's page says so. While the host is silent, what's left is taken to shrink by a minute each minute, by `reserve` and the calendar too.
 - Once a report is over an hour old, `reserve` and the calendar warn if the demonstrations would need a newer one by the time that one of them starts.
 - A usage report is refused if it's over a minute ahead of this machine's clock, or its period is longer than 32 days. That goes for a saved report too.
 - A clock that falls behind gives no extra minutes once the worker has noticed, and it saves that for the other commands. It notices when a report is ahead of the clock, or when the clock is set back while it runs. Setting it back doesn't make the last request seem newer.
-- The app is woken 3 minutes before a period, and again when it's 3 minutes from sleep. Visits are known a minute or so late, so a request can closely follow a visitor.
+- The app is woken 3 minutes before a period, or as soon after that as quiet hours allow, and again when it's 3 minutes from sleep. Visits are known a minute or so late, so a request can closely follow a visitor.
 - A worker that has just started waits at most 10 seconds for the host before its first turn, so that turn may not know of a recent visitor. The other turns are at 15 seconds past each minute, so its first retry can come in less than a minute.
 - A demonstration holds its own minutes, 3 before, and the cost of one request after. A month pays in full for a request in its last minute, so that cost is held even where it runs past the month's end.
 - `reserve` takes the app to have just had a request, so the cost of one can't be reserved, apart from minutes that a demonstration holds anyway.
 - A name is taken until its demonstration is over. One that doesn't fit in what's left of this month is refused. One in a month with no report yet is accepted with a caveat, unless the app has to be woken for it this month and that doesn't fit.
 - A local time that a clock change skips or repeats needs an offset.
-- The plan is made of half hours, ranked by slow starts avoided for each extra minute. Part of a half hour is only planned if every better one is. Until there has been a visitor, nothing is planned but demonstrations.
+- Demonstrations outrank quiet hours, which outrank awake hours, which outrank the learned pattern.
+- Wanted minutes are planned earliest first, up to the first half hour that doesn't fit. Those of one half hour are taken together, even if a demonstration divides them, and each unbroken run pays for waking and falling asleep.
+- Once every wanted minute is planned, the other half hours are ranked by slow starts avoided for each extra minute. Part of one is only planned if every better one is. Until there has been a visitor, none of them is planned.
+- The half hours of the plan and the grid are UTC's. In a zone such as Nepal's, awake and quiet hours still hold to the minute, but the allowance can run out at a quarter past. There a cell shows `#` if any of its minutes is planned, and `q` if its first is quiet.
+- An entry is gone once the clock will show no more of its minutes. So a last period that the clocks skip doesn't count, and one that they repeat lasts through the repeat.
+- Days are given in lower case, and times with two digits for the hour.
+- If a damaged report, history or schedule stops `awake` from checking the allowance, it still saves and exits with 0, and says so on standard error.
+- While the saved hours can't be read, the worker takes every minute to be quiet, so demonstrations go on. Its page says so. `calendar` and the four commands for hours exit with 1.
+- The log calls every request for the plan one for "likely visitors", even in awake hours.
 - The plan leaves room for 125% of the running time expected from visitors, and for three more visits while a demonstration is ahead. It stops in time for the app to be asleep when the month ends.
 - The pattern comes from the last five weeks, and recent weeks count for more. Minutes that the host no longer has count as quiet.
 - Every user agent but the worker's is a visitor, including a crawler's.
