@@ -1,7 +1,10 @@
 // The claims' own terms, which share nothing with the code that they judge. The numbers are
 // NOTES.md's: the app is woken 3 minutes early, and a request costs `sleep_after` plus 3.
+import zone { Zone }
 import ./allowance { Usage }
 import ./demos { Demo }
+import ./minutes { Minute }
+import ./weekly { Hours, Kind, Periods }
 
 // What's left at `now`, if the app has run nonstop since the report.
 pub spec fn left(usage: Usage, now: Int) -> Int {
@@ -51,4 +54,26 @@ pub const counts_warning =
 // The summary has that warning exactly when the counts are over an hour behind.
 pub spec fn is_frank_about_counts(summary: [Text], counted_until: Int, now: Int) -> Bool {
   summary.any(line => line == counts_warning) == (now - counted_until > 60)
+}
+
+// Whether a period starts on this day, and has the second that the clock shows. Both are counted
+// from Thursday 1 January 1970.
+spec fn is_in_period(periods: Periods, day: Int, shown: Int) -> Bool {
+  last_day = if periods.to.half_hours > periods.from.half_hours { day } else { day + 1 }
+  periods.days.chosen[(day + 3).floor_mod(7)]
+    and (if periods.until is some(date) { day <= date.day_number() })
+    and day * 86_400 + periods.from.half_hours * 1800 <= shown
+    and shown < last_day * 86_400 + periods.to.half_hours * 1800
+}
+
+// Whether that second is in a period that started that day or the day before.
+pub spec fn is_in_periods(periods: Periods, shown: Int) -> Bool {
+  today = shown.floor_div(86_400)
+  is_in_period(periods, today, shown) or is_in_period(periods, today - 1, shown)
+}
+
+// Whether an entry of this kind has the minute, by what the local clock shows.
+pub spec fn is_in(kind: Kind, hours: Hours, local: Zone, minute: Minute) -> Bool {
+  shown = minute * 60 + local.offset_at(Moment.from_seconds(minute * 60)).seconds
+  hours.entries.any(entry => entry.kind == kind and is_in_periods(entry.periods, shown))
 }

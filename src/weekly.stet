@@ -1,0 +1,117 @@
+// The weekly hours in which the student wants the app kept awake, or left alone.
+import time { Date }
+import zone { Zone }
+import ./demos { Name }
+import ./minutes { Minute }
+import ./terms
+
+const half_hours_a_day = 48
+
+table Weekday | title: Str {
+  mon         | "Mon"
+  tue         | "Tue"
+  wed         | "Wed"
+  thu         | "Thu"
+  fri         | "Fri"
+  sat         | "Sat"
+  sun         | "Sun"
+}
+
+// Some days of the week, from Monday.
+pub data Days { chosen: [Bool; 7] }
+
+fn Days.list(self) -> List<Weekday> { Weekday.all.filter(day => @chosen[Int(day)]) }
+
+pub Days is Shown {
+  fn text(self) -> Text { @list().map(day => day.name).join(",") }
+}
+
+pub Days is FromText {
+  misfit = "must be days or ranges, such as mon,wed or sat-mon"
+
+  fn read(text: Str) -> Days? {
+    var chosen = [false; 7]
+    for item in text.split(',') {
+      (first_name, last_name) = item.cut('-')
+      first = Int(try Weekday.from_name(first_name))
+      last = Int(try Weekday.from_name(last_name else first_name))
+      for later in 0..=(last - first).floor_mod(7) { chosen[(first + later) % 7] = true }
+    }
+
+    Days { chosen }
+  }
+}
+
+type HalfHours = Int where 0 <= it < half_hours_a_day
+
+// A whole or half hour on the clock.
+pub data Time { half_hours: HalfHours }
+
+pub Time is Shown {
+  fn text(self) -> Text {
+    "{(@half_hours / 2).zero_pad(2)}:{(@half_hours % 2 * 30).zero_pad(2)}"
+  }
+}
+
+pub Time is FromText {
+  misfit = "must be a whole or half hour, from 00:00 to 23:30"
+
+  fn read(text: Str) -> Time? {
+    for half_hours in 0..half_hours_a_day {
+      if "{Time { half_hours }}" == text { return Time { half_hours } }
+    }
+
+    none
+  }
+}
+
+// A period starts on each of the days, through `until`.
+pub data Periods {
+  days: Days,    // the days on which a period starts, such as mon-fri or sat,sun
+  from: Time,    // when it starts, as a whole or half hour
+  to: Time,      // when it ends, which is the next day unless it's after --from
+  until: Date?,  // the last date on which one may start
+}
+
+pub type Kind = awake | quiet
+
+pub data Entry { name: Name, kind: Kind, periods: Periods }
+
+pub fn Entry.line(self) -> Text {
+  days = @periods.days.list().map(day => day.title).join(",")
+  ending = if @periods.until is some(date) { ", until {date}" } else { "" }
+  "{@name}: {@kind.name} {days} {@periods.from} to {@periods.to}{ending}"
+}
+
+// In the order saved.
+pub data Hours { entries: List<Entry> = [] }
+
+// The half hour that the local clock shows as the minute begins, counted from its start of 1970.
+fn clock_half_hour(local: Zone, minute: Minute) -> Int {
+  (minute * 60 + local.offset_at(minutes.moment(minute)).seconds).floor_div(30 * 60)
+}
+
+fn Periods.has(self, half_hour: Int) -> Bool {
+  // No period is longer than a day, so only the latest start can reach this half hour.
+  since_start = half_hour - @from.half_hours
+  day = since_start.floor_div(half_hours_a_day)
+  length = (@to.half_hours - @from.half_hours - 1).floor_mod(half_hours_a_day) + 1
+  since_start.floor_mod(half_hours_a_day) < length
+    and @days.chosen[(day + 3).floor_mod(7)]  // 1970 began on a Thursday.
+    and not (@until is some(last) and day > last.day_number())
+}
+
+// Quiet hours outrank awake ones. Returns none for a minute that's in neither.
+pub fn Hours.kind_at(self, local: Zone, minute: Minute) -> Kind? {
+  claim (result == :quiet) == terms.is_in(:quiet, self, local, minute)
+  claim (result == :awake)
+    == (terms.is_in(:awake, self, local, minute) and not terms.is_in(:quiet, self, local, minute))
+
+  @kind_of(clock_half_hour(local, minute))
+}
+
+fn Hours.kind_of(self, half_hour: Int) -> Kind? {
+  if @entries.any(entry => entry.kind == :quiet and entry.periods.has(half_hour)) { return :quiet }
+  if @entries.any(entry => entry.kind == :awake and entry.periods.has(half_hour)) { return :awake }
+  none
+}
