@@ -15,6 +15,7 @@ import ./demos { Demo, Schedule }
 import ./minutes { Minute, Span }
 import ./store { Store }
 import ./terms
+import ./weekly { Entry, Hours, Periods }
 import ./worker
 
 // Apart from the polls, every request goes through `wake_if_due`, whose claims say when it may.
@@ -27,6 +28,9 @@ claim never uses network except [Hosting.usage, Hosting.counts, sleepers.ping]
 // Only these two commands change the schedule.
 claim never uses Store.change_schedule except [reserve, cancel]
 
+// And only these change the weekly hours.
+claim never uses Store.change_hours except [save_hours, drop_hours]
+
 // Keeps an app awake when visitors are likeliest, and saves enough hours for demonstrations.
 data Options { command: Command }
 
@@ -35,6 +39,10 @@ type Command =
   | calendar                            // show the plan and the slow starts avoided
   | reserve(name: demos.Name, Reserve)  // reserve minutes for a demonstration
   | cancel(name: Text)                  // give a demonstration's minutes back
+  | awake(name: demos.Name, Periods)    // keep the app awake at these times each week
+  | quiet(name: demos.Name, Periods)    // wake nothing at these times, except for a demonstration
+  | hours                               // list the awake and quiet hours
+  | drop(name: Text)                    // remove awake or quiet hours
 
 data Reserve {
   at: Text,         // when it starts, such as "2027-03-04 14:00"
@@ -129,6 +137,29 @@ fn cancel(config: Config, name: Str) {
   Console.print("Canceled {name}.")
 }
 
+fn save_hours(config: Config, entry: Entry) {
+  // Nothing is confirmed until it has been accepted and saved.
+  claim before Console.print(_) { Hours.add(_, entry) returned _ and io.update returned _ }
+
+  now = minutes.of(Clock.now())
+  _ = config.store.change_hours(hours => hours.add(entry, config.zone, now))
+  Console.print("Saved {entry.line()}.")
+}
+
+fn list_hours(config: Config) {
+  current = config.store.hours().current(config.zone, minutes.of(Clock.now()))
+  if current.entries.is_empty() { Console.print("No hours are set.") }
+  for entry in current.entries { Console.print(entry.line()) }
+}
+
+fn drop_hours(config: Config, name: Str) {
+  claim before Console.print(_) { Hours.remove(_, name) returned _ and io.update returned _ }
+
+  now = minutes.of(Clock.now())
+  _ = config.store.change_hours(hours => hours.remove(name, config.zone, now))
+  Console.print("Dropped {name}.")
+}
+
 fn show_calendar(config: Config) {
   usage = config.store.usage()
     else fail error.other("there's no calendar until `wakeful run` has heard from the host")
@@ -144,6 +175,10 @@ fn main() -> u8 {
     :calendar => show_calendar(loaded)
     :reserve(name, request) => reserve(loaded, name, request)
     :cancel(name) => cancel(loaded, name)
+    :awake(name, periods) => save_hours(loaded, Entry { name, kind: :awake, periods })
+    :quiet(name, periods) => save_hours(loaded, Entry { name, kind: :quiet, periods })
+    :hours => list_hours(loaded)
+    :drop(name) => drop_hours(loaded, name)
   }
 
   0

@@ -1079,3 +1079,103 @@ test "the page notes a demonstration that runs past the month's end" {
     stop(process)
   })
 }
+
+// ## Weekly hours
+
+const office = "awake office --days mon-fri --from 09:00 --to 17:00"
+const office_line = "office: awake Mon,Tue,Wed,Thu,Fri 09:00 to 17:00"
+const late = "quiet late --days sat-mon,wed,sun --from 22:30 --to 07:00 --until 2090-03-31"
+const late_line = "late: quiet Mon,Wed,Sat,Sun 22:30 to 07:00, until 2090-03-31"
+
+fn expect_output(command: Str, stdout: Str) {
+  expect run_command(command) == CommandResult { stdout }
+}
+
+test "hours are saved without a report, listed in order and dropped once" {
+  scene(() => {
+    expect_output("hours", "No hours are set.\n")
+    expect_output(office, "Saved {office_line}.\n")
+    expect_output(late, "Saved {late_line}.\n")
+    expect_refusal("quiet office --days sun --from 00:00 --to 00:00", "name")
+    expect_output("hours", "{office_line}\n{late_line}\n")
+
+    expect_output("drop office", "Dropped office.\n")
+    expect_refusal("drop office", "no hours with that name")
+    expect_output("hours", "{late_line}\n")
+  })
+}
+
+test "hours and demonstrations have separate names" {
+  scene(() => {
+    reserve_today("14:00", 30)
+    expect_refusal("drop viva", "no hours with that name")
+    expect run_command("quiet viva --days mon --from 09:00 --to 17:00").exit_code == 0
+    expect_output("cancel viva", "Canceled viva.\n")
+    expect_output("hours", "viva: quiet Mon 09:00 to 17:00\n")
+  })
+}
+
+test "a malformed option is named, and nothing is saved" {
+  (command, named) = each(
+    ("awake lab --days tue --from 09:15 --to 11:00", "--from"),
+    ("awake lab --days tue --from 09:00 --to 24:00", "--to"),
+    ("awake lab --days tue --from 09:00", "--to"),
+    ("quiet lab --days tue, --from 09:00 --to 11:00", "--days"),
+    ("quiet lab --days tue --from 09:00 --to 11:00 --until 2090-02-30", "--until"),
+    ("quiet ' ' --days tue --from 09:00 --to 11:00", "NAME"),
+  )
+  scene(() => {
+    run = run_command(command)
+    expect run.exit_code == 2 and run.stdout == "" and run.stderr.contains(named)
+    expect read_file("data/hours.json") is none
+  })
+}
+
+test "once its last period ends, an entry is gone and its name is free" {
+  command = "{berlin} quiet lab --days sun --from 22:00 --to 10:30 --until 2027-03-06"
+  scene(() => {
+    expect run_command(command).exit_code == 0
+    wait(29m)
+    expect_refusal(command, "already hours with that name")
+    wait(1m)
+    saved = read_file("data/hours.json")
+    expect_output("{berlin} hours", "No hours are set.\n")
+    expect_refusal(command, "no period left")
+    expect_refusal("{berlin} drop lab", "no hours with that name")
+    expect read_file("data/hours.json") == saved
+
+    expect run_command("{berlin} awake lab --days tue --from 09:00 --to 11:00").exit_code == 0
+    expect_output("{berlin} drop lab", "Dropped lab.\n")
+    expect_output("{berlin} hours", "No hours are set.\n")
+  })
+}
+
+test "damaged hours are reported and left alone" {
+  command = each(office, late, "hours", "drop office")
+  scene(() => {
+    write_file("data/hours.json", "oops")
+    expect_refusal(command, "is damaged")
+    expect read_file("data/hours.json") == "oops"
+  })
+}
+
+test "commands at once lose no hours, and can't share a name" {
+  other = each(
+    "quiet office --days sun --from 00:00 --to 00:00",
+    "quiet rest --days sun --from 00:00 --to 00:00",
+    "drop late",
+    "reserve viva --at 2027-03-04T14:00 --minutes 30",
+  )
+  scene(() => {
+    expect run_command(late).exit_code == 0
+    check_concurrent(office, other)
+  })
+}
+
+test "a crash never loses or tears the hours" {
+  command = each(office, "drop late")
+  scene(() => {
+    expect run_command(late).exit_code == 0
+    check_all_or_nothing(command)
+  })
+}

@@ -7,6 +7,7 @@ import ./allowance { Usage }
 import ./demos { Schedule }
 import ./history { History }
 import ./minutes
+import ./weekly { Hours }
 
 pub type Store { folder: Path }
 
@@ -31,17 +32,26 @@ pub fn Store.schedule(self) -> Schedule {
 
 // Returns what was saved. Commands that change the schedule at the same time take turns.
 pub fn Store.change_schedule<E>(self, change: readonly fn(edit Schedule) fails E) -> Schedule {
-  path = @schedule_path()
-  var schedule = Schedule {}
-  io.update(path, saved => {
-    claim if succeeds { json.spells(result, schedule) }
+  update(@schedule_path(), Schedule {}, change)
+}
 
-    schedule = if saved is some(bytes) { decode<Schedule>(path, bytes) } else { Schedule {} }
-    change(edit schedule)
-    json.encode(schedule).into_bytes()
-  })
+fn Store.hours_path(self) -> Path { "{@folder}/hours.json" }
 
-  schedule
+pub fn Store.hours(self) -> Hours {
+  // Only a missing file means that no hours are set.
+  claim if succeeds {
+    (last io.read returned bytes and json.means_as_saved(json.unmarked(bytes), result))
+      or (io.read failed io.Error { reason: :missing, .. } and result.entries.is_empty())
+  }
+
+  claim before io.read(path, _) { path == @hours_path() }
+
+  load<Hours>(@hours_path()) else Hours {}
+}
+
+// Returns what was saved. Commands that change the hours at the same time take turns.
+pub fn Store.change_hours<E>(self, change: readonly fn(edit Hours) fails E) -> Hours {
+  update(@hours_path(), Hours {}, change)
 }
 
 // Only one worker may use the folder. The system releases the lock however the process ends.
@@ -81,6 +91,24 @@ pub fn Store.save_page(self, page: Html) {
 fn load<T: Json + Owned>(path: Path) -> T? {
   bytes = io.read(path) catch io.Error { reason: :missing, .. } { return none }
   decode<T>(path, bytes)
+}
+
+// A missing file is taken to hold `empty`.
+fn update<T: Json + Owned + Copy, E>(
+  path: Path,
+  empty: T,
+  change: readonly fn(edit T) fails E,
+) -> T {
+  var value = copy empty
+  io.update(path, saved => {
+    claim if succeeds { json.spells(result, value) }
+
+    value = if saved is some(bytes) { decode<T>(path, bytes) } else { empty }
+    change(edit value)
+    json.encode(value).into_bytes()
+  })
+
+  value
 }
 
 fn decode<T: Json + Owned>(path: Path, bytes: [u8]) -> T {

@@ -1,4 +1,6 @@
 // The weekly hours in which the student wants the app kept awake, or left alone.
+import cli
+import json { Json }
 import time { Date }
 import zone { Zone }
 import ./demos { Name }
@@ -73,6 +75,10 @@ pub data Periods {
   until: Date?,  // the last date on which one may start
 }
 
+pub Periods is cli.Cli {
+  days as "--days DAYS", from as "--from HH:MM", to as "--to HH:MM", until as "--until YYYY-MM-DD"
+}
+
 pub type Kind = awake | quiet
 
 pub data Entry { name: Name, kind: Kind, periods: Periods }
@@ -83,8 +89,9 @@ pub fn Entry.line(self) -> Text {
   "{@name}: {@kind.name} {days} {@periods.from} to {@periods.to}{ending}"
 }
 
-// In the order saved.
+// In the order saved. Those that are over stay, so that a spell with the wrong date erases none.
 pub data Hours { entries: List<Entry> = [] }
+pub Hours is Json { is_saved = true }
 
 // The half hour that the local clock shows as the minute begins, counted from its start of 1970.
 fn clock_half_hour(local: Zone, minute: Minute) -> Int {
@@ -114,4 +121,63 @@ fn Hours.kind_of(self, half_hour: Int) -> Kind? {
   if @entries.any(entry => entry.kind == :quiet and entry.periods.has(half_hour)) { return :quiet }
   if @entries.any(entry => entry.kind == :awake and entry.periods.has(half_hour)) { return :awake }
   none
+}
+
+// The half hours that the clock will show in the next three weeks. An entry with any period left
+// has one of them, even if a clock change skips its next.
+fn half_hours_ahead(local: Zone, now: Minute) -> List<Int> {
+  var shown = List.filled_by(3 * minutes.week, later => clock_half_hour(local, now + later))
+  shown.dedup()
+  shown
+}
+
+fn Entry.has_any(self, half_hours: [Int]) -> Bool {
+  half_hours.any(half_hour => @periods.has(half_hour))
+}
+
+// Leaves out the entries whose last period has ended.
+pub fn Hours.current(self, local: Zone, now: Minute) -> Hours {
+  if @entries.is_empty() { return Hours {} }
+  ahead = half_hours_ahead(local, now)
+  Hours { entries: @entries.filter(entry => entry.has_any(ahead)) }
+}
+
+pub type Refusal = no_period_left | name_taken | unknown_name
+
+pub Refusal is Shown {
+  fn text(self) -> LogLine {
+    match self {
+      :no_period_left => "those hours have no period left"
+      :name_taken => "there are already hours with that name"
+      :unknown_name => "there are no hours with that name"
+    }
+  }
+}
+
+pub fn Hours.add(edit self, entry: Entry, local: Zone, now: Minute) {
+  // The others are left as they were.
+  claim @entries == if succeeds { old @entries + [entry] } else { old @entries }
+
+  ahead = half_hours_ahead(local, now)
+  if not entry.has_any(ahead) { fail Refusal.no_period_left }
+  if @find(entry.name, ahead) is not none { fail Refusal.name_taken }
+  @entries.push(entry)
+}
+
+pub fn Hours.remove(edit self, name: Str, local: Zone, now: Minute) {
+  // It removes one entry, which has that name, and changes no other.
+  claim if succeeds {
+    any at in 0..(old @entries).size {
+      (old @entries)[at].name == name and @entries == (old @entries).without(at)
+    }
+  } else {
+    @entries == old @entries
+  }
+
+  at = @find(name, half_hours_ahead(local, now)) else fail Refusal.unknown_name
+  _ = @entries.remove(at)
+}
+
+fn Hours.find(self, name: Str, ahead: [Int]) -> Size? {
+  @entries.find_where(entry => entry.name == name and entry.has_any(ahead))
 }

@@ -52,3 +52,34 @@ test "each minute's kind agrees with the model, in any zone" (sketches: [Sketch]
     expect (kind == :awake) == (model_has(:awake, hours, local, minute) and not is_quiet)
   }
 }
+
+fn is_current(only: Entry, now: Minute) -> Bool {
+  Hours { entries: [only] }.current(berlin(), now).entries == [only]
+}
+
+test "an entry lasts through a repeat of its last period, and not for one that's skipped" {
+  repeated = entry(:quiet, "sun", "02:00", "02:30", "2027-10-31")
+  expect is_current(repeated, on(245, 0, 45)) and is_current(repeated, on(245, 1, 29))
+  expect not is_current(repeated, on(245, 1, 30))
+
+  expect not is_current(entry(:quiet, "sun", "02:00", "02:30", "2027-04-03"), on(21, 1, 30))
+  expect is_current(entry(:quiet, "sun", "02:00", "02:30", "2027-04-04"), on(21, 1, 30))
+}
+
+test "the last date may be the first or the last that can be written" {
+  expect is_current(entry(:awake, "fri", "23:30", "23:30", "9999-12-31"), on(1, 0))
+  expect not is_current(entry(:awake, "mon-sun", "00:00", "00:00", "0000-01-01"), on(1, 0))
+}
+
+test "an entry is gone as soon as the model's last minute of it is" (sketch: Sketch, place: Place) {
+  hours = hours_of([sketch])
+  local = place.zone()
+  var last = on(34, 0)
+  while not model_has(sketch.kind, hours, local, last) { last -= 1 }
+  expect hours.current(local, last) == hours
+  expect hours.current(local, last + 1) == if sketch.until is none { hours } else { Hours {} }
+}
+
+test "saved hours are read back as they were" (sketches: [Sketch]) {
+  expect json.decode<Hours>(json.encode(hours_of(sketches))) == hours_of(sketches)
+}
