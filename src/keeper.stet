@@ -1,9 +1,11 @@
 // Decides, each minute, whether to send a keep-awake request.
+import zone { Zone }
 import ./allowance { SleepAfter, Usage }
 import ./demos { Demo }
 import ./minutes { Minute, Span }
 import ./plan { Plan }
 import ./terms
+import ./weekly { Hours }
 
 pub data Situation {
   now: Minute,
@@ -11,6 +13,8 @@ pub data Situation {
   usage: Usage,
   plan: Plan,
   scheduled: List<Demo>,
+  hours: Hours,
+  zone: Zone,
   last_visitor: Minute?,
   last_answered: Minute?,  // when the worker last sent a request that the app answered with a 2xx
 }
@@ -46,7 +50,12 @@ pub fn decide(situation: Situation) -> Decision {
     result is :not_needed
   }
 
-  // While the demonstrations fit, each gets every request that it needs.
+  // In quiet hours, nothing is sent except for a demonstration.
+  claim if terms.is_in(:quiet, situation.hours, situation.zone, situation.now) {
+    result is not :send_for_plan
+  }
+
+  // While the demonstrations fit, each gets every request that it needs, whatever the hours are.
   claim if situation.has_demo_in_need()
       and terms.all_fit(
         situation.scheduled, situation.usage, situation.now, situation.sleep_after,
@@ -76,6 +85,7 @@ pub fn decide(situation: Situation) -> Decision {
   }
 
   if not situation.plan.slots.any(slot => slot.overlaps(at_risk)) { return :not_needed }
+  if situation.must_keep_quiet(at_risk) { return :not_needed }
 
   // Next month's minutes may all be reserved, so the plan never runs over into them.
   ends_this_month = now + allowance.request_minutes(sleep_after) <= usage.month.end
@@ -102,6 +112,16 @@ fn Situation.at_risk(self) -> Span? {
 
   end = @now + allowance.lead + 1
   if start < end { Span { start, end } } else { none }
+}
+
+// The plan may be older than the quiet hours, so the minutes that it asks for are checked too.
+fn Situation.must_keep_quiet(self, at_risk: Span) -> Bool {
+  if @hours.kind_at(@zone, @now) == :quiet { return true }
+  for minute in at_risk.start..at_risk.end {
+    if @plan.has(minute) and @hours.kind_at(@zone, minute) != :quiet { return false }
+  }
+
+  true
 }
 
 // If the demonstrations fit once it's time to wake the app for one, that one is kept awake to its
@@ -135,7 +155,13 @@ spec fn Situation.has_demo_in_need(self) -> Bool {
   @scheduled.any(demo => @needs_request(demo.span))
 }
 
-spec fn Situation.has_slot_in_need(self) -> Bool { @plan.slots.any(slot => @needs_request(slot)) }
+// The plan needs no request in a quiet minute, or for one.
+spec fn Situation.has_slot_in_need(self) -> Bool {
+  not terms.is_in(:quiet, @hours, @zone, @now) and any minute in @now..=@now + 3 {
+    @plan.slots.any(slot => @may_sleep_in(slot, minute))
+      and not terms.is_in(:quiet, @hours, @zone, minute)
+  }
+}
 
 spec fn Situation.runs_until(self) -> Int { @now + @sleep_after + 3 }
 

@@ -1,5 +1,5 @@
 import ./demos { Schedule }
-import ./samples { demo_at, on, usage_with }
+import ./samples { demo_at, entry, on, usage_with }
 
 // The plan is to be awake from 10:00 to 11:00.
 fn at(now: Minute, left: u32 = 1000, scheduled: [Demo] = []) -> Situation {
@@ -9,6 +9,8 @@ fn at(now: Minute, left: u32 = 1000, scheduled: [Demo] = []) -> Situation {
     usage: usage_with(left, now),
     plan: Plan { slots: [Span { start: on(1, 10), end: on(1, 11) }] },
     scheduled,
+    hours: Hours {},
+    zone: Zone.new_utc(),
     last_visitor: none,
     last_answered: none,
   }
@@ -112,4 +114,27 @@ test "the least allowance that `reserve` accepts keeps two demonstrations awake"
     expect is_running or not (first.span.has(now) or second.span.has(now))
     if is_running { ran.push(now) }
   }
+}
+
+fn Situation.quiet(self, from: Str, to: Str) -> Situation {
+  Situation { ..self, hours: Hours { entries: [entry(:quiet, "mon", from, to)] } }
+}
+
+test "a period that begins as quiet hours end is woken in its first minute" {
+  expect decide(at(on(1, 9, 59)).quiet("07:00", "10:00")) == :not_needed
+  expect decide(at(on(1, 10)).quiet("07:00", "10:00")) == :send_for_plan
+}
+
+test "a plan that's older than the quiet hours gets no request in them, or for them" {
+  expect decide(at(on(1, 9, 57)).quiet("10:00", "10:30")) == :not_needed
+  expect decide(at(on(1, 10, 29)).quiet("10:00", "10:30")) == :not_needed
+}
+
+test "the app may idle on into quiet hours" {
+  expect decide(at(on(1, 10, 29)).quiet("10:30", "12:00")) == :send_for_plan
+}
+
+test "a demonstration in quiet hours is woken early, as usual" {
+  viva = demo_at(on(1, 14), 30)
+  expect decide(at(on(1, 13, 57), 1000, [viva]).quiet("00:00", "00:00")) == :send_for_demo(0)
 }

@@ -1179,3 +1179,47 @@ test "a crash never loses or tears the hours" {
     check_all_or_nothing(command)
   })
 }
+
+test "in quiet hours only a demonstration wakes the database or the app, and visitors still count" {
+  scene(() => {
+    add_morning_habit()
+    Peers.add_visit(on(1, 9, 31))
+    reserve_today("09:10", 5)
+    expect run_command("{berlin} quiet exam --days mon --from 10:00 --to 11:00").exit_code == 0
+    process = start_command("{berlin} run")
+    pass(62)
+    expect Peers.pings() == [on(1, 9, 7), on(1, 10)] and Peers.database_ready.size == 2
+    expect arrivals() == 8
+    stop(process)
+  })
+}
+
+test "quiet hours that are saved while the database is waking stop the app's request" {
+  scene(() => {
+    add_morning_habit()
+    Peers.database_delay = 30s
+    wait(15s)  // So the database answers before the next plan.
+    process = start_command("run")
+    wait(20s)
+    expect run_command("quiet exam --days mon --from 09:00 --to 10:00").exit_code == 0
+    pass(2)
+    expect Peers.database_ready.size == 1 and Peers.pings() == []
+    stop(process)
+  })
+}
+
+test "while the hours can't be read, a demonstration gets its requests and the plan gets none" {
+  scene(() => {
+    add_morning_habit()
+    reserve_today("09:10", 5)
+    write_file("data/hours.json", "oops")
+    process = start_command("run")
+    pass(25)
+    expect Peers.pings() == [on(1, 9, 7)] and Peers.database_ready.size == 1
+
+    write_file("data/hours.json", `{"entries": []}`)
+    pass(1)
+    expect Peers.pings() == [on(1, 9, 7), on(1, 9, 25)]
+    stop(process)
+  })
+}

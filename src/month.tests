@@ -10,6 +10,7 @@ import ./minutes { Minute }
 import ./pattern
 import ./plan { Plan }
 import ./samples { demo_at, march, on, usage_with }
+import ./weekly { Hours }
 
 data Outcome {
   used: u32 = 0,
@@ -54,6 +55,8 @@ fn live_through_march(seed: u64, hours: u32, scheduled: [Demo], replan_every: In
       usage,
       plan: current,
       scheduled,
+      hours: Hours {},
+      zone: Zone.new_utc(),
       last_visitor,
       last_answered,
     }

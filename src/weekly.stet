@@ -93,6 +93,13 @@ pub fn Entry.line(self) -> Text {
 pub data Hours { entries: List<Entry> = [] }
 pub Hours is Json { is_saved = true }
 
+// What stands in for hours that can't be read, so that only demonstrations get requests.
+pub fn always_quiet() -> Hours {
+  midnight = Time { half_hours: 0 }
+  periods = Periods { days: Days { chosen: [true; 7] }, from: midnight, to: midnight, until: none }
+  Hours { entries: [Entry { name: "always", kind: :quiet, periods }] }
+}
+
 // The half hour that the local clock shows as the minute begins, counted from its start of 1970.
 fn clock_half_hour(local: Zone, minute: Minute) -> Int {
   (minute * 60 + local.offset_at(minutes.moment(minute)).seconds).floor_div(30 * 60)

@@ -14,6 +14,7 @@ import ./plan { Plan }
 import ./sleepers { Sleepers }
 import ./store { Store }
 import ./terms
+import ./weekly
 
 // What both clocks read at one time. The monotonic clock alone would miss a laptop's time asleep.
 data Clocks { date: Moment, tick: MonotonicTime }
@@ -323,8 +324,8 @@ pub fn wake_if_due(config: Config, targets: Sleepers, last_answered: Minute?) ->
   situation.now
 }
 
-// Returns none until the host has reported the usage. The schedule is read afresh, so a reservation
-// is respected even before the plan has caught up with it.
+// Returns none until the host has reported the usage. The schedule and the hours are read afresh,
+// so reservations and quiet hours are respected even before the plan has caught up with them.
 fn look(config: Config, last_answered: Minute?) -> Situation? {
   claim if succeeds and result is none { last Board.usage returned none }
 
@@ -352,7 +353,17 @@ fn look(config: Config, last_answered: Minute?) -> Situation? {
       and seen.sleep_after == config.sleep_after
   }
 
+  // The hours are the saved ones. If those can't be read, it's a quiet minute.
+  claim if succeeds and result is some(seen) {
+    identical(seen.zone, config.zone)
+      and ((last Store.hours(source) returned saved
+          and identical(source, config.store)
+          and seen.hours == saved)
+        or (Store.hours failed _ and terms.is_in(:quiet, seen.hours, seen.zone, seen.now)))
+  }
+
   scheduled = config.store.schedule().demos
+  hours = config.store.hours() catch _ { weekly.always_quiet() }
   clocks = Clocks.read()
   Situation {
     now: minutes.of(clocks.date),
@@ -360,6 +371,8 @@ fn look(config: Config, last_answered: Minute?) -> Situation? {
     usage: try Board.usage()?.corrected(clocks),
     plan: Board.plan(),
     scheduled,
+    hours,
+    zone: config.zone,
     last_visitor: Board.history().visitors.last,
     last_answered,
   }
