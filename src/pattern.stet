@@ -15,7 +15,7 @@ const share_from_neighbor = 0.2
 // A slot's average Tally.
 pub data Expected { arrivals: F64 = 0.0, busy: F64 = 0.0 }
 
-pub type Pattern { zone: Zone, week: List<Expected> }
+pub type Pattern { pub readonly zone: Zone, week: List<Expected> }
 
 type Average { total: Expected = Expected {}, weight: F64 = 0.0 }
 

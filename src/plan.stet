@@ -1,9 +1,11 @@
 // Chooses when to keep the app awake for the rest of the month, apart from demonstrations.
+import zone { Zone }
 import ./allowance { SleepAfter, Usage }
 import ./demos { Demo }
 import ./minutes { Minute, Span }
 import ./pattern { Expected, Pattern }
 import ./terms
+import ./weekly { Hours, Kind }
 
 // Visitors wake the app whatever the plan says, so room is left for them, with this much over.
 const visitor_margin = 1.25
@@ -12,9 +14,12 @@ const visitor_margin = 1.25
 const surprise_visits = 3
 
 pub data Plan {
-  slots: List<Span> = [],       // best first
+  slots: List<Span> = [],       // the wanted ones, and then the best first
   for_visitors: Size = 0,       // the minutes left for visitors who come at other times
   expected_avoided: F64 = 0.0,  // the slow starts that the slots should avoid
+  wanted: Int = 0,              // the minutes that the awake hours ask for
+  wanted_planned: Int = 0,
+  first_unplanned: Minute? = none,  // the first of those that the allowance can't cover
 }
 
 pub fn Plan.has(self, minute: Int) -> Bool { @slots.any(slot => slot.has(minute)) }
@@ -24,15 +29,16 @@ pub fn Plan.total(self) -> Int { @slots.sum(slot => slot.length()) }
 spec fn minutes_in(slots: [Span]) -> Int { slots.sum(slot => slot.end - slot.start) }
 
 // `index` is the slot's place in time, and `visitor_seconds` is what it costs if it isn't chosen.
-data Candidate { index: Size, span: Span, arrivals: F64, visitor_seconds: Size }
+data Candidate { index: Size, span: Span, kind: Kind?, arrivals: F64, visitor_seconds: Size }
 
-fn Candidate.new(index: Size, span: Span, expected: Expected) -> Candidate {
+fn Candidate.new(index: Size, span: Span, kind: Kind?, expected: Expected) -> Candidate {
   share = F64(span.length()) / F64(minutes.slot)
   seconds = (expected.busy * share * visitor_margin * 60.0).ceil().to_int()
     else panic("a slot's busy minutes are a small number")
   Candidate {
     index,
     span,
+    kind,
     arrivals: expected.arrivals * share,
     visitor_seconds: min(seconds, span.length() * 60),
   }
@@ -44,24 +50,64 @@ fn Candidate.value(self) -> F64 {
   @arrivals / F64(max(@span.length() * 60 - @visitor_seconds, 60))
 }
 
-// The slots from `from` to `to`, of which the first and the last may be partial.
-fn candidates(learned: Pattern, from: Minute, to: Minute) -> List<Candidate> {
-  var found = List<Candidate>(), start = from
-  while start < to {
-    end = min(minutes.slot_start(start) + minutes.slot, to)
-    found.push(Candidate.new(found.size, Span { start, end }, learned.at(start)))
+// Minutes that are all wanted (`:awake`), all quiet, or all neither.
+data Stretch { span: Span, kind: Kind? }
+
+// Divides the rest of the month into stretches, in order.
+fn divide(rest: Span, hours: Hours, local: Zone, scheduled: [Demo]) -> List<Stretch> {
+  if hours.entries.is_empty() { return [Stretch { span: rest, kind: none }] }
+
+  var kinds = hours.kinds(local, rest)
+  leave_out_demos(edit kinds, rest, scheduled)
+  stretches_of(kinds, rest)
+}
+
+// A demonstration's own minutes aren't wanted. `kinds` has one item for each minute of `rest`.
+fn leave_out_demos(edit kinds: List<Kind?>, rest: Span, scheduled: [Demo]) {
+  for demo in scheduled {
+    for minute in max(demo.span.start, rest.start)..min(demo.span.end, rest.end) {
+      if kinds[minute - rest.start] == :awake { kinds[minute - rest.start] = none }
+    }
+  }
+}
+
+fn stretches_of(kinds: [Kind?], rest: Span) -> List<Stretch> {
+  var found = List<Stretch>(), start = rest.start
+  while start < rest.end {
+    kind = kinds[start - rest.start]
+    var end = start + 1
+    while end < rest.end and kinds[end - rest.start] == kind { end += 1 }
+
+    found.push(Stretch { span: Span { start, end }, kind })
     start = end
   }
 
   found
 }
 
+// The slots of each stretch, of which the first and the last may be partial.
+fn candidates(learned: Pattern, stretches: [Stretch]) -> List<Candidate> {
+  var found = List<Candidate>()
+  for stretch in stretches {
+    var start = stretch.span.start
+    while start < stretch.span.end {
+      end = min(minutes.slot_start(start) + minutes.slot, stretch.span.end)
+      found.push(Candidate.new(found.size, Span { start, end }, stretch.kind, learned.at(start)))
+      start = end
+    }
+  }
+
+  found
+}
+
+// The hours are in the pattern's zone.
 pub fn make(
   learned: Pattern,
   usage: Usage,
   scheduled: [Demo],
   now: Minute,
   sleep_after: SleepAfter,
+  hours: Hours = Hours {},
 ) -> Plan {
   // No planned minute is one of a demonstration's.
   claim every slot in result.slots {
@@ -80,28 +126,70 @@ pub fn make(
   cushion = if reserved > 0 { surprise_visits * cost } else { 0 }
 
   // The plan stops in time for the app to be asleep before next month's allowance begins.
-  slots = candidates(learned, max(now, usage.month.start), usage.month.end - cost)
+  start = max(now, usage.month.start)
+  rest = Span { start, end: max(start, usage.month.end - cost) }
+  slots = candidates(learned, divide(rest, hours, learned.zone, scheduled))
   choose(slots, scheduled, usage.left(now) - reserved - cushion, allowance.lead + cost)
 }
 
-// Takes the most valuable slots that fit in `budget` minutes. Each unbroken run of slots also costs
-// `overhead` minutes, to wake the app beforehand and to let it fall asleep afterward.
+// Takes the slots that fit in `budget` minutes. Each unbroken run of slots also costs `overhead`
+// minutes, to wake the app beforehand and to let it fall asleep afterward.
 fn choose(slots: [Candidate], scheduled: [Demo], budget: Int, overhead: Size) -> Plan {
   claim result.slots.is_empty() or minutes_in(result.slots) <= budget
 
-  var plan = Plan {}, is_chosen = List.filled(slots.size, false), planned = 0
+  var draft = Draft {
+    budget,
+    overhead,
+    is_chosen: List.filled(slots.size, false),
+    visitor_seconds: slots.sum(slot => slot.visitor_seconds),
+  }
+
+  wanted = slots.filter(slot => slot.kind == :awake)
+  first_unplanned = draft.add_earliest(wanted)
+  wanted_planned = draft.planned
+  if first_unplanned is none {
+    draft.add_best(slots.filter(slot => slot.kind is none and slot.arrivals > 0.0), scheduled)
+  }
+
+  Plan {
+    slots: draft.slots,
+    for_visitors: draft.visitor_seconds.ceil_div(60),
+    expected_avoided: draft.expected_avoided,
+    wanted: wanted.sum(slot => slot.span.length()),
+    wanted_planned,
+    first_unplanned,
+  }
+}
+
+// The slots that have been chosen so far, and what they cost.
+type Draft {
+  budget: Int,
+  overhead: Size,
+  is_chosen: List<Bool>,
+  visitor_seconds: Size,
+  slots: List<Span> = [],
+  planned: Int = 0,
+  runs: Size = 0,
+  expected_avoided: F64 = 0.0,
+}
+
+// Stops at the first half hour whose wanted minutes don't fit, and returns the first of those.
+fn Draft.add_earliest(edit self, wanted: [Candidate]) -> Minute? {
+  for half_hour in wanted.chunks_by(slot => minutes.slot_start(slot.span.start)) {
+    if not @has_room_for(half_hour) { return half_hour[0].span.start }
+    for slot in half_hour { @add(slot) }
+  }
+
+  none
+}
+
+// Adds the most valuable slots that fit.
+fn Draft.add_best(edit self, slots: [Candidate], scheduled: [Demo]) {
   var is_saving_up = false  // for a better slot that didn't fit
-  var runs: Size = 0, visitor_seconds: Size = slots.sum(slot => slot.visitor_seconds)
-
-  for slot in slots.filter(each => each.arrivals > 0.0).sorted_by(each => -each.value()) {
-    invariant planned == minutes_in(plan.slots) and (plan.slots.is_empty() or planned <= budget)
-
+  for slot in slots.sorted_by(each => -each.value()) {
     if scheduled.any(demo => demo.span.overlaps(slot.span)) { continue }
 
-    neighbors = [slot.index - 1, slot.index + 1].count(index => is_chosen.get(index) == true)
-    new_runs: Size = runs + 1 - neighbors
-    new_seconds: Size = visitor_seconds - slot.visitor_seconds
-    if planned + slot.span.length() + new_runs * overhead + new_seconds.ceil_div(60) > budget {
+    if not @has_room_for([slot]) {
       is_saving_up = true
       continue
     }
@@ -110,14 +198,28 @@ fn choose(slots: [Candidate], scheduled: [Demo], budget: Int, overhead: Size) ->
     // one.
     if is_saving_up and slot.span.length() < minutes.slot { continue }
 
-    plan.slots.push(slot.span)
-    plan.expected_avoided += slot.arrivals
-    is_chosen[slot.index] = true
-    planned += slot.span.length()
-    runs = new_runs
-    visitor_seconds = new_seconds
+    @add(slot)
   }
+}
 
-  plan.for_visitors = visitor_seconds.ceil_div(60)
-  plan
+// Whether these slots fit too. No two of them are neighbors.
+fn Draft.has_room_for(self, more: [Candidate]) -> Bool {
+  planned = @planned + more.sum(slot => slot.span.length())
+  runs: Size = @runs + more.sum(slot => @runs_added_by(slot))
+  visitor_seconds: Size = @visitor_seconds - more.sum(slot => slot.visitor_seconds)
+  planned + runs * @overhead + visitor_seconds.ceil_div(60) <= @budget
+}
+
+// It's -1 for a slot that joins two runs.
+fn Draft.runs_added_by(self, slot: Candidate) -> Int {
+  1 - [slot.index - 1, slot.index + 1].count(index => @is_chosen.get(index) == true)
+}
+
+fn Draft.add(edit self, slot: Candidate) {
+  @slots.push(slot.span)
+  @expected_avoided += slot.arrivals
+  @planned += slot.span.length()
+  @runs += @runs_added_by(slot)
+  @visitor_seconds -= slot.visitor_seconds
+  @is_chosen[slot.index] = true
 }

@@ -1,15 +1,18 @@
 import zone { Zone }
-import ./samples { demo_at, history_of, march, on, usage_with }
+import ./samples {
+  Place, Sketch, demo_at, entry, history_of, hours_of, march, model_has, on, usage_with,
+}
+import ./weekly { Entry }
 
 // Someone comes at 18:05 every day, and at 09:05 every other day.
-fn habits() -> Pattern {
+fn habits(place: Place = :utc) -> Pattern {
   var visits = List<Minute>()
   for day in -27..=0 {
     visits.push(on(day, 18, 5))
     if day % 2 == 0 { visits.push(on(day, 9, 5)) }
   }
 
-  pattern.learn(history_of(visits, march), Zone.new_utc())
+  pattern.learn(history_of(visits, march), place.zone())
 }
 
 fn last_day(left: u32, scheduled: [Demo] = []) -> Plan {
@@ -83,4 +86,103 @@ test "the plan fits, with the time to wake and to fall asleep" (left: Left, demo
   }
 
   expect plan.slots.is_empty() or running.size + plan.for_visitors <= left
+}
+
+// ## Weekly hours
+
+fn last_day_with(learned: Pattern, left: u32, entries: [Entry], scheduled: [Demo] = []) -> Plan {
+  make(learned, usage_with(left, on(31, 0)), scheduled, on(31, 0), 15, Hours { entries })
+}
+
+fn unvisited() -> Pattern { pattern.learn(history_of([], march), Zone.new_utc()) }
+
+test "with no visitors, wanted half hours are taken earliest first, and each run pays to wake" {
+  entries = [entry(:awake, "wed", "14:00", "14:30"), entry(:awake, "wed", "11:00", "12:00")]
+  (left, planned, first_unplanned) = each(
+    (132, 90, none),
+    (131, 60, some(on(31, 14))),
+    (80, 30, some(on(31, 11, 30))),
+    (50, 0, some(on(31, 11))),
+  )
+  plan = last_day_with(unvisited(), u32(left), entries)
+  expect plan.wanted == 90 and plan.wanted_planned == planned and plan.total() == planned
+  expect plan.first_unplanned == first_unplanned
+}
+
+test "both sides of a demonstration are taken together, and nothing after a half hour that's left" {
+  entries = [entry(:awake, "wed", "11:00", "12:00")]
+  scheduled = [demo_at(on(31, 11, 10), 10), demo_at(on(31, 11, 30), 29)]
+
+  // The demonstrations take 81 minutes, and three surprise visits take 54.
+  short = last_day_with(unvisited(), 135 + 61, entries, scheduled)
+  expect short.slots == [] and short.wanted == 21 and short.first_unplanned == on(31, 11)
+
+  plan = last_day_with(unvisited(), 135 + 62, entries, scheduled)
+  expect starts(plan) == [on(31, 11), on(31, 11, 20)] and plan.first_unplanned == on(31, 11, 59)
+}
+
+test "awake hours come before the likeliest times, and quiet hours before both" {
+  night = entry(:awake, "wed", "03:00", "04:00")
+  expect starts(last_day_with(habits(), 130, [night])) == [on(31, 3), on(31, 3, 30)]
+
+  plan = last_day_with(habits(), 5000, [night, entry(:quiet, "wed", "03:30", "18:30")])
+  expect starts(plan) == [on(31, 3), on(31, 18, 30)]
+}
+
+test "room is left for the visitors who come in quiet hours" {
+  plan = last_day_with(habits(), 5000, weekly.always_quiet().entries)
+  expect plan.slots == [] and plan.for_visitors == last_day(0).for_visitors > 0
+}
+
+// What NOTES.md says that it costs to keep just these minutes awake, leaving out any rounding.
+fn model_cost(awake: Set<Minute>, learned: Pattern, rest: Span) -> F64 {
+  var cost = 0.0
+  for minute in rest.start..rest.end {
+    cost += if awake.has(minute) { 1.0 } else { min(learned.at(minute).busy * 1.25 / 30.0, 1.0) }
+    if awake.has(minute) and not awake.has(minute - 1) { cost += 21.0 }
+  }
+
+  cost
+}
+
+type Roomy = u32 where it <= 6000
+
+test "the plan has the wanted minutes that a model pays for, and no quiet one" (
+  sketches: [Sketch; 3],
+  place: Place,
+  left: Roomy,
+  began: MinuteOfDay,
+  demo_times: [(MinuteOfDay, u8); 2],
+) {
+  now = on(27, 0, began)
+  rest = Span { start: now, end: on(32, 0) - 18 }
+  hours = hours_of(sketches)
+  learned = habits(place)
+  scheduled = demo_times.map(((start, length)) => demo_at(on(29, 0, start), length / 4 + 1))
+  plan = make(learned, usage_with(left, now), scheduled, now, 15, hours)
+
+  var wanted = List<Minute>(), planned = Set<Minute>()
+  for minute in rest.start..rest.end {
+    if plan.has(minute) { planned.add(minute) }
+    if model_has(:quiet, hours, learned.zone, minute)
+        or scheduled.any(demo => demo.span.has(minute)) {
+      expect not plan.has(minute)
+    } else if model_has(:awake, hours, learned.zone, minute) {
+      wanted.push(minute)
+    }
+  }
+
+  budget = F64(Int(left) - scheduled.sum(demo => demo.span.length() + 21) - 3 * 18)
+  expect planned.size == plan.total() and plan.wanted == wanted.size
+  expect planned.is_empty() or model_cost(planned, learned, rest) < budget + 0.001
+  expect plan.wanted_planned == wanted.count(minute => planned.has(minute))
+  expect plan.first_unplanned == wanted.first_where(minute => not planned.has(minute))
+
+  first = plan.first_unplanned else return
+  half_hour = first - first % 30
+  expect planned == Set.of(wanted.filter(minute => minute < half_hour))
+
+  // The plan rounds the visitors' time up, by under two minutes in all.
+  with_next = Set.of(wanted.filter(minute => minute < half_hour + 30))
+  expect model_cost(with_next, learned, rest) + 2.0 > budget
 }

@@ -4,7 +4,7 @@ import json { Json }
 import time { Date }
 import zone { Zone }
 import ./demos { Name }
-import ./minutes { Minute }
+import ./minutes { Minute, Span }
 import ./terms
 
 const half_hours_a_day = 48
@@ -122,6 +122,26 @@ pub fn Hours.kind_at(self, local: Zone, minute: Minute) -> Kind? {
     == (terms.is_in(:awake, self, local, minute) and not terms.is_in(:quiet, self, local, minute))
 
   @kind_of(clock_half_hour(local, minute))
+}
+
+// The kind of each minute in the span.
+pub fn Hours.kinds(self, local: Zone, span: Span) -> List<Kind?> {
+  claim result.size == span.length()
+  claim every at, kind in result { kind == @kind_at(local, span.start + at) }
+
+  // The entries are only searched when the clock shows a new half hour.
+  var kinds = List<Kind?>(), shown = clock_half_hour(local, span.start), kind = @kind_of(shown)
+  for minute in span.start..span.end {
+    half_hour = clock_half_hour(local, minute)
+    if half_hour != shown {
+      shown = half_hour
+      kind = @kind_of(shown)
+    }
+
+    kinds.push(kind)
+  }
+
+  kinds
 }
 
 fn Hours.kind_of(self, half_hour: Int) -> Kind? {
