@@ -10,12 +10,14 @@ import ./pattern
 import ./plan { Plan }
 import ./store { Store }
 import ./terms
+import ./weekly { Hours }
 
 // If several apply to a cell, it shows the last.
 pub table Mark | symbol: Str | meaning: Str {
   outside      | " "         | "another month"
   past         | "_"         | "past"
   asleep       | "."         | "left to sleep"
+  quiet        | "q"         | "quiet"
   planned      | "#"         | "planned awake"
   avoided      | "+"         | "slow start avoided"
   slow         | "!"         | "slow start"
@@ -24,7 +26,7 @@ pub table Mark | symbol: Str | meaning: Str {
 
 pub data Day { date: Date, cells: [Mark; 48] = [:outside; 48], avoided: Int = 0, slow: Int = 0 }
 
-pub data Calendar { summary: List<Text>, days: List<Day> }
+pub data Calendar { summary: List<Text>, days: List<Day>, has_quiet_hours: Bool = false }
 
 // All that a calendar is drawn from.
 pub data Facts {
@@ -34,11 +36,12 @@ pub data Facts {
   usage: Usage,
   past: History,
   schedule: Schedule,
+  hours: Hours = Hours {},  // just the entries that aren't over
   plan: Plan,
 }
 
 // Reads the schedule, and plans the rest of the month.
-pub fn gather(config: Config, usage: Usage, past: History) -> Facts {
+pub fn gather(config: Config, usage: Usage, past: History, saved: Hours) -> Facts {
   claim if succeeds {
     last Store.schedule returned schedule
       and result.schedule == schedule
@@ -52,7 +55,7 @@ pub fn gather(config: Config, usage: Usage, past: History) -> Facts {
   schedule = config.store.schedule()
   now = minutes.of(Clock.now())
   learned = pattern.learn(past, config.zone)
-  current = plan.make(learned, usage, schedule.demos, now, config.sleep_after)
+  current = plan.make(learned, usage, schedule.demos, now, config.sleep_after, saved)
   Facts {
     now,
     zone: config.zone,
@@ -60,6 +63,7 @@ pub fn gather(config: Config, usage: Usage, past: History) -> Facts {
     usage,
     past,
     schedule,
+    hours: saved.current(config.zone, now),
     plan: current,
   }
 }
@@ -75,12 +79,15 @@ pub fn make(facts: Facts) -> Calendar {
   claim terms.is_frank_about_counts(result.summary, facts.past.counted_until, facts.now)
 
   days = facts.days()
-  Calendar { summary: facts.summary(days), days }
+  Calendar { summary: facts.summary(days), days, has_quiet_hours: facts.hours.has(:quiet) }
 }
 
 // What's shown in place of a calendar while the worker can't plan.
 pub fn without_plan(reason: Str, past: History, now: Minute) -> Calendar {
-  Calendar { summary: warnings(past, now, "the app isn't being kept awake: {reason}"), days: [] }
+  Calendar {
+    summary: warnings(past, now, none, "the app isn't being kept awake: {reason}"),
+    days: [],
+  }
 }
 
 fn Facts.days(self) -> List<Day> {
@@ -108,7 +115,8 @@ fn Facts.mark(self, slot: Span, avoided: Int, slow: Int) -> Mark {
   if slow > 0 { return :slow }
   if avoided > 0 { return :avoided }
   if @plan.slots.any(planned => planned.overlaps(slot)) { return :planned }
-  if slot.end <= @now { :past } else { :asleep }
+  if slot.end <= @now { return :past }
+  if @hours.kind_at(@zone, slot.start) == :quiet { :quiet } else { :asleep }
 }
 
 fn Facts.summary(self, days: [Day]) -> List<Text> {
@@ -121,6 +129,10 @@ fn Facts.summary(self, days: [Day]) -> List<Text> {
     "Reserved for demonstrations: {hours(reserved)}",
   ]
 
+  if @hours.has(:awake) {
+    lines.push("Awake hours: {hours(@plan.wanted_planned)} planned of {hours(@plan.wanted)}")
+  }
+
   for demo in @schedule.demos.filter(each => each.span.end > @now) {
     is_in_month = demo.span.end <= @usage.month.end
     note = if is_in_month { "" } else { " (needs the host's report on a later month)" }
@@ -129,11 +141,11 @@ fn Facts.summary(self, days: [Day]) -> List<Text> {
     )
   }
 
-  lines + warnings(@past, @now, @allowance_warning(reserved))
+  lines + warnings(@past, @now, @hours_warning(), @allowance_warning(reserved))
 }
 
 // The lines that end every summary.
-fn warnings(past: History, now: Minute, other: Text?) -> List<Text> {
+fn warnings(past: History, now: Minute, about_hours: Text?, other: Text?) -> List<Text> {
   var lines = List<Text>()
   if now - past.counted_until > 60 {
     lines.push(
@@ -141,8 +153,14 @@ fn warnings(past: History, now: Minute, other: Text?) -> List<Text> {
     )
   }
 
+  if about_hours is some(line) { lines.push(line) }
   if other is some(warning) { lines.push("Warning: {warning}.") }
   lines
+}
+
+// The whole line, which `awake` prints too.
+pub fn Facts.hours_warning(self) -> Text? {
+  "Warning: the allowance can't cover the awake hours from {@when(try @plan.first_unplanned)}."
 }
 
 fn Facts.allowance_warning(self, reserved: Int) -> Text? {
@@ -177,7 +195,11 @@ pub fn Day.score(self) -> Text {
   if @avoided + @slow > 0 { "{@avoided} of {@avoided + @slow}" } else { "" }
 }
 
-pub fn legend() -> List<Mark> { Mark.all.filter(mark => mark != :outside) }
+pub fn Calendar.legend(self) -> List<Mark> {
+  var marks = Mark.all.filter(mark => mark is not :outside | :quiet)
+  if @has_quiet_hours { marks.push(:quiet) }
+  marks
+}
 
 pub fn Calendar.text(self) -> Text {
   var lines =
@@ -189,6 +211,6 @@ pub fn Calendar.text(self) -> Text {
   }
 
   lines.push("")
-  lines.push(legend().map(mark => "{mark.symbol} {mark.meaning}").join("   "))
+  lines.push(@legend().map(mark => "{mark.symbol} {mark.meaning}").join("   "))
   lines.join("\n")
 }

@@ -1,5 +1,5 @@
 import ./history { Count }
-import ./samples { berlin, demo_at, on, usage_with }
+import ./samples { Place, berlin, demo_at, entry, on, usage_with }
 import ./terms { counts_warning }
 
 // At noon on the 2nd, one slow start has been avoided and one hasn't.
@@ -119,4 +119,35 @@ test "a listed demonstration has no note exactly when the worker could pay for i
   listed = make(facts).summary.filter(line => line.starts_with("Demonstration "))
   expect listed.map(line => not line.ends_with(" (needs the host's report on a later month)"))
     == scheduled.map(demo => usage.can_pay(demo.span.end - 1, 15, []))
+}
+
+test "quiet hours take the place of dots alone, and end the legend" {
+  afternoons = Hours { entries: [entry(:quiet, "mon-wed", "11:00", "15:30")] }
+  shown = make(Facts { ..sample(), hours: afternoons }).text()
+  expect shown.contains("""
+    Mon  1 Mar  ______!_____________________________+___________  1 of 2
+    Tue  2 Mar  ________________________qqqqqqq.....#...........
+    Wed  3 Mar  ......................qqqqqqDDq.................
+    """)
+  expect shown.ends_with("D demonstration   q quiet") and not shown.contains("Awake hours")
+}
+
+test "quiet cells are under the hours that were asked for, in any zone" {
+  night = Hours { entries: [entry(:quiet, "fri", "01:00", "02:30")] }
+  shown = make(Facts { ..sample(), hours: night, zone: each(Place.all).zone() }).text()
+  expect shown.contains("Fri  5 Mar  ..qqq...")
+}
+
+test "the warning about awake hours comes between the others, and hides neither" {
+  var facts = Facts { ..sample(), usage: usage_with(40, on(2, 12)), past: History.new() }
+  facts.hours = Hours { entries: [entry(:awake, "mon-fri", "09:00", "17:00")] }
+  facts.plan = Plan { wanted: 128 * 60, wanted_planned: 40 * 60, first_unplanned: on(12, 9) }
+  expect make(facts).summary[4..] == [
+    "Reserved for demonstrations: 51 min",
+    "Awake hours: 40 h planned of 128 h",
+    "Demonstration demo: Wed 3 Mar 14:15 UTC, for 30 min",
+    counts_warning,
+    "Warning: the allowance can't cover the awake hours from Fri 12 Mar 09:00 UTC.",
+    "Warning: the demonstrations need 11 min more than is left.",
+  ]
 }

@@ -142,8 +142,20 @@ fn save_hours(config: Config, entry: Entry) {
   claim before Console.print(_) { Hours.add(_, entry) returned _ and io.update returned _ }
 
   now = minutes.of(Clock.now())
-  _ = config.store.change_hours(hours => hours.add(entry, config.zone, now))
+  saved = config.store.change_hours(hours => hours.add(entry, config.zone, now))
   Console.print("Saved {entry.line()}.")
+  if entry.kind == :awake {
+    // The hours are saved, so a failure here mustn't look like a refusal.
+    warn_if_uncovered(config, saved) catch e { Log.line("can't check the allowance: {e}") }
+  }
+}
+
+fn warn_if_uncovered(config: Config, saved: Hours) {
+  usage = config.store.usage() else return
+  past = config.store.history() else History.new()
+  if calendar.gather(config, usage, past, saved).hours_warning() is some(line) {
+    Console.print(line)
+  }
 }
 
 fn list_hours(config: Config) {
@@ -164,7 +176,7 @@ fn show_calendar(config: Config) {
   usage = config.store.usage()
     else fail error.other("there's no calendar until `wakeful run` has heard from the host")
   past = config.store.history() else History.new()
-  Console.print(calendar.make(calendar.gather(config, usage, past)).text())
+  Console.print(calendar.make(calendar.gather(config, usage, past, config.store.hours())).text())
 }
 
 fn main() -> u8 {

@@ -1151,8 +1151,9 @@ test "once its last period ends, an entry is gone and its name is free" {
 }
 
 test "damaged hours are reported and left alone" {
-  command = each(office, late, "hours", "drop office")
+  command = each(office, late, "hours", "drop office", "calendar")
   scene(() => {
+    write_file("data/usage.json", old_usage)
     write_file("data/hours.json", "oops")
     expect_refusal(command, "is damaged")
     expect read_file("data/hours.json") == "oops"
@@ -1220,6 +1221,110 @@ test "while the hours can't be read, a demonstration gets its requests and the p
     write_file("data/hours.json", `{"entries": []}`)
     pass(1)
     expect Peers.pings() == [on(1, 9, 7), on(1, 9, 25)]
+    stop(process)
+  })
+}
+
+test "a month that's over wants no minutes, and the line about them goes with the last awake entry" {
+  line = "Awake hours: 0 min planned of 0 min"
+  stdout = """
+    Used: 1 h 30 min of 10 h, as of Sun 2 Mar 12:00 UTC
+    Slow starts this month: 0 avoided, 1 not
+    Planned awake: 0 min, to avoid about 0 more
+    Left for visitors at other times: 0 min
+    Reserved for demonstrations: 0 min
+    {line}
+    Demonstration office: Sat 4 Mar 14:00 UTC, for 1 h (needs the host's report on a later month)
+    {counts_warning}
+    Warning: the host hasn't reported on the new month.
+
+                0     3     6     9     12    15    18    21      avoided
+    Sat  1 Mar  __________________!_____________________________  0 of 1
+    Sun  2 Mar  ____________________________DD__________________
+
+    _ past   . left to sleep   # planned awake   + slow start avoided   ! slow start   D demonstration   q quiet
+
+    """
+  scene(() => {
+    write_file("data/usage.json", old_usage)
+    write_file("data/history.json", old_history)
+    write_file(
+      "data/demos.json",
+      `{"demos": [{"name": "rehearsal", "span": {"start": 29015400, "end": 29015445}}, {"name": "office", "span": {"start": 63205320, "end": 63205380}}]}`,
+    )
+    expect_output(office, "Saved {office_line}.\n")
+    expect_output(late, "Saved {late_line}.\n")
+    expect_output("calendar", stdout)
+    expect_output("drop office", "Dropped office.\n")
+    expect_output("calendar", stdout.replace("{line}\n", ""))
+  })
+}
+
+test "`awake` saves hours that don't fit, and gives the calendar's warning" {
+  // A day costs 8 hours and 21 minutes.
+  warning = "Warning: the allowance can't cover the awake hours from Tue 16 Mar 12:30 UTC."
+  scene(() => {
+    Peers.allowance = 96 * 60
+    process = start_command("run")
+    wait(5s)
+    expect_output(office, "Saved {office_line}.\n{warning}\n")
+    expect_output(late, "Saved {late_line}.\n")
+
+    wait(9s)
+    shown = run_command("calendar").stdout
+    page = read_file("data/calendar.html") else ""
+    for line in [
+      "Planned awake: 91 h 30 min, to avoid about 0 more",
+      "Awake hours: 91 h 30 min planned of 184 h",
+      warning,
+    ] {
+      expect shown.lines().has(line) and page.contains("<li>{line.replace("'", "&#39;")}</li>")
+    }
+
+    expect shown.contains("Tue 16 Mar  qqqqqqqqqqqqqq....#######.......................\n")
+    expect page.count("<td class='quiet'") == 17 * 17 + 3 and page.contains(">q</span> quiet</p>")
+    stop(process)
+  })
+}
+
+test "`awake` saves even if another file is too damaged to check the allowance" {
+  damaged = each("usage", "history", "demos")
+  scene(() => {
+    write_file("data/usage.json", old_usage)
+    write_file("data/{damaged}.json", "oops")
+    run = run_command(office)
+    expect run.exit_code == 0 and run.stdout == "Saved {office_line}.\n"
+    expect run.stderr.contains("can't check the allowance") and run.stderr.contains("is damaged")
+  })
+}
+
+test "entries that are over leave nothing on the calendar" {
+  scene(() => {
+    write_file("data/usage.json", json.encode(samples.usage_with(600, on(1, 9))))
+    for kind in ["awake", "quiet"] {
+      expect run_command(
+        "{kind} {kind} --days mon --from 09:00 --to 09:30 --until 2027-03-01"
+      ).exit_code == 0
+    }
+
+    wait(30m)
+    shown = run_command("calendar").stdout
+    write_file("data/hours.json", `{}`)
+    expect_output("calendar", shown)
+  })
+}
+
+test "a running worker keeps new awake hours, around quiet ones, until they're dropped" {
+  scene(() => {
+    process = start_command("run")
+    pass(2)
+    expect run_command(office).exit_code == 0
+    expect run_command("quiet exam --days mon --from 09:30 --to 10:00").exit_code == 0
+    pass(68)
+    expect run_command("drop office").exit_code == 0
+    pass(10)
+    expect Peers.pings() == [on(1, 9, 2), on(1, 9, 14), on(1, 9, 26), on(1, 10)]
+    expect Peers.database_ready.size == 4
     stop(process)
   })
 }

@@ -17,7 +17,7 @@ pub fn render(shown: Calendar) -> Html {
   var summary = List<Html>(), hours = List<Html>(), keys = List<Html>()
   for line in shown.summary { summary.push("<li>{line}</li>") }
   for hour in 0..24 by 3 { hours.push("<th colspan='6'>{hour.zero_pad(2)}:00</th>") }
-  for mark in calendar.legend() {
+  for mark in shown.legend() {
     keys.push("<span class='key {mark.name}'>{mark.symbol}</span> {mark.meaning}")
   }
 

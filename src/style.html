@@ -8,6 +8,7 @@
   .key { display: inline-block; width: 1.2rem; text-align: center; margin-left: 1rem }
   .past { background: #f5f7fa; color: transparent }
   .asleep { background: #e4e7eb; color: transparent }
+  .quiet { background: #52606d; color: #e4e7eb }
   .planned { background: #7cc4fa; color: #0b4f8a }
   .avoided { background: #1f8a4c; color: white }
   .slow { background: #f9b25c; color: #5c3000 }

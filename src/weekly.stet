@@ -93,6 +93,8 @@ pub fn Entry.line(self) -> Text {
 pub data Hours { entries: List<Entry> = [] }
 pub Hours is Json { is_saved = true }
 
+pub fn Hours.has(self, kind: Kind) -> Bool { @entries.any(entry => entry.kind == kind) }
+
 // What stands in for hours that can't be read, so that only demonstrations get requests.
 pub fn always_quiet() -> Hours {
   midnight = Time { half_hours: 0 }

@@ -227,7 +227,7 @@ fn replan(config: Config) {
 fn renew_plan(config: Config) -> Calendar {
   usage = Board.usage()?.corrected(Clocks.read())
     else fail error.other("there's no usage report from the host")
-  facts = calendar.gather(config, usage, Board.history())
+  facts = calendar.gather(config, usage, Board.history(), config.store.hours())
   Board.set_plan(facts.plan)
   calendar.make(facts)
 }
