@@ -36,7 +36,8 @@ pub data Facts {
   usage: Usage,
   past: History,
   schedule: Schedule,
-  hours: Hours = Hours {},  // just the entries that aren't over
+  hours: Hours = Hours {},      // just the entries that aren't over
+  hours_problem: Text? = none,  // why the saved hours can't be read
   plan: Plan,
 }
 
@@ -83,9 +84,10 @@ pub fn make(facts: Facts) -> Calendar {
 }
 
 // What's shown in place of a calendar while the worker can't plan.
-pub fn without_plan(reason: Str, past: History, now: Minute) -> Calendar {
+pub fn without_plan(reason: Str, hours_problem: Text?, past: History, now: Minute) -> Calendar {
+  about_hours = hours_problem.map(problem => unreadable_warning(problem))
   Calendar {
-    summary: warnings(past, now, none, "the app isn't being kept awake: {reason}"),
+    summary: warnings(past, now, about_hours, "the app isn't being kept awake: {reason}"),
     days: [],
   }
 }
@@ -160,7 +162,12 @@ fn warnings(past: History, now: Minute, about_hours: Text?, other: Text?) -> Lis
 
 // The whole line, which `awake` prints too.
 pub fn Facts.hours_warning(self) -> Text? {
-  "Warning: the allowance can't cover the awake hours from {@when(try @plan.first_unplanned)}."
+  first = @plan.first_unplanned else return unreadable_warning(try @hours_problem)
+  "Warning: the allowance can't cover the awake hours from {@when(first)}."
+}
+
+fn unreadable_warning(problem: Str) -> Text {
+  "Warning: the saved hours can't be read, so nothing is sent for the plan: {problem}."
 }
 
 fn Facts.allowance_warning(self, reserved: Int) -> Text? {

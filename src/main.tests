@@ -1328,3 +1328,56 @@ test "a running worker keeps new awake hours, around quiet ones, until they're d
     stop(process)
   })
 }
+
+test "the page says that the hours can't be read, and that hides no other warning" {
+  (has_report, other) =
+    each((true, "the demonstrations need 13 min more"), (false, "no usage report"))
+  scene(() => {
+    add_morning_habit()
+    reserve_today("14:00", 30)
+    if not has_report { set_peer("host", :down) }
+    process = start_command("run")
+    pass(1)
+    write_file("data/hours.json", "oops")
+    pass(1)
+    expect not (read_file("data/calendar.html") else "").contains("<td class='planned'")
+
+    Peers.allowance = 40  // The first turn's request has used 2 of those by the next report.
+    pass(1)
+    page = read_file("data/calendar.html") else ""
+    expect page.contains("the saved hours can&#39;t be read, so nothing is sent for the plan")
+    expect page.contains("is damaged") and page.contains(other)
+    expect process.stderr().contains("can't read the saved hours")
+    stop(process)
+  })
+}
+
+type Modest = Int where 70 <= it <= 250
+
+// The app checks each request against what has truly been used.
+test "whatever the hours, a demonstration stays awake and nothing else breaks the quiet" (
+  sketches: [samples.Sketch; 2],
+  place: samples.Place,
+  allowance: Modest,
+) {
+  var hours = samples.hours_of(sketches)
+  hours.entries.push(samples.entry(:awake, "mon-sun", "00:00", "00:00"))
+  scene(() => {
+    write_file("data/history.json", json.encode(History { counted_until: on(1, 9) }))
+    write_file("data/hours.json", json.encode(hours))
+    reserve_today("09:40", 20)
+    Peers.allowance = allowance
+    process = start_command("TZ={place.rule} run")
+    pass(60)
+    for minute in on(1, 9, 40)..on(1, 10) {
+      expect Peers.pings().any(sent => sent <= minute < sent + 15)
+    }
+
+    for sent in Peers.pings() {
+      expect sent >= on(1, 9, 37) or not samples.model_has(:quiet, hours, place.zone(), sent)
+    }
+
+    expect Peers.database_ready.size == Peers.pings().size
+    stop(process)
+  })
+}

@@ -3,7 +3,7 @@
 import error
 import tasks
 import ./allowance { Usage }
-import ./calendar { Calendar }
+import ./calendar { Calendar, Facts }
 import ./config { Config }
 import ./history { History }
 import ./hosting { Hosting }
@@ -14,7 +14,7 @@ import ./plan { Plan }
 import ./sleepers { Sleepers }
 import ./store { Store }
 import ./terms
-import ./weekly
+import ./weekly { Hours }
 
 // What both clocks read at one time. The monotonic clock alone would miss a laptop's time asleep.
 data Clocks { date: Moment, tick: MonotonicTime }
@@ -216,20 +216,28 @@ fn replan(config: Config) {
       )
   }
 
-  shown = renew_plan(config) catch e {
+  // Demonstrations go on without the hours, so the page still shows them and their warnings.
+  var hours_problem: Text? = none
+  hours = config.store.hours() catch e {
+    report("can't read the saved hours: {e}")
+    hours_problem = "{e}"
+    weekly.always_quiet()
+  }
+
+  shown = renew_plan(config, hours, hours_problem) catch e {
     report("can't plan: {e}")
-    calendar.without_plan("{e}", Board.history(), minutes.of(Clock.now()))
+    calendar.without_plan("{e}", hours_problem, Board.history(), minutes.of(Clock.now()))
   }
 
   config.store.save_page(page.render(shown)) catch e { report("can't save the calendar: {e}") }
 }
 
-fn renew_plan(config: Config) -> Calendar {
+fn renew_plan(config: Config, hours: Hours, hours_problem: Text?) -> Calendar {
   usage = Board.usage()?.corrected(Clocks.read())
     else fail error.other("there's no usage report from the host")
-  facts = calendar.gather(config, usage, Board.history(), config.store.hours())
+  facts = calendar.gather(config, usage, Board.history(), hours)
   Board.set_plan(facts.plan)
-  calendar.make(facts)
+  calendar.make(Facts { ..facts, hours_problem })
 }
 
 // The first turn comes at once, since the worker may have been restarted during a demonstration.
