@@ -53,6 +53,15 @@ pub fn gather(config: Config, usage: Usage, past: History, saved: Hours) -> Fact
       and result.sleep_after == config.sleep_after
   }
 
+  // The plan has every minute that these hours want in this zone, or says that it hasn't.
+  claim if succeeds and result.plan.first_unplanned is none {
+    every minute in max(result.now, usage.month.start)..usage.month.end - (config.sleep_after + 3) {
+      if terms.is_wanted(saved, config.zone, result.schedule.demos, minute) {
+        result.plan.has(minute)
+      }
+    }
+  }
+
   schedule = config.store.schedule()
   now = minutes.of(Clock.now())
   learned = pattern.learn(past, config.zone)
@@ -70,12 +79,18 @@ pub fn gather(config: Config, usage: Usage, past: History, saved: Hours) -> Fact
 }
 
 pub fn make(facts: Facts) -> Calendar {
-  // It warns unless the worker will pay for this month's demonstrations, and the warning about
-  // counts can't stand in for that.
+  // It warns unless the worker will pay for this month's demonstrations, and the warnings about
+  // counts and hours can't stand in for that.
   claim terms.are_covered(facts.schedule.demos, facts.usage, facts.now, facts.sleep_after)
     or (result.summary.last() is some(line)
       and line.starts_with("Warning: ")
-      and line != terms.counts_warning)
+      and line != terms.counts_warning
+      and not terms.is_about_hours(line))
+
+  // It warns if the plan leaves out a wanted minute.
+  claim if facts.plan.first_unplanned is not none {
+    result.summary.any(line => line.starts_with(terms.uncovered_warning))
+  }
 
   claim terms.is_frank_about_counts(result.summary, facts.past.counted_until, facts.now)
 
@@ -148,6 +163,18 @@ fn Facts.summary(self, days: [Day]) -> List<Text> {
 
 // The lines that end every summary.
 fn warnings(past: History, now: Minute, about_hours: Text?, other: Text?) -> List<Text> {
+  claim if about_hours is some(line) and terms.is_about_hours(line) { line != terms.counts_warning }
+  claim if other is some(text) and is_about_allowance(text) {
+    result.last() is some(line)
+      and line.starts_with("Warning: ")
+      and line != terms.counts_warning
+      and not terms.is_about_hours(line)
+  }
+
+  // The letter after "Warning: the " tells them apart.
+  prove terms.counts_warning[13] == 'v'
+  prove if about_hours is some(line) and terms.is_about_hours(line) { line[13] is 'a' | 's' }
+
   var lines = List<Text>()
   if now - past.counted_until > 60 {
     lines.push(
@@ -156,21 +183,42 @@ fn warnings(past: History, now: Minute, about_hours: Text?, other: Text?) -> Lis
   }
 
   if about_hours is some(line) { lines.push(line) }
-  if other is some(warning) { lines.push("Warning: {warning}.") }
+  if other is some(warning) {
+    line = "Warning: {warning}."
+    prove if is_about_allowance(warning) { line[13] is 'h' | 'd' | 't' }
+    prove if terms.is_about_hours(line) { line[13] is 'a' | 's' }
+    lines.push(line)
+  }
+
   lines
 }
 
 // The whole line, which `awake` prints too.
 pub fn Facts.hours_warning(self) -> Text? {
+  claim if result is some(line) { terms.is_about_hours(line) }
+  claim if @plan.first_unplanned is not none {
+    result is some(line) and line.starts_with(terms.uncovered_warning)
+  }
+
   first = @plan.first_unplanned else return unreadable_warning(try @hours_problem)
   "Warning: the allowance can't cover the awake hours from {@when(first)}."
 }
 
 fn unreadable_warning(problem: Str) -> Text {
+  claim terms.is_about_hours(result)
+
   "Warning: the saved hours can't be read, so nothing is sent for the plan: {problem}."
 }
 
+spec fn is_about_allowance(text: Str) -> Bool {
+  text.starts_with("the host")
+    or text.starts_with("the demonstrations")
+    or text.starts_with("visitors")
+}
+
 fn Facts.allowance_warning(self, reserved: Int) -> Text? {
+  claim if result is some(text) { is_about_allowance(text) }
+
   age = @usage.age(@now)
   match @schedule.outlook(@usage, @now, @sleep_after) {
     :month_unknown if @now < @usage.month.start =>

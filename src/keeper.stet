@@ -51,7 +51,7 @@ pub fn decide(situation: Situation) -> Decision {
   }
 
   // In quiet hours, nothing is sent except for a demonstration.
-  claim if terms.is_in(:quiet, situation.hours, situation.zone, situation.now) {
+  claim if terms.is_quiet(situation.hours, situation.zone, situation.now) {
     result is not :send_for_plan
   }
 
@@ -157,9 +157,9 @@ spec fn Situation.has_demo_in_need(self) -> Bool {
 
 // The plan needs no request in a quiet minute, or for one.
 spec fn Situation.has_slot_in_need(self) -> Bool {
-  not terms.is_in(:quiet, @hours, @zone, @now) and any minute in @now..=@now + 3 {
+  not terms.is_quiet(@hours, @zone, @now) and any minute in @now..=@now + 3 {
     @plan.slots.any(slot => @may_sleep_in(slot, minute))
-      and not terms.is_in(:quiet, @hours, @zone, minute)
+      and not terms.is_quiet(@hours, @zone, minute)
   }
 }
 

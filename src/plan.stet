@@ -55,6 +55,14 @@ data Stretch { span: Span, kind: Kind? }
 
 // Divides the rest of the month into stretches, in order.
 fn divide(rest: Span, hours: Hours, local: Zone, scheduled: [Demo]) -> List<Stretch> {
+  claim every minute in rest.start..rest.end { result.any(stretch => stretch.span.has(minute)) }
+  claim every stretch in result {
+    every minute in stretch.span.start..stretch.span.end {
+      (stretch.kind == :quiet) == terms.is_quiet(hours, local, minute)
+        and (stretch.kind == :awake) == terms.is_wanted(hours, local, scheduled, minute)
+    }
+  }
+
   if hours.entries.is_empty() { return [Stretch { span: rest, kind: none }] }
 
   var kinds = hours.kinds(local, rest)
@@ -64,16 +72,51 @@ fn divide(rest: Span, hours: Hours, local: Zone, scheduled: [Demo]) -> List<Stre
 
 // A demonstration's own minutes aren't wanted. `kinds` has one item for each minute of `rest`.
 fn leave_out_demos(edit kinds: List<Kind?>, rest: Span, scheduled: [Demo]) {
-  for demo in scheduled {
+  require kinds.size == rest.length()
+  claim kinds.size == rest.length()
+  claim every at in 0..kinds.size {
+    kinds[at] == without_demos((old kinds)[at], scheduled, rest.start + at)
+  }
+
+  for index, demo in scheduled {
+    invariant every at in 0..kinds.size {
+      kinds[at] == without_demos((old kinds)[at], scheduled[..index], rest.start + at)
+    }
+
     for minute in max(demo.span.start, rest.start)..min(demo.span.end, rest.end) {
+      invariant every at in 0..kinds.size {
+        kinds[at]
+          == if (old kinds)[at] == :awake and demo.span.start <= rest.start + at < minute {
+            none
+          } else {
+            without_demos((old kinds)[at], scheduled[..index], rest.start + at)
+          }
+      }
+
       if kinds[minute - rest.start] == :awake { kinds[minute - rest.start] = none }
     }
   }
 }
 
+spec fn without_demos(kind: Kind?, scheduled: [Demo], minute: Int) -> Kind? {
+  if kind == :awake and scheduled.any(demo => demo.span.start <= minute < demo.span.end) {
+    none
+  } else {
+    kind
+  }
+}
+
 fn stretches_of(kinds: [Kind?], rest: Span) -> List<Stretch> {
+  require kinds.size == rest.length()
+  claim every minute in rest.start..rest.end { result.any(stretch => stretch.span.has(minute)) }
+  claim every stretch in result { stretch.agrees_with(kinds, rest) }
+
   var found = List<Stretch>(), start = rest.start
   while start < rest.end {
+    invariant rest.start <= start
+    invariant every minute in rest.start..start { found.any(stretch => stretch.span.has(minute)) }
+    invariant every stretch in found { stretch.agrees_with(kinds, rest) }
+
     kind = kinds[start - rest.start]
     var end = start + 1
     while end < rest.end and kinds[end - rest.start] == kind { end += 1 }
@@ -85,8 +128,28 @@ fn stretches_of(kinds: [Kind?], rest: Span) -> List<Stretch> {
   found
 }
 
+spec fn Stretch.agrees_with(self, kinds: [Kind?], rest: Span) -> Bool {
+  every minute in @span.start..@span.end {
+    0 <= minute - rest.start < kinds.size and kinds[minute - rest.start] == @kind
+  }
+}
+
 // The slots of each stretch, of which the first and the last may be partial.
 fn candidates(learned: Pattern, stretches: [Stretch]) -> List<Candidate> {
+  claim every stretch in stretches {
+    every minute in stretch.span.start..stretch.span.end {
+      result.any(slot => slot.kind == stretch.kind and slot.span.has(minute))
+    }
+  }
+
+  claim every slot in result {
+    stretches.any(
+      stretch => stretch.kind == slot.kind
+        and stretch.span.start <= slot.span.start
+        and slot.span.end <= stretch.span.end
+    )
+  }
+
   var found = List<Candidate>()
   for stretch in stretches {
     var start = stretch.span.start
@@ -121,6 +184,18 @@ pub fn make(
     or minutes_in(result.slots) + terms.held(scheduled, usage, now, sleep_after)
       <= terms.left(usage, now)
 
+  // No quiet minute is planned.
+  claim every slot in result.slots {
+    every minute in slot.start..slot.end { not terms.is_quiet(hours, learned.zone, minute) }
+  }
+
+  // Every wanted minute is planned, or the plan says that one isn't.
+  claim if result.first_unplanned is none {
+    every minute in max(now, usage.month.start)..usage.month.end - (sleep_after + 3) {
+      if terms.is_wanted(hours, learned.zone, scheduled, minute) { result.has(minute) }
+    }
+  }
+
   cost = allowance.request_minutes(sleep_after)
   reserved = usage.reserved(demos.holds(scheduled, sleep_after), now, sleep_after)
   cushion = if reserved > 0 { surprise_visits * cost } else { 0 }
@@ -136,6 +211,18 @@ pub fn make(
 // minutes, to wake the app beforehand and to let it fall asleep afterward.
 fn choose(slots: [Candidate], scheduled: [Demo], budget: Int, overhead: Size) -> Plan {
   claim result.slots.is_empty() or minutes_in(result.slots) <= budget
+  claim every span in result.slots {
+    slots.any(
+      slot => slot.span == span
+        and (slot.kind == :awake or (slot.kind is none and is_clear(span, scheduled)))
+    )
+  }
+
+  claim if result.first_unplanned is none {
+    every slot in slots {
+      if slot.kind == :awake { result.slots.has(slot.span) }
+    }
+  }
 
   var draft = Draft {
     budget,
@@ -161,6 +248,10 @@ fn choose(slots: [Candidate], scheduled: [Demo], budget: Int, overhead: Size) ->
   }
 }
 
+spec fn is_clear(span: Span, scheduled: [Demo]) -> Bool {
+  every demo in scheduled { not demo.span.overlaps(span) }
+}
+
 // The slots that have been chosen so far, and what they cost.
 type Draft {
   budget: Int,
@@ -173,20 +264,65 @@ type Draft {
   expected_avoided: F64 = 0.0,
 }
 
+spec fn Draft.is_within_budget(self) -> Bool {
+  @planned == minutes_in(@slots) and (@slots.is_empty() or @planned <= @budget)
+}
+
 // Stops at the first half hour whose wanted minutes don't fit, and returns the first of those.
 fn Draft.add_earliest(edit self, wanted: [Candidate]) -> Minute? {
-  for half_hour in wanted.chunks_by(slot => minutes.slot_start(slot.span.start)) {
+  proved require @is_within_budget()
+  claim @is_within_budget()
+  claim every span in @slots {
+    (old @slots).has(span) or wanted.any(slot => slot.span == span)
+  }
+
+  claim if result is none {
+    every slot in wanted { @slots.has(slot.span) }
+  }
+
+  half_hours = wanted.chunks_by(slot => slot.span.start.floor_div(minutes.slot))
+  proof each_is_in_a_half_hour(wanted)
+  for at, half_hour in half_hours {
+    invariant @is_within_budget()
+    invariant every done in half_hours[..at] {
+      every slot in done { @slots.has(slot.span) }
+    }
+
     if not @has_room_for(half_hour) { return half_hour[0].span.start }
-    for slot in half_hour { @add(slot) }
+    @add(half_hour)
   }
 
   none
 }
 
+proof fn each_is_in_a_half_hour(slots: [Candidate]) {
+  decreases slots.size
+
+  spec half_hours = slots.chunks_by(slot => slot.span.start.floor_div(minutes.slot))
+  claim every slot in slots {
+    half_hours.any(half_hour => half_hour.any(each => each.span == slot.span))
+  }
+
+  if half_hours.first() is some(first) { each_is_in_a_half_hour(slots[first.size..]) }
+}
+
 // Adds the most valuable slots that fit.
 fn Draft.add_best(edit self, slots: [Candidate], scheduled: [Demo]) {
+  proved require @is_within_budget()
+  claim @is_within_budget()
+  claim every span in old @slots { @slots.has(span) }
+  claim every span in @slots {
+    (old @slots).has(span) or (is_clear(span, scheduled) and slots.any(slot => slot.span == span))
+  }
+
   var is_saving_up = false  // for a better slot that didn't fit
   for slot in slots.sorted_by(each => -each.value()) {
+    invariant @is_within_budget()
+    invariant every span in old @slots { @slots.has(span) }
+    invariant every span in @slots {
+      (old @slots).has(span) or (is_clear(span, scheduled) and slots.any(each => each.span == span))
+    }
+
     if scheduled.any(demo => demo.span.overlaps(slot.span)) { continue }
 
     if not @has_room_for([slot]) {
@@ -198,12 +334,16 @@ fn Draft.add_best(edit self, slots: [Candidate], scheduled: [Demo]) {
     // one.
     if is_saving_up and slot.span.length() < minutes.slot { continue }
 
-    @add(slot)
+    @add([slot])
   }
 }
 
 // Whether these slots fit too. No two of them are neighbors.
 fn Draft.has_room_for(self, more: [Candidate]) -> Bool {
+  claim if result {
+    @planned + more.sum(slot => slot.span.end - slot.span.start) <= @budget
+  }
+
   planned = @planned + more.sum(slot => slot.span.length())
   runs: Size = @runs + more.sum(slot => @runs_added_by(slot))
   visitor_seconds: Size = @visitor_seconds - more.sum(slot => slot.visitor_seconds)
@@ -215,11 +355,17 @@ fn Draft.runs_added_by(self, slot: Candidate) -> Int {
   1 - [slot.index - 1, slot.index + 1].count(index => @is_chosen.get(index) == true)
 }
 
-fn Draft.add(edit self, slot: Candidate) {
-  @slots.push(slot.span)
-  @expected_avoided += slot.arrivals
-  @planned += slot.span.length()
-  @runs += @runs_added_by(slot)
-  @visitor_seconds -= slot.visitor_seconds
-  @is_chosen[slot.index] = true
+fn Draft.add(edit self, more: [Candidate]) {
+  claim @slots == old @slots + more.map(slot => slot.span)
+  claim @planned == old @planned + more.sum(slot => slot.span.end - slot.span.start)
+  claim @planned - minutes_in(@slots) == old @planned - minutes_in(old @slots)
+
+  for slot in more {
+    @slots.push(slot.span)
+    @expected_avoided += slot.arrivals
+    @planned += slot.span.length()
+    @runs += @runs_added_by(slot)
+    @visitor_seconds -= slot.visitor_seconds
+    @is_chosen[slot.index] = true
+  }
 }

@@ -40,7 +40,10 @@ fn Store.hours_path(self) -> Path { "{@folder}/hours.json" }
 pub fn Store.hours(self) -> Hours {
   // Only a missing file means that no hours are set.
   claim if succeeds {
-    (last io.read returned bytes and json.means_as_saved(json.unmarked(bytes), result))
+    (last io.read returned bytes
+        and last json.decode_saved<Hours>(source) returned saved
+        and source == bytes
+        and result == saved)
       or (io.read failed io.Error { reason: :missing, .. } and result.entries.is_empty())
   }
 

@@ -68,12 +68,44 @@ spec fn is_in_period(periods: Periods, day: Int, shown: Int) -> Bool {
 
 // Whether that second is in a period that started that day or the day before.
 pub spec fn is_in_periods(periods: Periods, shown: Int) -> Bool {
+  opaque
   today = shown.floor_div(86_400)
   is_in_period(periods, today, shown) or is_in_period(periods, today - 1, shown)
 }
 
-// Whether an entry of this kind has the minute, by what the local clock shows.
-pub spec fn is_in(kind: Kind, hours: Hours, local: Zone, minute: Minute) -> Bool {
-  shown = minute * 60 + local.offset_at(Moment.from_seconds(minute * 60)).seconds
+spec fn is_in(kind: Kind, hours: Hours, shown: Int) -> Bool {
   hours.entries.any(entry => entry.kind == kind and is_in_periods(entry.periods, shown))
+}
+
+// It's quiet if any quiet entry has that second, and otherwise awake if any awake entry does.
+pub spec fn kind_shown(hours: Hours, shown: Int) -> Kind? {
+  opaque
+  if is_in(:quiet, hours, shown) { return :quiet }
+  if is_in(:awake, hours, shown) { :awake } else { none }
+}
+
+// The second that the local clock shows as the minute begins.
+pub spec fn shown_at(local: Zone, minute: Minute) -> Int {
+  minute * 60 + local.offset_at(Moment.from_seconds(minute * 60)).seconds
+}
+
+pub spec fn kind_at(hours: Hours, local: Zone, minute: Minute) -> Kind? {
+  kind_shown(hours, shown_at(local, minute))
+}
+
+pub spec fn is_quiet(hours: Hours, local: Zone, minute: Minute) -> Bool {
+  kind_at(hours, local, minute) == :quiet
+}
+
+// Whether it's an awake minute that's neither quiet nor a demonstration's.
+pub spec fn is_wanted(hours: Hours, local: Zone, scheduled: [Demo], minute: Minute) -> Bool {
+  kind_at(hours, local, minute) == :awake
+    and not scheduled.any(demo => demo.span.start <= minute < demo.span.end)
+}
+
+// How the warning about unplanned awake hours begins.
+pub const uncovered_warning = "Warning: the allowance can't cover the awake hours from "
+
+pub spec fn is_about_hours(line: Str) -> Bool {
+  line.starts_with(uncovered_warning) or line.starts_with("Warning: the saved hours can't be read")
 }

@@ -108,6 +108,10 @@ fn clock_half_hour(local: Zone, minute: Minute) -> Int {
 }
 
 fn Periods.has(self, half_hour: Int) -> Bool {
+  claim every shown: Int {
+    if shown.floor_div(1800) == half_hour { result == terms.is_in_periods(self, shown) }
+  }
+
   // No period is longer than a day, so only the latest start can reach this half hour.
   since_start = half_hour - @from.half_hours
   day = since_start.floor_div(half_hours_a_day)
@@ -119,9 +123,7 @@ fn Periods.has(self, half_hour: Int) -> Bool {
 
 // Quiet hours outrank awake ones. Returns none for a minute that's in neither.
 pub fn Hours.kind_at(self, local: Zone, minute: Minute) -> Kind? {
-  claim (result == :quiet) == terms.is_in(:quiet, self, local, minute)
-  claim (result == :awake)
-    == (terms.is_in(:awake, self, local, minute) and not terms.is_in(:quiet, self, local, minute))
+  claim result == terms.kind_at(self, local, minute)
 
   @kind_of(clock_half_hour(local, minute))
 }
@@ -129,17 +131,30 @@ pub fn Hours.kind_at(self, local: Zone, minute: Minute) -> Kind? {
 // The kind of each minute in the span.
 pub fn Hours.kinds(self, local: Zone, span: Span) -> List<Kind?> {
   claim result.size == span.length()
-  claim every at, kind in result { kind == @kind_at(local, span.start + at) }
+  claim every minute in span.start..span.end {
+    result[minute - span.start] == terms.kind_at(self, local, minute)
+  }
 
   // The entries are only searched when the clock shows a new half hour.
   var kinds = List<Kind?>(), shown = clock_half_hour(local, span.start), kind = @kind_of(shown)
   for minute in span.start..span.end {
+    invariant kinds.size == minute - span.start
+    invariant every second: Int {
+      if second.floor_div(1800) == shown { kind == terms.kind_shown(self, second) }
+    }
+
+    invariant every done in span.start..minute {
+      kinds[done - span.start] == terms.kind_at(self, local, done)
+    }
+
     half_hour = clock_half_hour(local, minute)
     if half_hour != shown {
       shown = half_hour
       kind = @kind_of(shown)
     }
 
+    prove terms.shown_at(local, minute).floor_div(1800) == shown
+    prove kind == terms.kind_shown(self, terms.shown_at(local, minute))
     kinds.push(kind)
   }
 
@@ -147,6 +162,10 @@ pub fn Hours.kinds(self, local: Zone, span: Span) -> List<Kind?> {
 }
 
 fn Hours.kind_of(self, half_hour: Int) -> Kind? {
+  claim every shown: Int {
+    if shown.floor_div(1800) == half_hour { result == terms.kind_shown(self, shown) }
+  }
+
   if @entries.any(entry => entry.kind == :quiet and entry.periods.has(half_hour)) { return :quiet }
   if @entries.any(entry => entry.kind == :awake and entry.periods.has(half_hour)) { return :awake }
   none

@@ -367,7 +367,7 @@ fn look(config: Config, last_answered: Minute?) -> Situation? {
       and ((last Store.hours(source) returned saved
           and identical(source, config.store)
           and seen.hours == saved)
-        or (Store.hours failed _ and terms.is_in(:quiet, seen.hours, seen.zone, seen.now)))
+        or (Store.hours failed _ and terms.is_quiet(seen.hours, seen.zone, seen.now)))
   }
 
   scheduled = config.store.schedule().demos
