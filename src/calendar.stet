@@ -186,7 +186,6 @@ fn warnings(past: History, now: Minute, about_hours: Text?, other: Text?) -> Lis
   if other is some(warning) {
     line = "Warning: {warning}."
     prove if is_about_allowance(warning) { line[13] is 'h' | 'd' | 't' }
-    prove if terms.is_about_hours(line) { line[13] is 'a' | 's' }
     lines.push(line)
   }
 

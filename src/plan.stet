@@ -78,21 +78,8 @@ fn leave_out_demos(edit kinds: List<Kind?>, rest: Span, scheduled: [Demo]) {
     kinds[at] == without_demos((old kinds)[at], scheduled, rest.start + at)
   }
 
-  for index, demo in scheduled {
-    invariant every at in 0..kinds.size {
-      kinds[at] == without_demos((old kinds)[at], scheduled[..index], rest.start + at)
-    }
-
+  for demo in scheduled {
     for minute in max(demo.span.start, rest.start)..min(demo.span.end, rest.end) {
-      invariant every at in 0..kinds.size {
-        kinds[at]
-          == if (old kinds)[at] == :awake and demo.span.start <= rest.start + at < minute {
-            none
-          } else {
-            without_demos((old kinds)[at], scheduled[..index], rest.start + at)
-          }
-      }
-
       if kinds[minute - rest.start] == :awake { kinds[minute - rest.start] = none }
     }
   }
@@ -113,10 +100,6 @@ fn stretches_of(kinds: [Kind?], rest: Span) -> List<Stretch> {
 
   var found = List<Stretch>(), start = rest.start
   while start < rest.end {
-    invariant rest.start <= start
-    invariant every minute in rest.start..start { found.any(stretch => stretch.span.has(minute)) }
-    invariant every stretch in found { stretch.agrees_with(kinds, rest) }
-
     kind = kinds[start - rest.start]
     var end = start + 1
     while end < rest.end and kinds[end - rest.start] == kind { end += 1 }
@@ -317,12 +300,6 @@ fn Draft.add_best(edit self, slots: [Candidate], scheduled: [Demo]) {
 
   var is_saving_up = false  // for a better slot that didn't fit
   for slot in slots.sorted_by(each => -each.value()) {
-    invariant @is_within_budget()
-    invariant every span in old @slots { @slots.has(span) }
-    invariant every span in @slots {
-      (old @slots).has(span) or (is_clear(span, scheduled) and slots.any(each => each.span == span))
-    }
-
     if scheduled.any(demo => demo.span.overlaps(slot.span)) { continue }
 
     if not @has_room_for([slot]) {

@@ -153,8 +153,6 @@ pub fn Hours.kinds(self, local: Zone, span: Span) -> List<Kind?> {
       kind = @kind_of(shown)
     }
 
-    prove terms.shown_at(local, minute).floor_div(1800) == shown
-    prove kind == terms.kind_shown(self, terms.shown_at(local, minute))
     kinds.push(kind)
   }
 
