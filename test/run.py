@@ -2,6 +2,7 @@
 # Runs the built worker over real sockets, against one server that stands in for the host, the
 # database and the app. The history is as full as one can be: requests in every minute of five weeks.
 # On one day a scanner adds 20 MB of user agents, which is more than one reply may hold.
+# There are also 10,000 entries of weekly hours, and the last makes the whole week quiet.
 import contextlib
 import http.server
 import json
@@ -73,6 +74,11 @@ os.environ.update(
 )
 
 subprocess.run([program, "reserve", "viva", "--at", began.isoformat(), "--minutes", "30"], check=True)
+periods = {"days": "mon-fri", "from": "09:00", "to": "17:00"}
+with open("data/hours.json", "w") as saved:
+    json.dump({"entries": [{"name": f"office {n}", "kind": "awake", "periods": periods} for n in range(9999)]}, saved)
+subprocess.run([program, "quiet", "away", "--days", "mon-sun", "--from", "00:00", "--to", "00:00"], check=True)
+
 worker = subprocess.Popen([program, "run"])
 try:
     deadline = time.monotonic() + 50
@@ -89,3 +95,4 @@ assert "Demonstration viva" in open("data/calendar.html").read()
 
 shown = subprocess.run([program, "calendar"], check=True, capture_output=True, text=True).stdout
 assert "Used: 23 h 15 min of 750 h" in shown and "Demonstration viva" in shown, shown
+assert "Awake hours: 0 min planned of 0 min" in shown and "q" * 48 in shown, shown
