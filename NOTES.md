@@ -1,7 +1,7 @@
 # Notes
 
 ## Open questions
-None.
+- Should `extend` ever run into the next demonstration, or past what the allowance can pay for? Its ticket lists neither refusal, but rules 1, 6 and 8 outrank it, so both are refused with `reserve`'s messages. The whole longer demonstration has to fit, as if it were reserved again, even if the added minutes are all in next month.
 
 ## Rules that must always hold
 1. Minutes that I reserved for a demonstration are never planned or spent by the worker for anything else.
@@ -9,15 +9,17 @@ None.
 3. The worker's own requests never count as visitors.
 4. My app is only woken once its database has answered.
 5. No keep-awake request is sent while real visitors are keeping my app awake.
-6. `reserve` and the calendar never promise me minutes that the worker would refuse to spend.
+6. `reserve`, `extend` and the calendar never promise me minutes that the worker would refuse to spend.
 7. While my demonstrations fit in what's left, each gets every request that it needs.
-8. Reserving or canceling one demonstration leaves my others as they were, and no two overlap.
+8. Reserving, extending or canceling one demonstration leaves my others as they were, and no two overlap.
 9. The worker only takes my app to be awake because of its request, or logs that it is, after a 2xx.
 10. Trying again never overspends my allowance or takes another demonstration's minutes.
 11. A calendar that's drawn from counts over an hour behind always says so, and no warning hides another.
 12. In my quiet hours, nothing is woken except for a demonstration.
 13. My hours never take a demonstration's minutes or requests, or overspend my allowance.
 14. Every wanted minute is planned, or the calendar warns me. The wanted minutes are this month's remaining awake minutes, except quiet ones, a demonstration's own, and those at the month's end that no plan uses.
+15. An extended demonstration keeps its name and its start, and ends exactly as much later as I asked.
+16. An extension is only confirmed once it's saved.
 
 ## Other rules
 - The host, or an adapter in front of it, serves README.md's two routes. Running time is never worked out from the request counts.
@@ -37,6 +39,7 @@ None.
 - A demonstration holds its own minutes, 3 before, and the cost of one request after. A month pays in full for a request in its last minute, so that cost is held even where it runs past the month's end.
 - `reserve` takes the app to have just had a request, so the cost of one can't be reserved, apart from minutes that a demonstration holds anyway.
 - A name is taken until its demonstration is over. One that doesn't fit in what's left of this month is refused. One in a month with no report yet is accepted with a caveat, unless the app has to be woken for it this month and that doesn't fit.
+- `extend` judges the longer demonstration as `reserve` would, with the same caveats. Its refusals come in this order: no such name, over 44640 minutes in all, past the year 9999, another demonstration's minutes, the allowance. It goes by the time when it gets its turn at the schedule.
 - A local time that a clock change skips or repeats needs an offset.
 - Demonstrations outrank quiet hours, which outrank awake hours, which outrank the learned pattern.
 - Wanted minutes are planned earliest first, up to the first half hour that doesn't fit. Those of one half hour are taken together, even if a demonstration divides them, and each unbroken run pays for waking and falling asleep.
