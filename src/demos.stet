@@ -8,6 +8,10 @@ pub type Name = Text
   where not it.is_blank() and not it.char_list().any(c => c.is_unsafe_to_print()),
     "must be printable and not blank"
 
+const longest = 44_640  // No month has more minutes.
+
+pub type Length = Int where 1 <= it <= longest
+
 pub data Demo { name: Name, span: Span } where minutes.is_dated(span)
 
 // In order of time.
@@ -20,6 +24,8 @@ pub type Refusal =
   | clashes(Text)
   | does_not_fit(missing: Int, report_age: Int)
   | unknown_name
+  | too_long
+  | outside_years
 
 pub Refusal is Shown {
   fn text(self) -> LogLine {
@@ -31,6 +37,8 @@ pub Refusal is Shown {
         "this month's allowance is {missing} min short of that, if the app is awake now"
       :does_not_fit(missing, age) => "this month's allowance is {missing} min short of that, if the app has run for the {age} min since the host's last report and is awake now"
       :unknown_name => "there's no demonstration with that name"
+      :too_long => "no demonstration can last over {longest} minutes"
+      :outside_years => "that time is outside the years 0 to 9999"
     }
   }
 }
@@ -135,12 +143,40 @@ pub fn Schedule.reserve(
   }
 
   proposed = Schedule { demos: @demos + [demo] }
+  proposed.check_fit(demo, report, now, sleep_after)
+  @demos = proposed.demos.sorted_by(each => each.span.start)
+}
+
+// Fails if the report has to pay for `demo`, which is in this schedule, and can't pay for them all.
+fn Schedule.check_fit(self, demo: Demo, report: Usage?, now: Minute, sleep_after: SleepAfter) {
   if report is some(usage) and max(now, demo.hold(sleep_after).start) < usage.month.end {
-    missing = proposed.shortfall_if_awake(usage, now, sleep_after)
+    missing = @shortfall_if_awake(usage, now, sleep_after)
     if missing > 0 { fail Refusal.does_not_fit(missing, usage.age(now)) }
   }
+}
 
-  @demos = proposed.demos.sorted_by(each => each.span.start)
+// Moves a demonstration's end later, and returns its new span.
+pub fn Schedule.extend(
+  edit self,
+  name: Str,
+  extra: Length,
+  report: Usage?,
+  now: Minute,
+  sleep_after: SleepAfter,
+) -> Span {
+  at = @position_of(name, now)
+  span = Span { start: @demos[at].span.start, end: @demos[at].span.end + extra }
+  if span.length() > longest { fail Refusal.too_long }
+  if not minutes.is_dated(span) { fail Refusal.outside_years }
+  for index, other in @demos {
+    if index != at and other.span.overlaps(span) { fail Refusal.clashes(other.name) }
+  }
+
+  var proposed = copy self
+  proposed.demos[at] = Demo { ..@demos[at], span }
+  proposed.check_fit(proposed.demos[at], report, now, sleep_after)
+  @demos = proposed.demos
+  span
 }
 
 pub fn Schedule.cancel(edit self, name: Str, now: Minute) {
@@ -157,7 +193,12 @@ pub fn Schedule.cancel(edit self, name: Str, now: Minute) {
     @demos == old @demos
   }
 
-  at = @demos.find_where(demo => demo.name == name and demo.span.end > now)
-    else fail Refusal.unknown_name
+  at = @position_of(name, now)
   _ = @demos.remove(at)
+}
+
+// Only a demonstration that isn't over can be named.
+fn Schedule.position_of(self, name: Str, now: Minute) -> Size {
+  @demos.find_where(demo => demo.name == name and demo.span.end > now)
+    else fail Refusal.unknown_name
 }

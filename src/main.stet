@@ -11,7 +11,7 @@ import ./history { History }
 import ./config { Config }
 import ./hosting { Hosting }
 import ./sleepers { Sleepers }
-import ./demos { Demo, Schedule }
+import ./demos { Demo, Length, Refusal, Schedule }
 import ./minutes { Minute, Span }
 import ./store { Store }
 import ./terms
@@ -48,8 +48,6 @@ data Reserve {
   at: Text,         // when it starts, such as "2027-03-04 14:00"
   minutes: Length,  // how long it lasts
 }
-
-type Length = Int where 1 <= it <= 44_640  // No month has more minutes.
 
 Options is cli.Cli { command as "COMMAND" }
 Reserve is cli.Cli { at as "--at TIME" }
@@ -90,7 +88,7 @@ fn reserve(config: Config, name: demos.Name, request: Reserve) {
 
   start = minutes.of(parse_start(request.at, config.zone))
   span = Span { start, end: start + request.minutes }
-  error.check(minutes.is_dated(span), "that time is outside the years 0 to 9999")
+  if not minutes.is_dated(span) { fail Refusal.outside_years }
 
   now = minutes.of(Clock.now())
   report = config.store.usage()
