@@ -25,8 +25,8 @@ claim never uses Sleepers.wake_app except [worker.wake_if_due]
 claim never uses sleepers.ping except [Sleepers.wake_app, Sleepers.wake_database]
 claim never uses network except [Hosting.usage, Hosting.counts, sleepers.ping]
 
-// Only these two commands change the schedule.
-claim never uses Store.change_schedule except [reserve, cancel]
+// Only these three commands change the schedule.
+claim never uses Store.change_schedule except [reserve, extend, cancel]
 
 // And only these change the weekly hours.
 claim never uses Store.change_hours except [save_hours, drop_hours]
@@ -38,6 +38,7 @@ type Command =
   | run                                 // run the worker until it's stopped
   | calendar                            // show the plan and the slow starts avoided
   | reserve(name: demos.Name, Reserve)  // reserve minutes for a demonstration
+  | extend(name: Text, Extend)          // move a demonstration's end later
   | cancel(name: Text)                  // give a demonstration's minutes back
   | awake(name: demos.Name, Periods)    // keep the app awake at these times each week
   | quiet(name: demos.Name, Periods)    // wake nothing at these times, except for a demonstration
@@ -49,8 +50,13 @@ data Reserve {
   minutes: Length,  // how long it lasts
 }
 
+data Extend {
+  minutes: Length,  // how much later it ends
+}
+
 Options is cli.Cli { command as "COMMAND" }
 Reserve is cli.Cli { at as "--at TIME" }
+Extend is cli.Cli
 
 // A time with no offset is local.
 fn parse_start(text: Str, local: Zone) -> Moment {
@@ -58,6 +64,10 @@ fn parse_start(text: Str, local: Zone) -> Moment {
   :unique(start) = parsed.moment_in(local)
     else fail error.other("the clocks change at that time, so add an offset such as +01:00")
   start
+}
+
+fn format_time(minute: Minute, local: Zone) -> Text {
+  local.format("%a %-d %b %Y %H:%M %Z", minutes.moment(minute))
 }
 
 fn reserve(config: Config, name: demos.Name, request: Reserve) {
@@ -96,14 +106,31 @@ fn reserve(config: Config, name: demos.Name, request: Reserve) {
     schedule.reserve(Demo { name, span }, report, now, config.sleep_after)
   })
 
-  shown = config.zone.format("%a %-d %b %Y %H:%M %Z", minutes.moment(start))
+  shown = format_time(start, config.zone)
   Console.print(
     "Reserved {request.minutes.with_noun("minute", "minutes")} for {name}, from {shown}."
   )
   if caveat(saved, span, report, now, config.sleep_after) is some(line) { Console.print(line) }
 }
 
-// What still stands between an accepted reservation and the worker's paying for it.
+fn extend(config: Config, name: Str, extra: Length) {
+  report = config.store.usage()
+  var extended: (Span, Minute)? = none
+  saved = config.store.change_schedule(schedule => {
+    // While this waited for its turn, the demonstration may have ended and given up its name.
+    now = minutes.of(Clock.now())
+    extended = (schedule.extend(name, extra, report, now, config.sleep_after), now)
+  })
+
+  (span, judged_at) = extended else panic("a change that was saved has been made")
+  shown = format_time(span.end, config.zone)
+  Console.print("Extended {name} by {extra.with_noun("minute", "minutes")}, until {shown}.")
+  if caveat(saved, span, report, judged_at, config.sleep_after) is some(line) {
+    Console.print(line)
+  }
+}
+
+// What still stands between an accepted reservation or extension and the worker's paying for it.
 fn caveat(
   saved: Schedule,
   span: Span,
@@ -184,6 +211,7 @@ fn main() -> u8 {
     :run => _ = sockets.until_signal([:int, :term], 5s, () => worker.run(loaded))
     :calendar => show_calendar(loaded)
     :reserve(name, request) => reserve(loaded, name, request)
+    :extend(name, request) => extend(loaded, name, request.minutes)
     :cancel(name) => cancel(loaded, name)
     :awake(name, periods) => save_hours(loaded, Entry { name, kind: :awake, periods })
     :quiet(name, periods) => save_hours(loaded, Entry { name, kind: :quiet, periods })

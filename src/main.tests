@@ -46,6 +46,10 @@ fn expect_refusal(command: Str, reason: Str) {
   expect run.exit_code == 1 and run.stderr.contains(reason)
 }
 
+fn expect_output(command: Str, stdout: Str) {
+  expect run_command(command) == CommandResult { stdout }
+}
+
 // ## Reserving
 
 test "a demonstration is reserved in local time, and can be canceled once" {
@@ -1080,16 +1084,133 @@ test "the page notes a demonstration that runs past the month's end" {
   })
 }
 
+// ## Extending
+
+test "extensions add up, and the calendar shows one demonstration with its new length" {
+  later = "(needs the host's report on a later month)"
+  stdout = """
+    Used: 1 h 30 min of 10 h, as of Sun 2 Mar 12:00 UTC
+    Slow starts this month: 0 avoided, 1 not
+    Planned awake: 0 min, to avoid about 0 more
+    Left for visitors at other times: 0 min
+    Reserved for demonstrations: 0 min
+    Demonstration viva: Sat 4 Mar 14:00 UTC, for 1 h 16 min {later}
+    Demonstration resit: Sat 11 Mar 14:00 UTC, for 744 h {later}
+    {counts_warning}
+    Warning: the host hasn't reported on the new month.
+
+                0     3     6     9     12    15    18    21      avoided
+    Sat  1 Mar  __________________!_______D_____________________  0 of 1
+    Sun  2 Mar  ____________________________DD__________________
+
+    _ past   . left to sleep   # planned awake   + slow start avoided   ! slow start   D demonstration
+
+    """
+  scene(() => {
+    write_file("data/usage.json", old_usage)
+    write_file("data/history.json", old_history)
+    write_file(
+      "data/demos.json",
+      `{"demos": [{"name": "viva", "span": {"start": 29013900, "end": 29013930}}, {"name": "rehearsal", "span": {"start": 29015400, "end": 29015445}}, {"name": "viva", "span": {"start": 63205320, "end": 63205380}}, {"name": "resit", "span": {"start": 63215400, "end": 63215430}}]}`,
+    )
+    expect_output(
+      "extend viva --minutes 15",
+      "Extended viva by 15 minutes, until Sat 4 Mar 2090 15:15 UTC.\n" + unchecked,
+    )
+    expect_output(
+      "extend viva --minutes 1",
+      "Extended viva by 1 minute, until Sat 4 Mar 2090 15:16 UTC.\n" + unchecked,
+    )
+    expect_refusal("extend rehearsal --minutes 10", "no demonstration with that name")
+    expect_refusal("extend resit --minutes 44611", "no demonstration can last over 44640 minutes")
+    expect_output(
+      "extend resit --minutes 44610",
+      "Extended resit by 44,610 minutes, until Tue 11 Apr 2090 14:00 UTC.\n" + unchecked,
+    )
+    expect_output("calendar", stdout)
+  })
+}
+
+test "a refused extension says why, and changes nothing" {
+  (options, exit_code, reason) = each(
+    ("viva", 2, "--minutes"),
+    ("viva --minutes 0", 2, "--minutes"),
+    ("viva --minutes 44641", 2, "--minutes"),
+    ("viva --minutes soon", 2, "--minutes"),
+    ("--minutes 5", 2, "NAME"),
+    ("lab --minutes 5", 1, "there's no demonstration with that name"),
+    ("' ' --minutes 5", 1, "there's no demonstration with that name"),
+    ("viva --minutes 44640", 1, "no demonstration can last over 44640 minutes"),
+    ("viva --minutes 31", 1, "those minutes are already reserved for pitch"),
+    ("viva --minutes 19", 1, "this month's allowance is 1 min short"),
+    ("last --minutes 31", 1, "outside the years"),
+  )
+  scene(() => {
+    write_file("data/usage.json", json.encode(samples.usage_with(138, on(1, 9))))
+    reserve_today("14:00", 30)
+    expect run_command("reserve pitch --at 2027-03-01T15:00 --minutes 30").exit_code == 0
+    expect run_command("reserve last --at 9999-12-31T23:00 --minutes 30").exit_code == 0
+    saved = read_file("data/demos.json")
+    run = run_command("extend {options}")
+    expect run.exit_code == exit_code and run.stdout == "" and run.stderr.contains(reason)
+    expect read_file("data/demos.json") == saved
+  })
+}
+
+test "the new end is in local time, and counts real minutes across a clock change" {
+  scene(() => {
+    write_file("data/usage.json", json.encode(samples.usage_with(6000, on(1, 9))))
+    expect run_command("{berlin} reserve viva --at 2027-03-28T01:00 --minutes 45").exit_code == 0
+    expect_output(
+      "{berlin} extend viva --minutes 1440",
+      "Extended viva by 1,440 minutes, until Mon 29 Mar 2027 02:45 CEST.\n",
+    )
+  })
+}
+
+test "an extension past the month's end gets the caveat" {
+  scene(() => {
+    write_file("data/usage.json", json.encode(samples.usage_with(600, on(1, 9))))
+    expect run_command("reserve viva --at 2027-03-31T23:00 --minutes 45").exit_code == 0
+    expect run_command("extend viva --minutes 15").stdout.ends_with("00:00 UTC.\n")
+    expect run_command("extend viva --minutes 1").stdout.ends_with("00:01 UTC.\n" + unchecked)
+  })
+}
+
+test "an extension that an overdue report won't last for gets the caveat" {
+  scene(() => {
+    write_file("data/usage.json", json.encode(samples.usage_with(620, on(1, 0))))
+    reserve_today("09:30", 30)
+    expect run_command("extend viva --minutes 2").stdout.ends_with("10:02 UTC.\n")
+    run = run_command("extend viva --minutes 1")
+    expect run.exit_code == 0 and run.stdout.contains("10:03 UTC.\nThe worker needs a newer report")
+  })
+}
+
+test "a damaged file stops an extension" {
+  damaged = each("usage", "demos")
+  scene(() => {
+    reserve_today("09:00", 45)
+    write_file("data/{damaged}.json", "oops")
+    saved = read_file("data/demos.json")
+    expect_refusal("extend viva --minutes 15", "is damaged")
+    expect read_file("data/demos.json") == saved
+  })
+}
+
+test "the help gives `extend`" {
+  scene(() => {
+    expect run_command("--help").stdout.contains("extend")
+    expect run_command("extend --help").stdout.contains("--minutes N")
+  })
+}
+
 // ## Weekly hours
 
 const office = "awake office --days mon-fri --from 09:00 --to 17:00"
 const office_line = "office: awake Mon,Tue,Wed,Thu,Fri 09:00 to 17:00"
 const late = "quiet late --days sat-mon,wed,sun --from 22:30 --to 07:00 --until 2090-03-31"
 const late_line = "late: quiet Mon,Wed,Sat,Sun 22:30 to 07:00, until 2090-03-31"
-
-fn expect_output(command: Str, stdout: Str) {
-  expect run_command(command) == CommandResult { stdout }
-}
 
 test "hours are saved without a report, listed in order and dropped once" {
   scene(() => {

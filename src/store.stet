@@ -31,7 +31,7 @@ pub fn Store.schedule(self) -> Schedule {
 }
 
 // Returns what was saved. Commands that change the schedule at the same time take turns.
-pub fn Store.change_schedule<E>(self, change: readonly fn(edit Schedule) fails E) -> Schedule {
+pub fn Store.change_schedule<E>(self, change: fn(edit Schedule) fails E) -> Schedule {
   update(@schedule_path(), Schedule {}, change)
 }
 
@@ -97,11 +97,7 @@ fn load<T: Json + Owned>(path: Path) -> T? {
 }
 
 // A missing file is taken to hold `empty`.
-fn update<T: Json + Owned + Copy, E>(
-  path: Path,
-  empty: T,
-  change: readonly fn(edit T) fails E,
-) -> T {
+fn update<T: Json + Owned + Copy, E>(path: Path, empty: T, change: fn(edit T) fails E) -> T {
   var value = copy empty
   io.update(path, saved => {
     claim if succeeds { json.spells(result, value) }
