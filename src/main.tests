@@ -1,6 +1,7 @@
 // These tests run the real main on a simulated machine. Each begins on Monday 2027-03-01, at 09:00
 // UTC.
 import json
+import sim
 import server/scenarios {
   Behavior, CommandResult, HostProcess, PeerResponse, Peers, check_all_or_nothing, check_concurrent,
   peer_address, move_clock, read_file, run_command, set_peer, set_peer_behavior, start_command,
@@ -164,7 +165,13 @@ test "commands at once don't overbook the allowance, or undo each other" {
 
 type Title = lab | pitch | viva
 type Tens = Int where 1 <= it <= 6
-type Step = book(Title, start: Tens, length: Tens) | drop(Title) | idle
+
+type Step =
+  | book(Title, start: Tens, length: Tens)
+  | prolong(Title, extra: Tens)
+  | drop(Title)
+  | idle
+
 type Steps = List<Step> where it.size <= 16
 data Booking { name: Text, start: Int, end: Int }
 
@@ -200,6 +207,19 @@ test "the saved schedule agrees with a plain list" (steps: Steps) {
           is_accepted = has_room(model, wanted, now)
           expect run.exit_code == if is_accepted { 0 } else { 1 }
           if is_accepted { model.push(wanted) }
+        }
+        :prolong(title, tens) => {
+          var is_accepted = false
+          if model.find_where(booked => booked.name == title.name and booked.end > now)
+              is some(at) {
+            var others = copy model
+            longer = Booking { ..others.remove(at), end: model[at].end + tens * 10 }
+            is_accepted = has_room(others, longer, now)
+            if is_accepted { model[at] = longer }
+          }
+
+          run = run_command("extend {title} --minutes {tens * 10}")
+          expect run.exit_code == if is_accepted { 0 } else { 1 }
         }
         :drop(title) => {
           kept = model.filter(booked => booked.name != title.name or booked.end <= now)
@@ -1195,6 +1215,113 @@ test "a damaged file stops an extension" {
     saved = read_file("data/demos.json")
     expect_refusal("extend viva --minutes 15", "is damaged")
     expect read_file("data/demos.json") == saved
+  })
+}
+
+fn saved_lengths() -> List<Int> {
+  saved = json.decode<Schedule>(read_file("data/demos.json") else "")
+  saved.demos.map(demo => Int(demo.span.length()))
+}
+
+test "an extension and another command at once lose nothing, and don't overlap or overbook" {
+  other = each(
+    "extend viva --minutes 5",
+    "extend pitch --minutes 30",
+    "reserve lab --at 2027-03-01T09:50 --minutes 5",
+    "cancel viva",
+  )
+  scene(() => {
+    write_file("data/usage.json", json.encode(samples.usage_with(150, on(1, 9))))
+    reserve_today("09:00", 45)
+    expect run_command("reserve pitch --at 2027-03-02T09:00 --minutes 30").exit_code == 0
+    check_concurrent("extend viva --minutes 15", other)
+  })
+}
+
+test "three extensions at once all count" {
+  scene(() => {
+    reserve_today("09:00", 45)
+    simulate(only: [:slow], () => {
+      running = [1, 2, 4].map(extra => start_command("extend viva --minutes {extra}"))
+      for process in running { expect process.wait_for_exit(30m) == 0 }
+    })
+
+    expect saved_lengths() == [52]
+  })
+}
+
+test "an extension that's held up doesn't revive a demonstration whose name has been taken" {
+  operation = each(1..=30)
+  scene(() => {
+    reserve_today("09:00", 1)
+    wait(59s)
+    (extension, reservation) = sim.pause_at_file_operation(
+      operation,
+      2s,  // A much longer pause makes the file operation time out.
+      () => run_command("extend viva --minutes 15"),
+      _ => {
+        wait(1s)
+        run_command("reserve viva --at 2027-03-08T09:00 --minutes 30")
+      },
+    )
+
+    if operation == 30 { expect reservation is none }  // So no operation was left out.
+    match saved_lengths() {
+      [16] => expect extension.exit_code == 0 and reservation?.exit_code != 0
+      [1, 45] => expect extension.exit_code == 0 and reservation?.exit_code == 0
+      else => {
+        // Its turn came once the first was over, and before the second was reserved.
+        expect saved_lengths() == [1, 30] and reservation?.exit_code == 0
+        expect extension.exit_code == 1 and extension.stderr.contains("no demonstration with")
+      }
+    }
+  })
+}
+
+test "a crash never loses or tears an extension" {
+  scene(() => {
+    reserve_today("09:00", 45)
+    check_all_or_nothing("extend viva --minutes 15")
+  })
+}
+
+test "a running worker keeps the app awake to the new end, and its page shows the new length" {
+  extended_after = each(2, 30, 44)
+  scene(() => {
+    reserve_today("09:00", 45)
+    process = start_command("run")
+    pass(extended_after)
+    expect_output(
+      "extend viva --minutes 20",
+      "Extended viva by 20 minutes, until Mon 1 Mar 2027 10:05 UTC.\n",
+    )
+
+    pass(1)
+    page = read_file("data/calendar.html") else ""
+    expect page.count("Demonstration viva") == 1
+    expect page.contains("<li>Demonstration viva: Mon 1 Mar 09:00 UTC, for 1 h 5 min</li>")
+    expect page.count("<td class='demo'") == 3
+
+    pass(80 - extended_after)
+    expect Peers.pings() == [0, 12, 24, 36, 48, 60].map(minute => on(1, 9, minute))
+    stop(process)
+  })
+}
+
+// The app checks each request against what has truly been used.
+test "the longest extension that's accepted stays awake, and leaves a later demonstration its minutes" {
+  scene(() => {
+    reserve_today("09:00", 20)
+    expect run_command("reserve fair --at 2027-03-20T10:00 --minutes 30").exit_code == 0
+    Peers.untouchable = 3 + 30 + 18
+    Peers.allowance = Peers.untouchable + (20 + 25 + 18)
+    process = start_command("run")
+    pass(15)
+    expect_refusal("extend viva --minutes 26", "1 min short")
+    expect run_command("extend viva --minutes 25").exit_code == 0
+    pass(45)
+    expect Peers.pings() == [0, 12, 24, 36].map(minute => on(1, 9, minute))
+    stop(process)
   })
 }
 

@@ -3,6 +3,7 @@
 # database and the app. The history is as full as one can be: requests in every minute of five weeks.
 # On one day a scanner adds 20 MB of user agents, which is more than one reply may hold.
 # There are also 10,000 entries of weekly hours, and the last makes the whole week quiet.
+# The demonstration is extended by 20 commands at once.
 import contextlib
 import http.server
 import json
@@ -74,6 +75,8 @@ os.environ.update(
 )
 
 subprocess.run([program, "reserve", "viva", "--at", began.isoformat(), "--minutes", "30"], check=True)
+extending = [subprocess.Popen([program, "extend", "viva", "--minutes", "1"], stdout=subprocess.DEVNULL) for _ in range(20)]
+assert [process.wait() for process in extending] == [0] * 20
 periods = {"days": "mon-fri", "from": "09:00", "to": "17:00"}
 with open("data/hours.json", "w") as saved:
     json.dump({"entries": [{"name": f"office {n}", "kind": "awake", "periods": periods} for n in range(9999)]}, saved)
@@ -95,4 +98,5 @@ assert "Demonstration viva" in open("data/calendar.html").read()
 
 shown = subprocess.run([program, "calendar"], check=True, capture_output=True, text=True).stdout
 assert "Used: 23 h 15 min of 750 h" in shown and "Demonstration viva" in shown, shown
+assert "UTC, for 50 min\n" in shown, shown
 assert "Awake hours: 0 min planned of 0 min" in shown and "q" * 48 in shown, shown
