@@ -164,6 +164,35 @@ pub fn Schedule.extend(
   now: Minute,
   sleep_after: SleepAfter,
 ) -> Span {
+  // It's accepted exactly when the name is that of a demonstration that isn't over, and the longer
+  // one is within the limits, has its minutes to itself, and fits as a reservation has to.
+  claim succeeds
+    == ((old @demos).find_where(demo => demo.name == name and now < demo.span.end) is some(named)
+      and may_extend(old @demos, named, extra, report, now, sleep_after))
+
+  // That one keeps its name and its start, and ends `extra` minutes later. No other is changed.
+  claim if succeeds {
+    @demos.size == (old @demos).size and any named in 0..@demos.size {
+      (old @demos)[named].name == name
+        and now < (old @demos)[named].span.end
+        and result.start == (old @demos)[named].span.start
+        and result.end == (old @demos)[named].span.end + extra
+        and @demos[named].name == name
+        and @demos[named].span == result
+        and every other in 0..@demos.size { other == named or @demos[other] == (old @demos)[other] }
+    }
+  } else {
+    @demos == old @demos
+  }
+
+  // It never gives a minute to two demonstrations.
+  claim if terms.are_apart(old @demos) { terms.are_apart(@demos) }
+
+  // Nor does it leave this month's demonstrations short, if they weren't.
+  claim if report is some(usage) and terms.all_fit(old @demos, usage, now, sleep_after) {
+    terms.all_fit(@demos, usage, now, sleep_after)
+  }
+
   at = @position_of(name, now)
   span = Span { start: @demos[at].span.start, end: @demos[at].span.end + extra }
   if span.length() > longest { fail Refusal.too_long }
@@ -177,6 +206,34 @@ pub fn Schedule.extend(
   proposed.check_fit(proposed.demos[at], report, now, sleep_after)
   @demos = proposed.demos
   span
+}
+
+spec fn may_extend(
+  scheduled: [Demo],
+  at: Int,
+  extra: Length,
+  report: Usage?,
+  now: Int,
+  sleep_after: Int,
+) -> Bool {
+  require 0 <= at < scheduled.size
+
+  demo = scheduled[at]
+  end = demo.span.end + extra
+  if end - demo.span.start > 44_640 or end > 4_223_371_680 { return false }  // That ends 9999.
+
+  longer = Demo { ..demo, span: Span { ..demo.span, end } }
+  (every other in 0..scheduled.size {
+    other == at or not terms.share_a_minute(scheduled[other], longer)
+  })
+    and if report is some(usage) and max(now, demo.span.start - 3) < usage.month.end {
+      terms.outlast_a_request(
+        scheduled[..at] + [longer] + scheduled[at + 1..],
+        usage,
+        now,
+        sleep_after,
+      )
+    }
 }
 
 pub fn Schedule.cancel(edit self, name: Str, now: Minute) {

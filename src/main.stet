@@ -114,6 +114,30 @@ fn reserve(config: Config, name: demos.Name, request: Reserve) {
 }
 
 fn extend(config: Config, name: Str, extra: Length) {
+  // What was asked for is judged by the clock, the saved report and the setting.
+  claim before Schedule.extend(_, named, added, report, now, sleep_after) {
+    named == name
+      and added == extra
+      and last Store.usage returned usage
+      and report == usage
+      and last Clock.now returned date
+      and now == date.seconds().floor_div(60)
+      and sleep_after == config.sleep_after
+  }
+
+  // Nothing is confirmed until it has been accepted and saved.
+  claim before Console.print(_) { Schedule.extend returned _ and io.update returned _ }
+
+  // Any caveat is printed, and it's about the longer demonstration, judged by the same facts.
+  claim before caveat(schedule, span, report, now, sleep_after) {
+    any Schedule.extend(left, _, _, judged_by, judged_at, _) returned longer {
+      schedule == left and span == longer and report == judged_by and now == judged_at
+    } and sleep_after == config.sleep_after
+  }
+
+  claim if succeeds { caveat called }
+  claim after caveat(_, _, _, _, _) returned some(line) { Console.print(line) called }
+
   report = config.store.usage()
   var extended: (Span, Minute)? = none
   saved = config.store.change_schedule(schedule => {

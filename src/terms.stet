@@ -48,6 +48,12 @@ pub spec fn share_a_minute(a: Demo, b: Demo) -> Bool {
   max(a.span.start, b.span.start) < min(a.span.end, b.span.end)
 }
 
+pub spec fn are_apart(scheduled: [Demo]) -> Bool {
+  every later in 0..scheduled.size {
+    every earlier in 0..later { not share_a_minute(scheduled[earlier], scheduled[later]) }
+  }
+}
+
 pub const counts_warning =
   "Warning: the visit counts are over an hour behind, so the plan and the slow starts may be wrong."
 
