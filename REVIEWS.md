@@ -1,5 +1,35 @@
 # Reviews
 
+## 2027-01-08, second review, at 817ab4c
+Three more bugs, none of them grave. I saw no lost data, no panic, and no request that overspent. The code hasn't changed since the review below, so its two bugs still stand.
+
+I looked where that review didn't: the learned plan, the first count of five weeks, and a setting that changes between runs. I ran the built program against a fake host, database and app, on real sockets and in real time. I also tried the release build over https, idle connections that the host closes, 103 and 204 answers, odd numbers and dates in reports, odd tokens, secrets in addresses, markup in a name, a worker frozen for 100 seconds, and one data folder inside another. Those were all fine. Whole months ran through the history, the planner and the worker's decision alone, with a new plan each minute.
+
+### Bugs
+1. **After the host hangs briefly, counting the visits can take over an hour, where 4 seconds would do.**
+   - Input: a first run, with default settings. `/requests` hangs for the first 115 seconds, and then answers any request, even for a whole day, in 0.1 seconds. The app has had a visitor every 5 minutes, and lately every minute. A demonstration is reserved for 14:37 to 15:37.
+   - Right answer: the counts catch up within a minute or two of the host's recovery. With no hang, the five weeks take 35 requests.
+   - What it did: it asked for one minute at a time, ten times a second. After 18 minutes and 10,595 requests it had counted 7 of the 35 days, so the whole would take about 85 minutes. A hang of 90 seconds cost 8 minutes and 4,588 requests. The log said nothing once the host had recovered.
+   - Meanwhile it sent a keep-awake request at 14:46, although the host had been ready to report the visitors for 11 minutes (against NOTES.md's rule 5). `calendar` warned that the counts were behind. I stopped the worker and started it again, and it caught up within 15 seconds.
+2. **Correcting `SLEEP_AFTER_MINUTES` leaves too little room for visitors, with no warning.**
+   - Input: five weeks of scattered visits, one every 400 minutes on average, and 125 hours left on 8 January. Run the worker for two seconds with the default of 15. Stop it, set the host's real value of 60 for every command, and run it again.
+   - Right answer: what a new data folder gives for the same host and setting: `Planned awake: 5 h 30 min`, `Left for visitors at other times: 107 h 51 min`, and 24 slow starts. NOTES.md says that the plan leaves room for 125% of the visitors' expected running time, and defines a slow start by this setting.
+   - What it did: `Planned awake: 38 h`, `Left for visitors at other times: 23 h 41 min`, and 26 slow starts. Going from 15 to 30 left 20 h 47 min for visitors, in place of 44 h 48 min.
+   - Replanning usually makes up for it. But in 1 of 30 simulated months, the app slept through all of a 45-minute demonstration on the last day, which it didn't with the setting right from the start.
+3. **A learned half hour is promised and woken for, and then dropped in its second minute, though the allowance can pay for it.**
+   - Input: default settings in UTC, and 333 minutes left at 14:36 on Friday 8 January, from a host that reports each minute. There was one visit at 15:35 on each of the last four Fridays, and one at 09:05 on each of the last three Mondays. No visitor comes today.
+   - Right answer: the app stays awake from 15:00 to 16:00. The calendar showed `##` there from 14:36 until 15:00:30, with no warning, and nothing unforeseen happened (rule 6).
+   - What it did: it woke the app at 14:57. At 15:01 the calendar dropped 15:00 and planned 16:00 in its place. The next request was at 15:27, so the app slept from 15:12 to 15:27. The 16:00 half hour was later dropped too. With 327 minutes left, the requests were the same.
+   - This isn't bug 1 below, since there were about 15 minutes to spare. It does follow NOTES.md's "Part of one is only planned if every better one is", so that line and rule 6 disagree. In ten simulated months of 30 to 100 hours, the app slept in 3 to 7 half hours a month that were still planned 3 minutes before they began. That count doesn't tell the two bugs apart.
+
+### For the owner to decide
+I tried each of these, and each can hurt.
+- **Only the log says that waking is failing.** With a database that answered 401, the app got no request during a demonstration. `calendar` and the page gave no warning, and `calendar` called all the awake hours planned. Just after the worker was stopped, `calendar` said the same, and `extend` confirmed with no caveat.
+- **A command that's run from another folder is confirmed, and the worker never sees it.** `DATA` defaults to `data` in the current folder, and any command makes that. `quiet` said `Saved`, and `reserve` only added that the allowance wasn't known yet.
+- **The plan can spend so much that ordinary visitors then take a demonstration's minutes.** With 60 hours, default settings and steady, scattered visits, 4 of 30 simulated months ran past the allowance. In one, the app slept for 8 minutes of a demonstration on the last day. Without the plan, that month used 34 hours.
+- **Back-to-back demonstrations each hold their own 21 extra minutes.** With 240 minutes left, the eighth of a row of 10-minute demonstrations was refused as 26 minutes short. All eight would run the app for at most 101.
+- **Deleting the data folder lets a second worker start beside the first.** Both then ran on the new folder.
+
 ## 2027-01-08, at cd76a7d
 Two bugs, both small. I saw no lost data, no panic, no overspending with a right clock, and no bug in `extend`.
 
