@@ -1188,6 +1188,25 @@ test "the new end is in local time, and counts real minutes across a clock chang
   })
 }
 
+test "an extension can end in the last minute of 9999, and a reservation can take that minute" {
+  scene(() => {
+    expect_output(
+      "reserve z --at '9999-12-31 23:00' --minutes 30",
+      "Reserved 30 minutes for z, from Fri 31 Dec 9999 23:00 UTC.\n" + unchecked,
+    )
+    expect_refusal("extend z --minutes 30", "outside the years 0 to 9999")
+    expect_output(
+      "extend z --minutes 29",
+      "Extended z by 29 minutes, until Fri 31 Dec 9999 23:59 UTC.\n" + unchecked,
+    )
+    expect_refusal("extend z --minutes 1", "outside the years 0 to 9999")
+    expect_output(
+      "reserve y --at '9999-12-31 23:59' --minutes 1",
+      "Reserved 1 minute for y, from Fri 31 Dec 9999 23:59 UTC.\n" + unchecked,
+    )
+  })
+}
+
 test "an extension past the month's end gets the caveat" {
   scene(() => {
     write_file("data/usage.json", json.encode(samples.usage_with(600, on(1, 9))))
