@@ -185,6 +185,8 @@ pub fn Schedule.extend(
     @demos == old @demos
   }
 
+  claim if succeeds { terms.can_be_printed(result.end) }
+
   // It never gives a minute to two demonstrations.
   claim if terms.are_apart(old @demos) { terms.are_apart(@demos) }
 

@@ -1,5 +1,6 @@
 // The claims' own terms, which share nothing with the code that they judge. The numbers are
 // NOTES.md's: the app is woken 3 minutes early, and a request costs `sleep_after` plus 3.
+import time
 import zone { Zone }
 import ./allowance { Usage }
 import ./demos { Demo }
@@ -52,6 +53,11 @@ pub spec fn are_apart(scheduled: [Demo]) -> Bool {
   every later in 0..scheduled.size {
     every earlier in 0..later { not share_a_minute(scheduled[earlier], scheduled[later]) }
   }
+}
+
+// A time outside the years 0 to 9999 would be printed as the nearest one inside them.
+pub spec fn can_be_printed(minute: Int) -> Bool {
+  time.min_millis <= minute * 60_000 <= time.max_millis
 }
 
 pub const counts_warning =
