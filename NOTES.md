@@ -1,7 +1,7 @@
 # Notes
 
 ## Open questions
-- Should `extend` ever run into the next demonstration, or past what the allowance can pay for? Its ticket lists neither refusal, but rules 1, 6 and 8 outrank it, so both are refused with `reserve`'s messages. The whole longer demonstration has to fit, as if it were reserved again, even if the added minutes are all in next month.
+None.
 
 ## Rules that must always hold
 1. Minutes that I reserved for a demonstration are never planned or spent by the worker for anything else.
@@ -39,7 +39,8 @@
 - A demonstration holds its own minutes, 3 before, and the cost of one request after. A month pays in full for a request in its last minute, so that cost is held even where it runs past the month's end.
 - `reserve` takes the app to have just had a request, so the cost of one can't be reserved, apart from minutes that a demonstration holds anyway.
 - A name is taken until its demonstration is over. One that doesn't fit in what's left of this month is refused. One in a month with no report yet is accepted with a caveat, unless the app has to be woken for it this month and that doesn't fit.
-- `extend` judges the longer demonstration as `reserve` would, with the same caveats. Its refusals come in this order: no such name, over 44640 minutes in all, past the year 9999, another demonstration's minutes, the allowance. It goes by the time when it gets its turn at the schedule.
+- `extend` never runs into the next demonstration, or past what the allowance can pay for. Both are refused with `reserve`'s messages. The whole longer demonstration has to fit, as if it were reserved again, even if the added minutes are all in next month.
+- `extend` judges the longer demonstration as `reserve` would, with the same caveats. Its refusals come in this order: no such name, over 44640 minutes in all, an end after 23:59 UTC on the last day of 9999, another demonstration's minutes, the allowance. It goes by the time when it gets its turn at the schedule.
 - A local time that a clock change skips or repeats needs an offset.
 - Demonstrations outrank quiet hours, which outrank awake hours, which outrank the learned pattern.
 - Wanted minutes are planned earliest first, up to the first half hour that doesn't fit. Those of one half hour are taken together, even if a demonstration divides them, and each unbroken run pays for waking and falling asleep.

@@ -198,7 +198,7 @@ pub fn Schedule.extend(
   at = @position_of(name, now)
   span = Span { start: @demos[at].span.start, end: @demos[at].span.end + extra }
   if span.length() > longest { fail Refusal.too_long }
-  if not minutes.is_dated(span) { fail Refusal.outside_years }
+  if span.end > minutes.last_dated { fail Refusal.outside_years }
   for index, other in @demos {
     if index != at and other.span.overlaps(span) { fail Refusal.clashes(other.name) }
   }
@@ -222,7 +222,7 @@ spec fn may_extend(
 
   demo = scheduled[at]
   end = demo.span.end + extra
-  if end - demo.span.start > 44_640 or end > 4_223_371_680 { return false }  // That ends 9999.
+  if end - demo.span.start > 44_640 or not terms.can_be_printed(end) { return false }
 
   longer = Demo { ..demo, span: Span { ..demo.span, end } }
   (every other in 0..scheduled.size {
