@@ -16,6 +16,7 @@ pub shared type Services {
   pub usage_delay: Duration = 0s,
   pub counts_delay: Duration = 0s,  // for a whole day's counts
   pub database_delay: Duration = 2s,
+  pub database_tries: List<Moment> = [],
   pub database_ready: List<MonotonicTime> = [],  // not dates, which a simulation may move
   pub app_statuses: List<Int> = [],  // the app's first answers, after which it gives a 200
   pub hits: List<Hit> = [],  // the app's requests, which may include visits that are still to come
@@ -72,6 +73,7 @@ pub fn Services.pings(self) -> List<Minute> {
 
 fn Services.wake_database(edit self, request: PeerRequest) -> FakeResponse {
   expect request.header("authorization") == "Bearer placeholder-key"
+  @database_tries.push(request.at)
   @database_ready.push(Clock.monotonic() + @database_delay)
   FakeResponse { delay_ms: @database_delay.ms() }
 }

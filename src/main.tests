@@ -537,6 +537,18 @@ test "the app isn't woken until the database answers" {
   })
 }
 
+test "a database that never answers is tried in each minute" {
+  scene(() => {
+    reserve_today("09:04", 30)
+    Peers.database_delay = 24h
+    process = start_command("run")
+    pass(5)
+    expect Peers.database_tries.map(at => minutes.of(at)) == [1, 2, 3, 4].map(at => on(1, 9, at))
+    expect Peers.pings() == []
+    stop(process)
+  })
+}
+
 test "an app that fails to wake is tried again a minute later" {
   scene(() => {
     reserve_today("09:00", 30)
