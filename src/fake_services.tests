@@ -16,8 +16,10 @@ pub shared type Services {
   pub usage_delay: Duration = 0s,
   pub counts_delay: Duration = 0s,  // for a whole day's counts
   pub database_delay: Duration = 2s,
+  pub database_status: Int = 200,
   pub database_tries: List<Moment> = [],
   pub database_ready: List<MonotonicTime> = [],  // not dates, which a simulation may move
+  pub app_delay: Duration = 0s,
   pub app_statuses: List<Int> = [],  // the app's first answers, after which it gives a 200
   pub hits: List<Hit> = [],  // the app's requests, which may include visits that are still to come
 }
@@ -75,7 +77,7 @@ fn Services.wake_database(edit self, request: PeerRequest) -> FakeResponse {
   expect request.header("authorization") == "Bearer placeholder-key"
   @database_tries.push(request.at)
   @database_ready.push(Clock.monotonic() + @database_delay)
-  FakeResponse { delay_ms: @database_delay.ms() }
+  FakeResponse { status: @database_status, delay_ms: @database_delay.ms() }
 }
 
 // Whatever the status, the host counts the request and bills for it.
@@ -86,7 +88,7 @@ fn Services.wake_app(edit self, request: PeerRequest) -> FakeResponse {
   status = @app_statuses.get(@pings().size) else 200
   @hits.push(Hit { at: @time_of(request), user_agent: request.header("user-agent") else "" })
   expect @used(minutes.of(@time_of(request)) + 16) + @untouchable <= @allowance
-  FakeResponse { status, headers: [("location", "/elsewhere")] }
+  FakeResponse { status, headers: [("location", "/elsewhere")], delay_ms: @app_delay.ms() }
 }
 
 pub Services is Peers {

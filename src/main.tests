@@ -549,6 +549,43 @@ test "a database that never answers is tried in each minute" {
   })
 }
 
+type Second = Int where 0 <= it <= 59
+type Wait = Int where 0 <= it <= 70
+
+test "however long a try takes to fail, the next begins in the next minute, or as soon as it ends" (
+  began: Second,
+  database_wait: Wait,
+  app_wait: Wait?,  // none if it's the database that fails
+) {
+  scene(() => {
+    write_file("data/history.json", json.encode(History { counted_until: on(1, 9) }))
+    reserve_today("09:00", 30)
+    Peers.database_delay = 1s * database_wait
+    Peers.database_status = if app_wait is none { 500 } else { 200 }
+    Peers.app_delay = 1s * (app_wait else 0)
+    Peers.app_statuses = List.filled(20, 503)
+    wait(1s * began)
+    process = start_command("run")
+    pass(8)
+
+    // Each request is given up after a minute.
+    takes = if database_wait < 60 { 1s * (database_wait + min(app_wait else 0, 60)) } else { 1m }
+    tries = Peers.database_tries
+    expect 4 <= tries.size <= 10
+    for at in 1..tries.size {
+      failed = tries[at - 1] + takes
+      expect tries[at] >= failed
+      if minutes.of(failed) > minutes.of(tries[at - 1]) {
+        expect tries[at] <= failed + 5s
+      } else {
+        expect minutes.of(tries[at]) <= minutes.of(failed) + 1
+      }
+    }
+
+    stop(process)
+  })
+}
+
 test "an app that fails to wake is tried again a minute later" {
   scene(() => {
     reserve_today("09:00", 30)
