@@ -35,7 +35,7 @@ None.
 - A usage report is refused if it's over a minute ahead of this machine's clock, or its period is longer than 32 days. That goes for a saved report too.
 - A clock that falls behind gives no extra minutes once the worker has noticed, and it saves that for the other commands. It notices when a report is ahead of the clock, or when the clock is set back while it runs. Setting it back doesn't make the last request seem newer.
 - The app is woken 3 minutes before a period, or as soon after that as quiet hours allow, and again when it's 3 minutes from sleep. Visits are known a minute or so late, so a request can closely follow a visitor.
-- A worker that has just started waits at most 10 seconds for the host before its first turn, so that turn may not know of a recent visitor. The other turns are at 15 seconds past each minute, so its first retry can come in less than a minute.
+- A worker that has just started waits at most 10 seconds for the host before its first turn, so that turn may not know of a recent visitor. The other turns are at 15 seconds past each minute, and at once after a try that ran into another minute, so a retry can come in less than a minute. There's only one try at a time.
 - A demonstration holds its own minutes, 3 before, and the cost of one request after. A month pays in full for a request in its last minute, so that cost is held even where it runs past the month's end.
 - `reserve` takes the app to have just had a request, so the cost of one can't be reserved, apart from minutes that a demonstration holds anyway.
 - A name is taken until its demonstration is over. One that doesn't fit in what's left of this month is refused. One in a month with no report yet is accepted with a caveat, unless the app has to be woken for it this month and that doesn't fit.

@@ -30,6 +30,11 @@ fn Clocks.set_back_since(self, then: Clocks) -> Size {
   max(set_back.seconds(), 0).ceil_div(60)
 }
 
+// Whether the minute of this reading has run out, however the clock has been set since.
+fn Clocks.is_minute_over(self) -> Bool {
+  @date + (Clock.monotonic() - @tick) >= @date.round_down(1m) + 1m
+}
+
 // A usage report, and when the worker got it. `missed` is the time since the report that neither
 // clock saw pass, as when a machine starts again with the time when it stopped.
 data Received { usage: Usage, at: Clocks, missed: Size = 0 }
@@ -264,6 +269,9 @@ fn keep_awake(config: Config, targets: Sleepers) {
     }
 
     if sent is some(minute) { answered = (minute, clocks) }
+
+    // A turn that ran into the next minute may have missed that minute's.
+    if clocks.is_minute_over() and not tasks.is_canceled() { continue }
     if not wait_for_second(15) { return }
   }
 }
