@@ -14,7 +14,10 @@ pub shared type Services {
   pub lag: Size = 0,         // how many minutes behind the host's reports are
   pub ahead: Int = 0,        // how many minutes the true time is ahead of the worker's clock
   pub usage_delay: Duration = 0s,
-  pub counts_delay: Duration = 0s,  // for a whole day's counts
+  pub counts_delay: Duration = 0s,    // for a whole day's counts
+  pub counts_latency: Duration = 0s,  // for any counts
+  pub counts_hang: Bool = false,
+  pub counts_asked: Int = 0,
   pub database_delay: Duration = 2s,
   pub database_status: Int = 200,
   pub database_tries: List<Moment> = [],
@@ -51,7 +54,8 @@ fn Services.usage(self, now: Minute) -> Text {
     """
 }
 
-fn Services.requests(self, request: PeerRequest) -> FakeResponse {
+fn Services.requests(edit self, request: PeerRequest) -> FakeResponse {
+  @counts_asked += 1
   from = time.parse(request.query.get("from") else "") else panic("from is a time")
   to = time.parse(request.query.get("to") else "") else panic("to is a time")
   if from < @time_of(request) - 24h * 35 or to - from > 24h { return FakeResponse { status: 400 } }
@@ -65,7 +69,11 @@ fn Services.requests(self, request: PeerRequest) -> FakeResponse {
     .put("complete_until", stamp(minutes.of(@time_of(request)) - @lag))
     .raw_list("counts", counts)
     .finish()
-  FakeResponse { body, delay_ms: @counts_delay.ms() * (to - from).seconds() / 24h.seconds() }
+  latency = if @counts_hang { 1h } else { @counts_latency }
+  FakeResponse {
+    body,
+    delay_ms: latency.ms() + @counts_delay.ms() * (to - from).seconds() / 24h.seconds(),
+  }
 }
 
 // The minutes in which the app got a request from anyone but a visitor.

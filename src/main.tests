@@ -319,6 +319,28 @@ test "however long a day takes to count, each visit is counted once" (
   })
 }
 
+// From now on, the host answers anything in 0.1 seconds.
+fn expect_quick_recovery() {
+  Peers.counts_hang = false
+  Peers.counts_delay = 0s
+  Peers.counts_latency = 100ms
+  Peers.counts_asked = 0
+  pass(2)
+  expect Peers.counts_asked <= 100
+  expect_counts_warning(false)
+}
+
+test "a host that hangs on a first run is caught up with once it recovers" {
+  hang = each(30s, 60s, 90s, 115s, 150s, 300s)
+  scene(() => {
+    Peers.counts_hang = true
+    process = start_command("run")
+    wait(hang)
+    expect_quick_recovery()
+    stop(process)
+  })
+}
+
 // One visit comes after a spell with the wrong date, and any earlier run has counted two before it.
 fn count_visits_despite(days_ahead: Int, is_first_run: Bool) {
   scene(() => {
