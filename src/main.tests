@@ -341,6 +341,32 @@ test "a host that hangs on a first run is caught up with once it recovers" {
   })
 }
 
+// For `seconds`, the host hangs, or else takes that many minutes to count a day.
+data Spell { seconds: SlowSeconds, minutes_a_day: u8? }
+type Spells = List<Spell> where 1 <= it.size <= 4
+
+test "whatever the host did before, the counts catch up once it's quick" (
+  began: Second,
+  spells: Spells,
+) {
+  scene(() => {
+    made = [on(-30, 3), on(-12, 3), on(0, 3)]
+    for minute in made { Peers.add_visit(minute) }
+    Peers.counts_hang = true
+    wait(1s * began)
+    process = start_command("run")
+    for spell in spells {
+      Peers.counts_hang = spell.minutes_a_day is none
+      Peers.counts_delay = 1m * Int(spell.minutes_a_day else 0)
+      wait(1s * spell.seconds)
+    }
+
+    expect_quick_recovery()
+    expect saved_history().visitors == samples.history_of(made, on(1, 9)).visitors
+    stop(process)
+  })
+}
+
 // One visit comes after a spell with the wrong date, and any earlier run has counted two before it.
 fn count_visits_despite(days_ahead: Int, is_first_run: Bool) {
   scene(() => {
