@@ -53,6 +53,7 @@ None.
 - The log calls every request for the plan one for "likely visitors", even in awake hours.
 - The plan leaves room for 125% of the running time expected from visitors, and for three more visits while a demonstration is ahead. It stops in time for the app to be asleep when the month ends.
 - The pattern comes from the last five weeks, and recent weeks count for more. Minutes that the host no longer has count as quiet.
+- However long the host has hung, the counts catch up within two minutes and 100 requests once it answers in 0.1 seconds. One that can't serve a day at once is asked for less, and is counted in full.
 - Every user agent but the worker's is a visitor, including a crawler's.
 - A slow start counts as avoided if the last visitor was more than `SLEEP_AFTER_MINUTES` earlier, and the worker's last request was less than that, in an earlier minute. A request that it saw fail is left out, even if the host counted it.
 - Only one worker can use a data folder. SIGINT and SIGTERM stop it with exit code 0. A damaged file is reported and left alone, except that a running worker goes on saving its own usage and history.

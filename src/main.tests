@@ -300,6 +300,16 @@ test "a day that's too much to count in one request is counted in parts" {
   })
 }
 
+test "a host that can never count a whole day is seldom asked for too much" {
+  scene(() => {
+    Peers.counts_delay = 30s  // So five weeks take over 17 minutes, in parts of any size.
+    process = start_command("run")
+    pass(21)
+    expect saved_history().counted_until >= on(1, 9)
+    stop(process)
+  })
+}
+
 type SlowSeconds = Int where 0 <= it <= 300
 
 test "however long a day takes to count, each visit is counted once" (

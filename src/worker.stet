@@ -183,10 +183,13 @@ fn poll_visits(config: Config, host: Hosting) {
   config.store.save_history(Board.history()) catch e { report("can't save the visits: {e}") }
 }
 
-// Asks for a day at a time, or for less once a reply has been too large or too slow.
+// Asking for too much can cost a timeout, so it's only risked again after this many good replies.
+const replies_before_growing = 20
+
+// Asks for a day at a time, or for less while replies have lately been too large or too slow.
 fn catch_up(config: Config, host: Hosting) {
   now = minutes.of(Clock.now())
-  var past = Board.history(), longest = minutes.day
+  var past = Board.history(), longest = minutes.day, good_replies = 0
   past.forget_old(now)
 
   while past.counted_until < now {
@@ -194,8 +197,12 @@ fn catch_up(config: Config, host: Hosting) {
     (counts, until) = host.counts(asked) catch e {
       if asked.length() == 1 or e.cause is not :too_large | :timed_out { fail e }
       longest = asked.length() / 2
+      good_replies = 0
       continue
     }
+
+    good_replies += 1
+    if good_replies >= replies_before_growing { longest = min(2 * longest, minutes.day) }
 
     if until > asked.start {
       past.add(counts, until, config.sleep_after, Board.failures())
