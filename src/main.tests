@@ -1211,6 +1211,41 @@ test "the page notes a demonstration that runs past the month's end" {
   })
 }
 
+// ## Changing the setting
+
+// Runs the worker until it has caught up, and expects the calendar of a new folder that has the
+// same demonstrations and hours.
+fn expect_calendar_of_new_folder(setting: Str) {
+  for name in ["demos.json", "hours.json"] {
+    if read_file("data/{name}") is some(saved) { write_file("new/{name}", saved) }
+  }
+
+  running = ["data", "new"].map(folder => start_command("{setting} DATA={folder} run"))
+  pass(2)
+  for process in take running { stop(process) }
+
+  shown = run_command("{setting} calendar")
+  expect shown == run_command("{setting} DATA=new calendar")
+  expect shown.exit_code == 0 and not shown.stdout.contains(counts_warning)
+}
+
+test "visits that were counted under another SLEEP_AFTER_MINUTES are counted again" {
+  scene(() => {
+    for minute in on(-34, 12)..on(1, 9) by 400 { Peers.add_visit(minute) }
+    Peers.allowance = 125 * 60
+    reserve_today("14:00", 45)
+    process = start_command("run")
+    pass(1)
+    stop(process)
+
+    saved = read_file("data/history.json")
+    expect run_command("SLEEP_AFTER_MINUTES=60 calendar").stdout.contains(counts_warning)
+    expect not run_command("calendar").stdout.contains(counts_warning)
+    expect read_file("data/history.json") == saved
+    expect_calendar_of_new_folder("SLEEP_AFTER_MINUTES=60")
+  })
+}
+
 // ## Extending
 
 test "extensions add up, and the calendar shows one demonstration with its new length" {
