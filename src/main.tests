@@ -1246,6 +1246,40 @@ test "visits that were counted under another SLEEP_AFTER_MINUTES are counted aga
   })
 }
 
+// The fake host bills 15 minutes for a request, so a lower setting needs an ample allowance.
+type Setting = Int where 5 <= it <= 120
+type Gaps = List<u16> where it.size <= 12
+
+test "under any new setting, the old counts are as good as none, and the new ones are a new folder's" (
+  settings: (Setting, Setting),
+  gaps: Gaps,
+  spare_hours: u8,
+) {
+  (before, now) = ("SLEEP_AFTER_MINUTES={settings.0}", "SLEEP_AFTER_MINUTES={settings.1}")
+  if before == now { return }
+  scene(() => {
+    var visit = on(1, 8, 59)
+    for gap in gaps {
+      visit -= gap % 4000
+      Peers.add_visit(visit)
+    }
+
+    Peers.allowance = (Int(spare_hours) + 10) * 60
+    reserve_today("14:00", 45)
+    expect run_command(office).exit_code == 0
+    process = start_command("{before} run")
+    pass(1)
+    stop(process)
+
+    for name in ["usage.json", "demos.json", "hours.json"] {
+      write_file("uncounted/{name}", read_file("data/{name}") else "")
+    }
+
+    expect run_command("{now} calendar") == run_command("{now} DATA=uncounted calendar")
+    expect_calendar_of_new_folder(now)
+  })
+}
+
 // ## Extending
 
 test "extensions add up, and the calendar shows one demonstration with its new length" {
