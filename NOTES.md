@@ -20,6 +20,7 @@ None.
 14. Every wanted minute is planned, or the calendar warns me. The wanted minutes are this month's remaining awake minutes, except quiet ones, a demonstration's own, and those at the month's end that no plan uses.
 15. An extended demonstration keeps its name and its start, and ends exactly as much later as I asked.
 16. An extension is only confirmed once it's saved.
+17. The plan never rests on visits that are known to have been counted under another `SLEEP_AFTER_MINUTES`.
 
 ## Other rules
 - The host, or an adapter in front of it, serves README.md's two routes. Running time is never worked out from the request counts.
@@ -53,6 +54,7 @@ None.
 - The log calls every request for the plan one for "likely visitors", even in awake hours.
 - The plan leaves room for 125% of the running time expected from visitors, and for three more visits while a demonstration is ahead. It stops in time for the app to be asleep when the month ends.
 - The pattern comes from the last five weeks, and recent weeks count for more. Minutes that the host no longer has count as quiet.
+- Visits that were counted under another `SLEEP_AFTER_MINUTES` are treated as never counted. Only the worker replaces them, and once it has caught up, the plan and the slow starts are a new folder's. A history that doesn't give its setting is taken to have the current one.
 - However long the host has hung, the counts catch up within two minutes and 100 requests once it answers in 0.1 seconds. One that can't serve a day at once is asked for less, and is counted in full.
 - Every user agent but the worker's is a visitor, including a crawler's.
 - A slow start counts as avoided if the last visitor was more than `SLEEP_AFTER_MINUTES` earlier, and the worker's last request was less than that, in an earlier minute. A request that it saw fail is left out, even if the host counted it.

@@ -43,6 +43,8 @@ pub data Facts {
 
 // Reads the schedule, and plans the rest of the month.
 pub fn gather(config: Config, usage: Usage, past: History, saved: Hours) -> Facts {
+  require past.sleep_after == config.sleep_after
+
   claim if succeeds {
     last Store.schedule returned schedule
       and result.schedule == schedule

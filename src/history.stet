@@ -27,12 +27,26 @@ pub data History {
   visitors: Visitors = Visitors {},
   last_own: Minute? = none,
   avoided: Map<Minute, u32> = Map(),  // each slot's arrivals that found the app awake after all
+  sleep_after: SleepAfter? = none,    // what they were counted under, which older files don't say
 }
 
 pub History is Json { is_saved = true }
 
 // It takes nothing from the clock, which may be wrong until the host has confirmed a date.
 pub fn History.new() -> History { History { counted_until: 0 } }
+
+// Arrivals and busy minutes depend on the setting, so those of another are as good as none.
+pub fn History.under(take self, sleep_after: SleepAfter) -> History {
+  claim result.sleep_after == sleep_after
+  claim if (old self).sleep_after is some(counted_under) and counted_under != sleep_after {
+    result.counted_until == 0 and result.visitors.tallies.is_empty() and result.avoided.is_empty()
+  } else {
+    identical(result, History { ..old self, sleep_after })
+  }
+
+  usable = if (@sleep_after else sleep_after) == sleep_after { self } else { History.new() }
+  History { ..usable, sleep_after }
+}
 
 // The first whole slot that the host still has to have.
 fn oldest_slot(now: Minute) -> Minute {

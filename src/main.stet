@@ -7,7 +7,6 @@ import sockets
 import zone { Zone }
 import ./allowance { SleepAfter, Usage }
 import ./calendar
-import ./history { History }
 import ./config { Config }
 import ./hosting { Hosting }
 import ./sleepers { Sleepers }
@@ -205,7 +204,7 @@ fn save_hours(config: Config, entry: Entry) {
 
 fn warn_if_uncovered(config: Config, saved: Hours) {
   usage = config.store.usage() else return
-  past = config.store.history() else History.new()
+  past = config.store.history(config.sleep_after)
   if calendar.gather(config, usage, past, saved).hours_warning() is some(line) {
     Console.print(line)
   }
@@ -228,7 +227,7 @@ fn drop_hours(config: Config, name: Str) {
 fn show_calendar(config: Config) {
   usage = config.store.usage()
     else fail error.other("there's no calendar until `wakeful run` has heard from the host")
-  past = config.store.history() else History.new()
+  past = config.store.history(config.sleep_after)
   Console.print(calendar.make(calendar.gather(config, usage, past, config.store.hours())).text())
 }
 

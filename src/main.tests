@@ -1167,6 +1167,33 @@ test "counts that stopped, or never began, get a warning before the one about th
   })
 }
 
+test "a history from before the setting was saved is shown as it was" {
+  scene(() => {
+    write_file("data/usage.json", old_usage)
+    write_file(
+      "data/history.json",
+      `{"counted_until": 29013840, "visitors": {"last": 29013740, "tallies": [[29013660, {"arrivals": 1, "busy": 15}], [29013720, {"arrivals": 2, "busy": 25}], [29013750, {"arrivals": 0, "busy": 5}]]}, "last_own": 29013729, "avoided": [[29013720, 2]]}`,
+    )
+    stdout = """
+      Used: 1 h 30 min of 10 h, as of Sun 2 Mar 12:00 UTC
+      Slow starts this month: 2 avoided, 1 not
+      Planned awake: 0 min, to avoid about 0 more
+      Left for visitors at other times: 0 min
+      Reserved for demonstrations: 0 min
+      {counts_warning}
+      Warning: the host hasn't reported on the new month.
+
+                  0     3     6     9     12    15    18    21      avoided
+      Sat  1 Mar  __________________!_+___________________________  2 of 3
+      Sun  2 Mar  ________________________________________________
+
+      _ past   . left to sleep   # planned awake   + slow start avoided   ! slow start   D demonstration
+
+      """
+    expect_output("calendar", stdout)
+  })
+}
+
 test "a demonstration in a later month is listed with a note, until it's canceled" {
   listed =
     "Demonstration viva: Sat 4 Mar 14:00 UTC, for 1 h (needs the host's report on a later month)"
@@ -1243,6 +1270,25 @@ test "visits that were counted under another SLEEP_AFTER_MINUTES are counted aga
     expect not run_command("calendar").stdout.contains(counts_warning)
     expect read_file("data/history.json") == saved
     expect_calendar_of_new_folder("SLEEP_AFTER_MINUTES=60")
+  })
+}
+
+test "a history that doesn't give its setting is taken to have the one that the worker next runs with" {
+  scene(() => {
+    write_file("data/usage.json", json.encode(samples.usage_with(600, on(1, 9))))
+    write_file(
+      "data/history.json",
+      `{"counted_until": 30064860, "visitors": {"last": 30064510, "tallies": [[30064500, {"arrivals": 2, "busy": 25}]]}, "avoided": []}`,
+    )
+    for setting in ["", "SLEEP_AFTER_MINUTES=60"] {
+      shown = run_command("{setting} calendar").stdout
+      expect shown.contains("0 avoided, 2 not") and not shown.contains(counts_warning)
+    }
+
+    process = start_command("SLEEP_AFTER_MINUTES=60 run")
+    pass(1)
+    stop(process)
+    expect arrivals() == 2 and run_command("calendar").stdout.contains(counts_warning)
   })
 }
 

@@ -3,7 +3,7 @@ import error
 import io
 import json { Json }
 import markup
-import ./allowance { Usage }
+import ./allowance { SleepAfter, Usage }
 import ./demos { Schedule }
 import ./history { History }
 import ./minutes
@@ -81,7 +81,9 @@ pub fn Store.usage(self) -> Usage? {
 
 pub fn Store.save_usage(self, usage: Usage) { io.save("{@folder}/usage.json", json.encode(usage)) }
 
-pub fn Store.history(self) -> History? { load<History>("{@folder}/history.json") }
+pub fn Store.history(self, sleep_after: SleepAfter) -> History {
+  (load<History>("{@folder}/history.json") else History.new()).under(sleep_after)
+}
 
 pub fn Store.save_history(self, past: History) {
   io.save("{@folder}/history.json", json.encode(past))

@@ -110,7 +110,7 @@ pub fn run(config: Config) {
   host = hosting.connect()
   targets = sleepers.connect()
   _lock = config.store.lock_for_worker()
-  past = config.store.history() else History.new()
+  past = config.store.history(config.sleep_after)
 
   with Board = Latest { report: config.store.usage().map(usage => Received(usage)), past } {
     _ = tasks.all(
