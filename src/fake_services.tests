@@ -3,12 +3,14 @@
 import json
 import time
 import server/scenarios { FakeResponse, PeerRequest, Peers }
-import ./minutes { Minute }
+import ./minutes { Minute, Span }
 import ./samples { march, on }
 
 pub data Hit { at: Moment, user_agent: Text }
 
 pub shared type Services {
+  pub month: Span = Span { start: march, end: on(32, 0) },
+  pub billed: Int = 16,  // the minutes that a request runs the app in, counting its own
   pub allowance: Int = 6000,
   pub untouchable: Int = 0,  // minutes that the worker mustn't spend
   pub lag: Size = 0,         // how many minutes behind the host's reports are
@@ -31,11 +33,11 @@ pub fn Services.add_visit(edit self, minute: Minute) {
   @hits.push(Hit { at: minutes.moment(minute) + 30s, user_agent: "Firefox" })
 }
 
-// The minutes of March before `end` in which the app ran at all.
+// The minutes of the month before `end` in which the app ran at all.
 pub fn Services.used(self, end: Minute) -> Int {
   var running = Set<Int>()
   for hit in @hits {
-    for minute in max(minutes.of(hit.at), march)..min(minutes.of(hit.at + 15m) + 1, end) {
+    for minute in max(minutes.of(hit.at), @month.start)..min(minutes.of(hit.at) + @billed, end) {
       running.add(minute)
     }
   }
@@ -49,8 +51,8 @@ fn stamp(minute: Minute) -> Text { time.format(minutes.moment(minute)) }
 
 fn Services.usage(self, now: Minute) -> Text {
   """
-    \{"period_start": "{stamp(march)}", "period_end": "{stamp(on(32, 0))}", "as_of": "{stamp(now)}",
-     "allowance_minutes": {@allowance}, "used_minutes": {@used(now)}\}
+    \{"period_start": "{stamp(@month.start)}", "period_end": "{stamp(@month.end)}",
+     "as_of": "{stamp(now)}", "allowance_minutes": {@allowance}, "used_minutes": {@used(now)}\}
     """
 }
 
@@ -95,7 +97,7 @@ fn Services.wake_app(edit self, request: PeerRequest) -> FakeResponse {
   expect @database_ready.any(ready => ready <= now <= ready + 1m)
   status = @app_statuses.get(@pings().size) else 200
   @hits.push(Hit { at: @time_of(request), user_agent: request.header("user-agent") else "" })
-  expect @used(minutes.of(@time_of(request)) + 16) + @untouchable <= @allowance
+  expect @used(minutes.of(@time_of(request)) + @billed) + @untouchable <= @allowance
   FakeResponse { status, headers: [("location", "/elsewhere")], delay_ms: @app_delay.ms() }
 }
 

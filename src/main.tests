@@ -1870,3 +1870,83 @@ test "whatever the hours, a demonstration stays awake and nothing else breaks th
     stop(process)
   })
 }
+
+// ## Keeping promises
+
+// A time on Friday 8 January 2027, or that many days from it.
+fn friday(hour: Int, minute: Int = 0, days: Int = 0) -> Minute { on(days - 51, hour, minute) }
+
+// Starts the worker at 15:54 that day, with this many minutes left of January.
+fn start_on_friday(left: Int, setting: Str = "") -> HostProcess {
+  move_clock(1m * (friday(15, 54) - on(1, 9)))
+  Peers.month = Span { start: friday(0, days: -7), end: friday(0, days: 24) }
+  Peers.allowance = Peers.used(friday(15, 54)) + left
+  process = start_command("{setting} run")
+  wait(30s)
+  process
+}
+
+// The 48 cells of that day, which have to be the same on the calendar and the page.
+fn friday_cells(shown: Str) -> Text {
+  (_, some(row)) = shown.cut_text("\nFri  8 Jan  ") else panic("the calendar has that day")
+  page = read_file("data/calendar.html") else ""
+  (_, some(drawn)) = page.cut_text(">Fri  8 Jan</th>") else panic("the page has that day")
+  cells = drawn.split_text("</td>").list()[..48].map(cell => cell.last_bytes(1)).join("")
+  expect cells == row[..48]
+  cells
+}
+
+fn is_awake(minute: Minute, sleep_after: Int = 15) -> Bool {
+  Peers.pings().any(sent => sent <= minute < sent + sleep_after)
+}
+
+const lab = "awake lab --days fri --from 16:00 --to 16:30 --until 2027-01-08"
+const lab_saved = "Saved lab: awake Fri 16:00 to 16:30, until 2027-01-08.\n"
+
+test "awake hours that only just fit are kept once the app has been woken for them" {
+  left = each(51, 52, 53)
+  scene(() => {
+    Peers.billed = 15
+    process = start_on_friday(left)
+    expect_output(lab, lab_saved)
+    pass(7)
+    shown = run_command("calendar").stdout
+    expect shown.contains("Awake hours: 29 min planned of 29 min\n")
+      and not shown.contains("Warning")
+    expect friday_cells(shown)[32..34] == "#."
+
+    pass(45)
+    expect Peers.pings() == [friday(15, 57), friday(16, 9), friday(16, 21)]
+    stop(process)
+  })
+}
+
+test "awake hours that are a minute short get the warning" {
+  scene(() => {
+    process = start_on_friday(50)
+    warning = "Warning: the allowance can't cover the awake hours from Fri 8 Jan 16:00 UTC.\n"
+    expect_output(lab, lab_saved + warning)
+    stop(process)
+  })
+}
+
+fn add_friday_habit() {
+  for week in 1..=4 { Peers.add_visit(friday(16, 35, days: -7 * week)) }
+  for week in 0..3 { Peers.add_visit(friday(10, 5, days: -4 - 7 * week)) }
+}
+
+test "a learned period is kept once the app has been woken for it" {
+  left = each(333, 327, 320)
+  scene(() => {
+    Peers.billed = 15
+    add_friday_habit()
+    process = start_on_friday(left)
+    expect friday_cells(run_command("calendar").stdout)[32..34] == "##"
+    pass(7)
+    expect friday_cells(run_command("calendar").stdout)[32..34] == "##"
+
+    pass(60)
+    for minute in friday(15, 57)..friday(17) { expect is_awake(minute) }
+    stop(process)
+  })
+}
