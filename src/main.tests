@@ -1876,12 +1876,16 @@ test "whatever the hours, a demonstration stays awake and nothing else breaks th
 // A time on Friday 8 January 2027, or that many days from it.
 fn friday(hour: Int, minute: Int = 0, days: Int = 0) -> Minute { on(days - 51, hour, minute) }
 
-// Starts the worker at 15:54 that day, with this many minutes left of January.
-fn start_on_friday(left: Int, setting: Str = "") -> HostProcess {
+// Moves to 15:54 that day, with this many minutes left of January.
+fn go_to_friday(left: Int) {
   move_clock(1m * (friday(15, 54) - on(1, 9)))
   Peers.month = Span { start: friday(0, days: -7), end: friday(0, days: 24) }
   Peers.allowance = Peers.used(friday(15, 54)) + left
-  process = start_command("{setting} run")
+}
+
+fn start_on_friday(left: Int) -> HostProcess {
+  go_to_friday(left)
+  process = start_command("run")
   wait(30s)
   process
 }
@@ -1947,6 +1951,88 @@ test "a learned period is kept once the app has been woken for it" {
 
     pass(60)
     for minute in friday(15, 57)..friday(17) { expect is_awake(minute) }
+    stop(process)
+  })
+}
+
+// The fewest minutes with which the calendar gives no warning.
+fn least_that_covers(setting: Str) -> Int {
+  var low = 0, high = 4000
+  while low < high {
+    middle = (low + high) / 2
+    usage = Usage { ..samples.usage_with(u32(middle), friday(15, 54)), month: Peers.month }
+    write_file("data/usage.json", json.encode(usage))
+    if run_command("{setting} calendar").stdout.contains("Warning: ") {
+      low = middle + 1
+    } else {
+      high = middle
+    }
+  }
+
+  low
+}
+
+type Idle = Int where 5 <= it <= 45
+type Evening = Int where 0 <= it < 100  // minutes after 15:55
+
+// The app checks each request against what has truly been used.
+test "with nothing unforeseen, every promise is kept, even through a restart" (
+  sleep_after: Idle,
+  is_wanted: [Bool; 3],  // each half hour from 16:00
+  habits: [Evening?; 2],
+  demo_after: Evening?,
+  spare: u8,
+  restart_after: Evening,
+) {
+  set_time_limit(120s)
+  setting = "SLEEP_AFTER_MINUTES={sleep_after}"
+  scene(() => {
+    Peers.billed = sleep_after + 1
+    for later in habits.filter_map(habit => habit) {
+      for week in 1..=4 { Peers.add_visit(friday(15, 55 + later, days: -7 * week)) }
+    }
+
+    // The visits are counted by a run that has no minutes to spend.
+    go_to_friday(0)
+    var process = start_command("{setting} run")
+    wait(5s)
+    stop(process)
+
+    var hours = Hours {}
+    for at, (from, to) in [("16:00", "16:30"), ("16:30", "17:00"), ("17:00", "17:30")] {
+      if is_wanted[at] {
+        hours.entries.push(samples.entry(:awake, "fri", from, to, "2027-01-08"))
+      }
+    }
+
+    write_file("data/hours.json", json.encode(hours))
+    if demo_after is some(later) {
+      demo = samples.demo_at(friday(16, later), 10)
+      write_file("data/demos.json", json.encode(Schedule { demos: [demo] }))
+    }
+
+    Peers.allowance += least_that_covers(setting) + spare
+    process = start_command("{setting} run")
+    wait(25s)
+
+    var promised = Set<Minute>()
+    for now in friday(15, 55)..friday(17, 35) {
+      if now == friday(15, 55 + restart_after) {
+        process.signal(:kill)
+        wait(1s)
+        process = start_command("{setting} run")
+      }
+
+      wait(minutes.moment(now) + 30s - Clock.now())
+      shown = run_command("{setting} calendar").stdout
+      cells = friday_cells(shown)
+      expect not shown.contains("Warning: ")
+      if (now + 3) % 30 == 0 and cells[(now + 3 - friday(0)) / 30] == '#' { promised.add(now + 3) }
+      if promised.has(now - now % 30) {
+        expect cells[(now - friday(0)) / 30] == '#' and is_awake(now, sleep_after)
+      }
+    }
+
     stop(process)
   })
 }
