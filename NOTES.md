@@ -21,6 +21,8 @@ None.
 15. An extended demonstration keeps its name and its start, and ends exactly as much later as I asked.
 16. An extension is only confirmed once it's saved.
 17. The plan never rests on visits that are known to have been counted under another `SLEEP_AFTER_MINUTES`.
+18. A half hour that's still planned when it's time to wake my app for it stays planned to its end, and awake hours that were promised with no warning are kept whole. Only visitors, a change to my demonstrations, hours or settings, a silent host, or a report that's old or takes away more minutes than the app ran may undo either.
+19. Keeping a period never overspends my allowance or takes a demonstration's minutes.
 
 ## Other rules
 - The host, or an adapter in front of it, serves README.md's two routes. Running time is never worked out from the request counts.
@@ -45,7 +47,9 @@ None.
 - A local time that a clock change skips or repeats needs an offset.
 - Demonstrations outrank quiet hours, which outrank awake hours, which outrank the learned pattern.
 - Wanted minutes are planned earliest first, up to the first half hour that doesn't fit. Those of one half hour are taken together, even if a demonstration divides them, and each unbroken run pays for waking and falling asleep.
-- Once every wanted minute is planned, the other half hours are ranked by slow starts avoided for each extra minute. Part of one is only planned if every better one is. Until there has been a visitor, none of them is planned.
+- Once every wanted minute is planned, the other half hours are ranked by slow starts avoided for each extra minute. Part of one is only newly planned if every better one is. Until there has been a visitor, none of them is planned.
+- A planned half hour is settled 4 minutes before it begins, and then comes before every other learned one. If something unforeseen happens, it still gives way to demonstrations, to quiet and awake hours, and to the room for visitors.
+- While the app is running for one of the worker's requests, the plan pays for the rest of that request, and not for the minutes of waking that have passed. During a planned half hour, the app is taken to have just had a request.
 - The half hours of the plan and the grid are UTC's. In a zone such as Nepal's, awake and quiet hours still hold to the minute, but the allowance can run out at a quarter past. There a cell shows `#` if any of its minutes is planned, and `q` if its first is quiet.
 - An entry is gone once the clock will show no more of its minutes. So a last period that the clocks skip doesn't count, and one that they repeat lasts through the repeat.
 - Days are given in lower case, and times with two digits for the hour.
@@ -58,4 +62,4 @@ None.
 - However long the host has hung, the counts catch up within two minutes and 100 requests once it answers in 0.1 seconds. One that can't serve a day at once is asked for less, and is counted in full.
 - Every user agent but the worker's is a visitor, including a crawler's.
 - A slow start counts as avoided if the last visitor was more than `SLEEP_AFTER_MINUTES` earlier, and the worker's last request was less than that, in an earlier minute. A request that it saw fail is left out, even if the host counted it.
-- Only one worker can use a data folder. SIGINT and SIGTERM stop it with exit code 0. A damaged file is reported and left alone, except that a running worker goes on saving its own usage and history.
+- Only one worker can use a data folder. SIGINT and SIGTERM stop it with exit code 0. A damaged file is reported and left alone, except that a running worker goes on saving its own usage, history and promise. A damaged promise stops nothing, and the plan is made without it.

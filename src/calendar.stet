@@ -8,6 +8,7 @@ import ./history { History }
 import ./minutes { Minute, Span }
 import ./pattern
 import ./plan { Plan }
+import ./promise { Promise }
 import ./store { Store }
 import ./terms
 import ./weekly { Hours }
@@ -42,7 +43,13 @@ pub data Facts {
 }
 
 // Reads the schedule, and plans the rest of the month.
-pub fn gather(config: Config, usage: Usage, past: History, saved: Hours) -> Facts {
+pub fn gather(
+  config: Config,
+  usage: Usage,
+  past: History,
+  saved: Hours,
+  earlier: Promise?,
+) -> Facts {
   require past.sleep_after == config.sleep_after
 
   claim if succeeds {
@@ -67,7 +74,9 @@ pub fn gather(config: Config, usage: Usage, past: History, saved: Hours) -> Fact
   schedule = config.store.schedule()
   now = minutes.of(Clock.now())
   learned = pattern.learn(past, config.zone)
-  current = plan.make(learned, usage, schedule.demos, now, config.sleep_after, saved)
+  current = plan.make(
+    learned, usage, schedule.demos, now, config.sleep_after, saved, earlier, past.last_own,
+  )
   Facts {
     now,
     zone: config.zone,

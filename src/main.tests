@@ -2036,3 +2036,35 @@ test "with nothing unforeseen, every promise is kept, even through a restart" (
     stop(process)
   })
 }
+
+test "a period that has begun gives way to awake hours, and to a demonstration" {
+  command = each(
+    "awake lab --days sat --from 09:00 --to 11:30 --until 2027-01-09",
+    "reserve viva --at 2027-01-09T09:00 --minutes 100",
+  )
+  scene(() => {
+    add_friday_habit()
+    process = start_on_friday(333)
+    pass(7)
+    run = run_command(command)
+    expect run.exit_code == 0 and run.stdout.lines().size == 1
+    pass(20)
+    expect Peers.pings() == [friday(15, 57)]
+    stop(process)
+  })
+}
+
+test "a damaged promise is reported, and stops neither the calendar nor the worker" {
+  scene(() => {
+    write_file("data/usage.json", json.encode(samples.usage_with(6000, on(1, 9))))
+    write_file("data/promise.json", "oops")
+    run = run_command("calendar")
+    expect run.exit_code == 0 and run.stderr.contains("is damaged")
+
+    add_morning_habit()
+    process = start_command("run")
+    pass(1)
+    expect Peers.pings() == [on(1, 9)] and run_command("calendar").stderr == ""
+    stop(process)
+  })
+}

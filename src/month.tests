@@ -9,6 +9,7 @@ import ./keeper { Situation }
 import ./minutes { Minute }
 import ./pattern
 import ./plan { Plan }
+import ./promise { Promise }
 import ./samples { demo_at, march, on, usage_with }
 import ./weekly { Hours }
 
@@ -39,13 +40,16 @@ fn live_through_march(seed: u64, hours: u32, scheduled: [Demo], replan_every: In
   var past = samples.history_of(earlier, march), outcome = Outcome {}, current = Plan {}
   var learned = pattern.learn(past, Zone.new_utc())
   var asleep_at = march
-  var last_answered: Minute? = none
+  var last_answered: Minute? = none, promised: Promise? = none
   for now in march..on(32, 0) {
     usage = Usage { ..usage_with(hours * 60, now), used: outcome.used }
 
     // The worker does both of these every minute, which would make this test slow.
     if now % minutes.day == 0 { learned = pattern.learn(past, Zone.new_utc()) }
-    if (now - 45) % replan_every == 0 { current = plan.make(learned, usage, scheduled, now, 15) }
+    if (now - 45) % replan_every == 0 {
+      current = plan.make(learned, usage, scheduled, now, 15, Hours {}, promised, past.last_own)
+      promised = current.promise(now, 15)
+    }
 
     var counts = List<Count>()
     last_visitor = past.visitors.last

@@ -4,6 +4,7 @@ import ./allowance { SleepAfter, Usage }
 import ./demos { Demo }
 import ./minutes { Minute, Span }
 import ./pattern { Expected, Pattern }
+import ./promise { Promise }
 import ./terms
 import ./weekly { Hours, Kind }
 
@@ -14,7 +15,8 @@ const visitor_margin = 1.25
 const surprise_visits = 3
 
 pub data Plan {
-  slots: List<Span> = [],       // the wanted ones, and then the best first
+  slots: List<Span> = [],       // the wanted ones, any that were promised, and then the best first
+  learned: List<Span> = [],     // those that aren't wanted
   for_visitors: Size = 0,       // the minutes left for visitors who come at other times
   expected_avoided: F64 = 0.0,  // the slow starts that the slots should avoid
   wanted: Int = 0,              // the minutes that the awake hours ask for
@@ -25,6 +27,12 @@ pub data Plan {
 pub fn Plan.has(self, minute: Int) -> Bool { @slots.any(slot => slot.has(minute)) }
 
 pub fn Plan.total(self) -> Int { @slots.sum(slot => slot.length()) }
+
+// The worker can still act on this plan in the minute after `now`, until it has made the next.
+pub fn Plan.promise(self, now: Minute, sleep_after: SleepAfter) -> Promise {
+  begun = @slots.filter(slot => minutes.slot_start(slot.start) - allowance.lead <= now + 1)
+  Promise { sleep_after, begun, learned: @learned }
+}
 
 spec fn minutes_in(slots: [Span]) -> Int { slots.sum(slot => slot.end - slot.start) }
 
@@ -146,7 +154,7 @@ fn candidates(learned: Pattern, stretches: [Stretch]) -> List<Candidate> {
   found
 }
 
-// The hours are in the pattern's zone.
+// The hours are in the pattern's zone. `last_own` is the worker's last request that was counted.
 pub fn make(
   learned: Pattern,
   usage: Usage,
@@ -154,6 +162,8 @@ pub fn make(
   now: Minute,
   sleep_after: SleepAfter,
   hours: Hours = Hours {},
+  earlier: Promise? = none,
+  last_own: Minute? = none,
 ) -> Plan {
   // No planned minute is one of a demonstration's.
   claim every slot in result.slots {
@@ -180,19 +190,59 @@ pub fn make(
   }
 
   cost = allowance.request_minutes(sleep_after)
-  reserved = usage.reserved(demos.holds(scheduled, sleep_after), now, sleep_after)
+  holds = demos.holds(scheduled, sleep_after)
+  reserved = usage.reserved(holds, now, sleep_after)
   cushion = if reserved > 0 { surprise_visits * cost } else { 0 }
+
+  promised = if earlier is some(made) and made.sleep_after == sleep_after {
+    made
+  } else {
+    Promise { sleep_after }
+  }
+
+  last_request = if promised.is_under_way(now) { now } else { last_own }
+  running = Running.after(last_request, now, cost, holds)
 
   // The plan stops in time for the app to be asleep before next month's allowance begins.
   start = max(now, usage.month.start)
   rest = Span { start, end: max(start, usage.month.end - cost) }
   slots = candidates(learned, divide(rest, hours, learned.zone, scheduled))
-  choose(slots, scheduled, usage.left(now) - reserved - cushion, allowance.lead + cost)
+  budget = usage.left(now) - reserved - cushion
+  choose(slots, scheduled, promised, budget, allowance.lead + cost, running)
+}
+
+// The app is running at `now` because of the worker's last request. It will for `unheld` more
+// minutes, apart from those that demonstrations pay for.
+data Running { now: Minute, unheld: Size }
+
+fn Running.after(request: Minute?, now: Minute, cost: Size, holds: [Span]) -> Running? {
+  asleep = min(try request, now) + cost
+  if asleep <= now { return none }
+
+  var unheld: Size = 0
+  for minute in now..asleep {
+    if not holds.any(hold => hold.has(minute)) { unheld += 1 }
+  }
+
+  Running { now, unheld }
+}
+
+// What that adds to the cost of a plan that starts at `first`. It's negative once some of the
+// minutes for waking the app have passed, since those have already been paid for.
+fn Running.cost_before(self, first: Minute?) -> Int {
+  if first is some(start) { min(@unheld, start - allowance.lead - @now) } else { @unheld }
 }
 
 // Takes the slots that fit in `budget` minutes. Each unbroken run of slots also costs `overhead`
 // minutes, to wake the app beforehand and to let it fall asleep afterward.
-fn choose(slots: [Candidate], scheduled: [Demo], budget: Int, overhead: Size) -> Plan {
+fn choose(
+  slots: [Candidate],
+  scheduled: [Demo],
+  promised: Promise,
+  budget: Int,
+  overhead: Size,
+  running: Running?,
+) -> Plan {
   claim result.slots.is_empty() or minutes_in(result.slots) <= budget
   claim every span in result.slots {
     slots.any(
@@ -210,23 +260,33 @@ fn choose(slots: [Candidate], scheduled: [Demo], budget: Int, overhead: Size) ->
   var draft = Draft {
     budget,
     overhead,
+    running,
     is_chosen: List.filled(slots.size, false),
     visitor_seconds: slots.sum(slot => slot.visitor_seconds),
   }
 
   wanted = slots.filter(slot => slot.kind == :awake)
-  first_unplanned = draft.add_earliest(wanted)
-  wanted_planned = draft.planned
+  others = slots.filter(
+    slot => slot.kind is none and not scheduled.any(demo => demo.span.overlaps(slot.span))
+  )
+
+  // A later learned slot may have to stay too, since joining two runs can save more than it costs.
+  learned = others.filter(slot => promised.has_learned(slot.span))
+  is_kept = draft.add_together(wanted + learned.filter(slot => promised.has_begun(slot.span)))
+    or draft.add_together(wanted + learned)
+
+  first_unplanned = if is_kept { none } else { draft.add_earliest(wanted) }
   if first_unplanned is none {
-    draft.add_best(slots.filter(slot => slot.kind is none and slot.arrivals > 0.0), scheduled)
+    draft.add_best(others.filter(slot => slot.arrivals > 0.0 and not draft.has(slot)))
   }
 
   Plan {
     slots: draft.slots,
+    learned: others.filter(slot => draft.has(slot)).map(slot => slot.span),
     for_visitors: draft.visitor_seconds.ceil_div(60),
     expected_avoided: draft.expected_avoided,
     wanted: wanted.sum(slot => slot.span.length()),
-    wanted_planned,
+    wanted_planned: wanted.filter(slot => draft.has(slot)).sum(slot => slot.span.length()),
     first_unplanned,
   }
 }
@@ -239,9 +299,11 @@ spec fn is_clear(span: Span, scheduled: [Demo]) -> Bool {
 type Draft {
   budget: Int,
   overhead: Size,
+  running: Running?,
   is_chosen: List<Bool>,
   visitor_seconds: Size,
   slots: List<Span> = [],
+  first: Minute? = none,  // when the earliest starts
   planned: Int = 0,
   runs: Size = 0,
   expected_avoided: F64 = 0.0,
@@ -249,6 +311,21 @@ type Draft {
 
 spec fn Draft.is_within_budget(self) -> Bool {
   @planned == minutes_in(@slots) and (@slots.is_empty() or @planned <= @budget)
+}
+
+fn Draft.has(self, slot: Candidate) -> Bool { @is_chosen[slot.index] }
+
+// Adds all of the slots and returns true, or adds none.
+fn Draft.add_together(edit self, more: [Candidate]) -> Bool {
+  proved require @is_within_budget()
+  claim @is_within_budget()
+  claim @slots == if result { old @slots + more.map(slot => slot.span) } else { old @slots }
+
+  var larger = copy self
+  larger.add(more)
+  if not larger.has_room_for([]) { return false }
+  self = larger
+  true
 }
 
 // Stops at the first half hour whose wanted minutes don't fit, and returns the first of those.
@@ -290,18 +367,16 @@ proof fn each_is_in_a_half_hour(slots: [Candidate]) {
 }
 
 // Adds the most valuable slots that fit.
-fn Draft.add_best(edit self, slots: [Candidate], scheduled: [Demo]) {
+fn Draft.add_best(edit self, slots: [Candidate]) {
   proved require @is_within_budget()
   claim @is_within_budget()
   claim every span in old @slots { @slots.has(span) }
   claim every span in @slots {
-    (old @slots).has(span) or (is_clear(span, scheduled) and slots.any(slot => slot.span == span))
+    (old @slots).has(span) or slots.any(slot => slot.span == span)
   }
 
   var is_saving_up = false  // for a better slot that didn't fit
   for slot in slots.sorted_by(each => -each.value()) {
-    if scheduled.any(demo => demo.span.overlaps(slot.span)) { continue }
-
     if not @has_room_for([slot]) {
       is_saving_up = true
       continue
@@ -324,7 +399,14 @@ fn Draft.has_room_for(self, more: [Candidate]) -> Bool {
   planned = @planned + more.sum(slot => slot.span.length())
   runs: Size = @runs + more.sum(slot => @runs_added_by(slot))
   visitor_seconds: Size = @visitor_seconds - more.sum(slot => slot.visitor_seconds)
-  planned + runs * @overhead + visitor_seconds.ceil_div(60) <= @budget
+  around_runs: Size = runs * @overhead + (@running?.cost_before(@first_with(more)) else 0)
+  planned + around_runs + visitor_seconds.ceil_div(60) <= @budget
+}
+
+fn Draft.first_with(self, more: [Candidate]) -> Minute? {
+  var first = @first
+  for slot in more { first = min(first else slot.span.start, slot.span.start) }
+  first
 }
 
 // It's -1 for a slot that joins two runs.
@@ -337,6 +419,7 @@ fn Draft.add(edit self, more: [Candidate]) {
   claim @planned == old @planned + more.sum(slot => slot.span.end - slot.span.start)
   claim @planned - minutes_in(@slots) == old @planned - minutes_in(old @slots)
 
+  @first = @first_with(more)
   for slot in more {
     @slots.push(slot.span)
     @expected_avoided += slot.arrivals

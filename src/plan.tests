@@ -58,7 +58,7 @@ test "the minutes that are too few for the best time aren't spent on the end of 
 type MinuteOfDay = Int where 0 <= it < 1440
 type Tight = u32 where it <= 300
 
-test "the rest of a half hour is only planned if every likelier one is" (
+test "the rest of a half hour is only newly planned if every likelier one is" (
   left: Tight,
   minute: MinuteOfDay,
 ) {
@@ -185,4 +185,33 @@ test "the plan has the wanted minutes that a model pays for, and no quiet one" (
   // The plan rounds the visitors' time up, by under two minutes in all.
   with_next = Set.of(wanted.filter(minute => minute < half_hour + 30))
   expect model_cost(with_next, learned, rest) + 2.0 > budget
+}
+
+// ## Promises
+
+test "the running time of the worker's last request isn't promised again" {
+  hours = Hours { entries: [entry(:awake, "wed", "14:00", "14:30")] }
+  now = on(31, 12)
+  (last_own, least) = each((now - 18, 51), (now - 17, 52), (now, 69), (now + 500, 69))
+  for left in [least - 1, least] {
+    plan = make(unvisited(), usage_with(u32(left), now), [], now, 15, hours, none, last_own)
+    expect (plan.first_unplanned is none) == (left == least)
+  }
+}
+
+test "a half hour that has begun is kept though a likelier one would fit, but only under its setting" {
+  now = on(31, 9, 10)
+  slot = Span { start: on(31, 9), end: on(31, 9, 30) }
+  (sleep_after, expected) = each((15, [now]), (16, [on(31, 18)]))
+  earlier = Promise { sleep_after, begun: [slot], learned: [slot] }
+  expect starts(make(habits(), usage_with(75, now), [], now, 15, Hours {}, earlier)) == expected
+}
+
+test "a later half hour is kept too, if the one that has begun only fits with it" {
+  now = on(31, 8, 40)
+  hours = Hours { entries: [entry(:awake, "wed", "09:30", "10:00")] }
+  learned = [on(31, 8, 30), on(31, 9)].map(start => Span { start, end: start + 30 })
+  earlier = Promise { sleep_after: 60, begun: [learned[0]], learned }
+  plan = make(unvisited(), usage_with(80 + 63, now), [], now, 60, hours, earlier)
+  expect starts(plan) == [now, on(31, 9), on(31, 9, 30)]
 }

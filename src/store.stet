@@ -7,6 +7,7 @@ import ./allowance { SleepAfter, Usage }
 import ./demos { Schedule }
 import ./history { History }
 import ./minutes
+import ./promise { Promise }
 import ./weekly { Hours }
 
 pub type Store { folder: Path }
@@ -87,6 +88,18 @@ pub fn Store.history(self, sleep_after: SleepAfter) -> History {
 
 pub fn Store.save_history(self, past: History) {
   io.save("{@folder}/history.json", json.encode(past))
+}
+
+// A plan can be made without it, so one that can't be read stops nothing.
+pub fn Store.promise(self) -> Promise? {
+  load<Promise>("{@folder}/promise.json") catch e {
+    Log.line("can't use the saved promise: {e}")
+    none
+  }
+}
+
+pub fn Store.save_promise(self, made: Promise) {
+  io.save("{@folder}/promise.json", json.encode(made))
 }
 
 pub fn Store.save_page(self, page: Html) {

@@ -11,6 +11,7 @@ import ./keeper { Situation }
 import ./minutes { Minute, Span }
 import ./page
 import ./plan { Plan }
+import ./promise { Promise }
 import ./sleepers { Sleepers }
 import ./store { Store }
 import ./terms
@@ -66,6 +67,7 @@ fn Received.aged_to(self, host_time: Minute, now: Clocks) -> Received {
 type Latest {
   report: Received?,
   past: History,
+  promised: Promise?,
   current: Plan = Plan {},
   failed: Set<Minute> = Set(),  // the minutes in which the host may count a request that got no 2xx
 }
@@ -76,6 +78,7 @@ shared port Board = Latest {
   history,
   set_history,
   plan,
+  promise,
   set_plan,
   failures,
   record_request,
@@ -91,7 +94,12 @@ fn Latest.set_history(edit self, take past: History) { @past = past }
 
 fn Latest.plan(self) -> Plan { @current }
 
-fn Latest.set_plan(edit self, take current: Plan) { @current = current }
+fn Latest.promise(self) -> Promise? { @promised }
+
+fn Latest.set_plan(edit self, take current: Plan, take promised: Promise) {
+  @current = current
+  @promised = promised
+}
 
 fn Latest.failures(self) -> Set<Minute> { @failed }
 
@@ -111,8 +119,9 @@ pub fn run(config: Config) {
   targets = sleepers.connect()
   _lock = config.store.lock_for_worker()
   past = config.store.history(config.sleep_after)
+  received = config.store.usage().map(usage => Received(usage))
 
-  with Board = Latest { report: config.store.usage().map(usage => Received(usage)), past } {
+  with Board = Latest { report: received, past, promised: config.store.promise() } {
     _ = tasks.all(
       () => poll_usage(config, host),
       () => tasks.limit_waits(first_count_limit, () => poll_visits(config, host)),
@@ -247,8 +256,10 @@ fn replan(config: Config) {
 fn renew_plan(config: Config, hours: Hours, hours_problem: Text?) -> Calendar {
   usage = Board.usage()?.corrected(Clocks.read())
     else fail error.other("there's no usage report from the host")
-  facts = calendar.gather(config, usage, Board.history(), hours)
-  Board.set_plan(facts.plan)
+  facts = calendar.gather(config, usage, Board.history(), hours, Board.promise())
+  promised = facts.plan.promise(facts.now, config.sleep_after)
+  Board.set_plan(facts.plan, promised)
+  config.store.save_promise(promised) catch e { report("can't save the promise: {e}") }
   calendar.make(Facts { ..facts, hours_problem })
 }
 
