@@ -33,3 +33,17 @@ test "the pattern follows the clocks into summer time" {
   pattern = learn(history_of([on(16, 17), on(23, 17)], on(27, 0)), berlin())
   expect pattern.at(on(30, 16)).arrivals > 0.0 and pattern.at(on(30, 17)).arrivals == 0.0
 }
+
+test "while no visitor comes, no more is ever expected of them" (ages: [u16; 3], waits: [u16; 3]) {
+  visits = ages.map(age => Minute(on(1, 0) - 60 - age % 50_000))
+  var past = history_of(visits, on(1, 0))
+  for wait in waits {
+    before = learn(past, Zone.new_utc())
+    now = past.counted_until + wait % 20_000
+    past.add([], now, 15)
+    past.forget_old(now)
+    for place, expected in learn(past, Zone.new_utc()).week {
+      expect expected.busy <= before.week[place].busy + 1e-9
+    }
+  }
+}
