@@ -57,7 +57,7 @@ None.
 - While the saved hours can't be read, the worker takes every minute to be quiet, so demonstrations go on. Its page says so. `calendar` and the four commands for hours exit with 1.
 - The log calls every request for the plan one for "likely visitors", even in awake hours.
 - The plan leaves room for 125% of the running time expected from visitors, and for three more visits while a demonstration is ahead. It stops in time for the app to be asleep when the month ends.
-- The pattern comes from the last five weeks, and recent weeks count for more. Minutes that the host no longer has count as quiet.
+- The pattern comes from the last five weeks, and recent weeks count for more. Minutes that the host no longer has count as quiet. So does the time since a forgotten visit, until the next visitor, so that only a visitor makes the room for them grow. A visit counts once the half hours that it kept the app awake in are over, so it can undo a promise that was made since.
 - Visits that were counted under another `SLEEP_AFTER_MINUTES` are treated as never counted. Only the worker replaces them, and once it has caught up, the plan and the slow starts are a new folder's. A history that doesn't give its setting is taken to have the current one.
 - However long the host has hung, the counts catch up within two minutes and 100 requests once it answers in 0.1 seconds. One that can't serve a day at once is asked for less, and is counted in full.
 - Every user agent but the worker's is a visitor, including a crawler's.

@@ -20,7 +20,11 @@ pub data Tally {
 }
 
 // Each tally's key is the start of its slot. A slot with no tally was quiet.
-pub data Visitors { last: Minute? = none, tallies: Map<Minute, Tally> = Map() }
+pub data Visitors {
+  last: Minute? = none,
+  tallies: Map<Minute, Tally> = Map(),
+  first_forgotten: Minute? = none,  // the oldest tally that has been forgotten since the last visit
+}
 
 pub data History {
   counted_until: Minute,
@@ -151,6 +155,7 @@ fn Visitors.add(edit self, minute: Minute, sleep_after: SleepAfter) -> Bool {
   first_new = if @last is some(last) { max(minute, last + sleep_after) } else { minute }
   for running in first_new..minute + sleep_after { @tally(running).busy += 1 }
   @last = minute
+  @first_forgotten = none
   is_arrival
 }
 
@@ -191,6 +196,8 @@ pub fn History.forget_old(edit self, now: Minute) {
 
   // Age is measured from what the host has counted, since the clock may be ahead.
   oldest = oldest_slot(@counted_until)
+  @visitors.first_forgotten =
+    @visitors.first_forgotten else @visitors.tallies.keys().filter(slot => slot < oldest).min()
   @visitors.tallies.retain((slot, _) => slot >= oldest)
   @avoided.retain((slot, _) => slot >= oldest)
 }

@@ -47,7 +47,13 @@ fn place_in_week(local: Zone, minute: Minute) -> Size {
 pub fn learn(past: History, local: Zone) -> Pattern {
   var by_week = List.filled(slots_a_week, Average {}), by_day = List.filled(slots_a_day, Average {})
   end = minutes.slot_start(past.counted_until)
-  first = past.visitors.tallies.keys().min() else end
+
+  // Leaving out the time since a forgotten visit would make the others look more frequent, and take
+  // promised minutes for visitors though none had come.
+  first = past.visitors.tallies.keys()
+      .min()
+      .map(oldest => past.visitors.first_forgotten else oldest)
+    else end
   for start in first..end by minutes.slot {
     tally = past.visitors.tallies.get(start) else Tally {}
     weight = (2.0 / 3.0).pow(F64((end - start - 1) / minutes.week))
