@@ -270,11 +270,7 @@ fn choose(
     slot => slot.kind is none and not scheduled.any(demo => demo.span.overlaps(slot.span))
   )
 
-  // A later learned slot may have to stay too, since joining two runs can save more than it costs.
-  learned = others.filter(slot => promised.has_learned(slot.span))
-  is_kept = draft.add_together(wanted + learned.filter(slot => promised.has_begun(slot.span)))
-    or draft.add_together(wanted + learned)
-
+  is_kept = draft.add_promised(wanted, others, promised)
   first_unplanned = if is_kept { none } else { draft.add_earliest(wanted) }
   if first_unplanned is none {
     draft.add_best(others.filter(slot => slot.arrivals > 0.0 and not draft.has(slot)))
@@ -314,6 +310,31 @@ spec fn Draft.is_within_budget(self) -> Bool {
 }
 
 fn Draft.has(self, slot: Candidate) -> Bool { @is_chosen[slot.index] }
+
+// Adds every wanted slot and the learned ones that have begun. Returns false if they don't all fit.
+fn Draft.add_promised(
+  edit self,
+  wanted: [Candidate],
+  others: [Candidate],
+  promised: Promise,
+) -> Bool {
+  proved require @is_within_budget()
+  claim @is_within_budget()
+  claim every span in @slots {
+    (old @slots).has(span)
+      or wanted.any(slot => slot.span == span)
+      or others.any(slot => slot.span == span)
+  }
+
+  claim if result {
+    every slot in wanted { @slots.has(slot.span) }
+  }
+
+  // The later ones may have to stay too, since joining two runs can save more than it costs.
+  learned = others.filter(slot => promised.has_learned(slot.span))
+  @add_together(wanted + learned.filter(slot => promised.has_begun(slot.span)))
+    or @add_together(wanted + learned)
+}
 
 // Adds all of the slots and returns true, or adds none.
 fn Draft.add_together(edit self, more: [Candidate]) -> Bool {
