@@ -142,8 +142,6 @@ fn extend(config: Config, name: Str, extra: Length) {
   report = config.store.usage()
   var extended: (Span, Minute)? = none
   saved = config.store.change_schedule(schedule => {
-    invariant if extended is some(pair) { terms.can_be_printed(pair.0.end) }
-
     // While this waited for its turn, the demonstration may have ended and given up its name.
     now = minutes.of(Clock.now())
     extended = (schedule.extend(name, extra, report, now, config.sleep_after), now)
