@@ -10,6 +10,7 @@ import server/scenarios {
 import ./demos { Schedule }
 import ./fake_services { Services }
 import ./history { History }
+import ./old_month { OldCalendar, later_note }
 import ./samples { on }
 import ./terms { counts_warning }
 
@@ -49,6 +50,26 @@ fn expect_refusal(command: Str, reason: Str) {
 
 fn expect_output(command: Str, stdout: Str) {
   expect run_command(command) == CommandResult { stdout }
+}
+
+// Saves a report on the host's month, with this many minutes left.
+fn write_usage(left: u32, as_of: Minute = on(1, 9)) {
+  usage = Usage { ..samples.usage_with(left, as_of), month: Peers.month }
+  write_file("data/usage.json", json.encode(usage))
+}
+
+// Saves a history with no visits, which the worker goes on counting from that minute.
+fn write_counts_until(counted_until: Minute) {
+  write_file("data/history.json", json.encode(History { counted_until }))
+}
+
+// Saves a schedule of one demonstration, even one that `reserve` would refuse.
+fn write_demo(start: Minute, length: Size) {
+  write_file("data/demos.json", json.encode(Schedule { demos: [samples.demo_at(start, length)] }))
+}
+
+fn saved_page() -> Text {
+  read_file("data/calendar.html") else panic("the worker has drawn its page")
 }
 
 // ## Reserving
@@ -91,7 +112,7 @@ test "a time that's past, unclear or out of range is refused" {
 
 test "reservations have to fit in what's left of this month, with the time to wake and to sleep" {
   scene(() => {
-    write_file("data/usage.json", json.encode(samples.usage_with(118, on(1, 9))))
+    write_usage(118)
     expect run_command("reserve a --at 2027-03-04T14:00 --minutes 40")
       == CommandResult { stdout: "Reserved 40 minutes for a, from Thu 4 Mar 2027 14:00 UTC.\n" }
     expect_refusal("reserve b --at 2027-03-05T14:00 --minutes 19", "1 min short")
@@ -102,7 +123,7 @@ test "reservations have to fit in what's left of this month, with the time to wa
 
 test "minutes that may have been used since an old report can't be reserved" {
   scene(() => {
-    write_file("data/usage.json", json.encode(samples.usage_with(600, on(1, 9))))
+    write_usage(600)
     wait(12h)
     command = "reserve viva --at 2027-03-01T21:02 --minutes 45"
     expect_refusal(command, "65 min short of that, if the app has run for the 720 min since")
@@ -119,7 +140,7 @@ test "minutes that may have been used since an old report can't be reserved" {
 
 test "an overdue report that won't last until a demonstration gets a warning" {
   scene(() => {
-    write_file("data/usage.json", json.encode(samples.usage_with(610, on(1, 0))))
+    write_usage(610, as_of: on(1, 0))
     expect run_command("reserve soon --at 2027-03-01T09:22 --minutes 30").stdout.ends_with("UTC.\n")
     expect run_command("cancel soon").exit_code == 0
 
@@ -131,7 +152,7 @@ test "an overdue report that won't last until a demonstration gets a warning" {
 
 test "a report on a month that hasn't begun promises nothing" {
   scene(() => {
-    write_file("data/usage.json", json.encode(samples.usage_with(600, on(1, 9))))
+    write_usage(600)
     move_clock(-10h)
     expect run_command("reserve a --at 2027-02-28T23:10 --minutes 30").stdout.ends_with(unchecked)
   })
@@ -157,7 +178,7 @@ test "two reservations at once can't both have the same minutes" {
 test "commands at once don't overbook the allowance, or undo each other" {
   other = each("reserve b --at 2027-03-05T14:00 --minutes 30", "cancel old")
   scene(() => {
-    write_file("data/usage.json", json.encode(samples.usage_with(138, on(1, 9))))
+    write_usage(138)
     expect run_command("reserve old --at 2027-03-03T14:00 --minutes 30").exit_code == 0
     check_concurrent("reserve a --at 2027-03-04T14:00 --minutes 30", other)
   })
@@ -195,7 +216,7 @@ fn has_room(bookings: [Booking], wanted: Booking, now: Int) -> Bool {
 
 test "the saved schedule agrees with a plain list" (steps: Steps) {
   scene(() => {
-    write_file("data/usage.json", json.encode(samples.usage_with(150, on(1, 9))))
+    write_usage(150)
     var model = List<Booking>()
     for step in steps {
       now = minutes.of(Clock.now())
@@ -290,7 +311,7 @@ test "visits are counted by a host that serves just the last five weeks" {
 
 test "a day that's too much to count in one request is counted in parts" {
   scene(() => {
-    write_file("data/history.json", json.encode(History { counted_until: on(-1, 9) }))
+    write_counts_until(on(-1, 9))
     Peers.counts_delay = 30s
     Peers.add_visit(on(0, 12))
     process = start_command("run")
@@ -317,7 +338,7 @@ test "however long a day takes to count, each visit is counted once" (
   visits: [u8],
 ) {
   scene(() => {
-    write_file("data/history.json", json.encode(History { counted_until: on(0, 9) }))
+    write_counts_until(on(0, 9))
     Peers.counts_delay = 1s * delay
     made = visits.map(at => on(0, 9, 5 * Int(at)))
     for minute in made { Peers.add_visit(minute) }
@@ -541,8 +562,8 @@ test "however slow the host is, a saved report gets the app woken within half a 
   stopped_for: Days,
 ) {
   scene(() => {
-    write_file("data/usage.json", json.encode(samples.usage_with(6000, on(1, 9))))
-    write_file("data/history.json", json.encode(History { counted_until: on(1 - stopped_for, 9) }))
+    write_usage(6000)
+    write_counts_until(on(1 - stopped_for, 9))
     reserve_today("09:00", 30)
     Peers.usage_delay = 1s * usage_delay
     Peers.counts_delay = 1s * counts_delay
@@ -616,7 +637,7 @@ test "however long a try takes to fail, the next begins in the next minute, or a
   app_wait: Wait?,  // none if it's the database that fails
 ) {
   scene(() => {
-    write_file("data/history.json", json.encode(History { counted_until: on(1, 9) }))
+    write_counts_until(on(1, 9))
     reserve_today("09:00", 30)
     Peers.database_delay = 1s * database_wait
     Peers.database_status = if app_wait is none { 500 } else { 200 }
@@ -841,7 +862,7 @@ test "setting the clock back gives no extra minutes" {
     // be left, but only 11 are.
     expect Peers.pings() == [on(1, 9), on(1, 9, 2)]
     expect process.stderr().contains("enough unreserved minutes")
-    expect (read_file("data/calendar.html") else "").contains("for the 24 min since")
+    expect saved_page().contains("for the 24 min since")
     stop(process)
   })
 }
@@ -870,7 +891,7 @@ test "a restart and the other commands know that the worker saw the clock set ba
     expect_refusal("reserve viva --at 2027-03-01T09:01 --minutes 5", "for the 21 min since")
     stop(first)
 
-    write_file("data/demos.json", json.encode(Schedule { demos: [samples.demo_at(on(1, 9), 30)] }))
+    write_demo(on(1, 9), 30)
     second = start_command("run")
     pass(1)
     expect Peers.pings() == [] and second.stderr().contains("enough unreserved minutes")
@@ -914,9 +935,7 @@ test "however the clock falls behind, no request overspends while the host answe
 ) {
   scene(() => {
     Peers.allowance = allowance
-    write_file("data/demos.json", json.encode(Schedule {
-      demos: [samples.demo_at(on(0, 0), 3000)],
-    }))
+    write_demo(on(0, 0), 3000)
 
     var process = start_command("run")
     pass(1)
@@ -945,8 +964,8 @@ test "however the clock falls behind, no request overspends while the host answe
 test "a saved report that's ahead of the clock pays for nothing" {
   scene(() => {
     Peers.allowance = 20
-    write_file("data/usage.json", json.encode(samples.usage_with(20, on(1, 11))))
-    write_file("data/demos.json", json.encode(Schedule { demos: [samples.demo_at(on(1, 9), 60)] }))
+    write_usage(20, as_of: on(1, 11))
+    write_demo(on(1, 9), 60)
     set_peer("host", :down)
     process = start_command("run")
     pass(30)
@@ -1012,7 +1031,7 @@ test "whatever fails, the app's rules hold, and the worker can start again" {
   scene(() => {
     reserve_today("09:00", 60)
     Peers.allowance = 20
-    write_file("data/history.json", json.encode(History { counted_until: on(1, 8) }))
+    write_counts_until(on(1, 8))
     simulate(() => {
       process = start_command("run")
       pass(4)
@@ -1048,11 +1067,11 @@ test "the worker redraws the calendar's page as it replans" {
     add_morning_habit()
     process = start_command("run")
     pass(1)
-    expect (read_file("data/calendar.html") else "").count("<td class='planned'") == 31 * 3
+    expect saved_page().count("<td class='planned'") == 31 * 3
 
     expect run_command("reserve '<viva>' --at 2027-03-20T00:00 --minutes 5900").exit_code == 0
     pass(1)
-    page = read_file("data/calendar.html") else ""
+    page = saved_page()
     expect page.count("<td class='planned'") == 0 and page.contains("Demonstration &lt;viva&gt;")
     stop(process)
   })
@@ -1065,7 +1084,7 @@ test "the page warns while a damaged schedule stops the worker" {
     pass(1)
     write_file("data/demos.json", "oops")
     pass(1)
-    page = read_file("data/calendar.html") else ""
+    page = saved_page()
     expect page.contains("Warning: ")
       and page.contains("is damaged")
       and not page.contains("Demonstration viva")
@@ -1075,7 +1094,7 @@ test "the page warns while a damaged schedule stops the worker" {
 
 test "both calendars warn of a demonstration that an old report can't pay for" {
   scene(() => {
-    write_file("data/usage.json", json.encode(samples.usage_with(600, on(1, 9))))
+    write_usage(600)
     reserve_today("21:02", 45)
     wait(12h)
     set_peer("host", :down)
@@ -1085,7 +1104,7 @@ test "both calendars warn of a demonstration that an old report can't pay for" {
 
     warning = "need 1 h 5 min more than is left, if the app has run for the 12 h since"
     expect run_command("calendar").stdout.contains(warning)
-    expect (read_file("data/calendar.html") else "").contains(warning)
+    expect saved_page().contains(warning)
     stop(process)
   })
 }
@@ -1093,9 +1112,8 @@ test "both calendars warn of a demonstration that an old report can't pay for" {
 // Expects that the command and the page both have the warning about counts, or that neither has.
 fn expect_counts_warning(is_due: Bool) {
   run = run_command("calendar")
-  page = read_file("data/calendar.html") else panic("the worker has drawn its page")
   expect run.exit_code == 0 and run.stdout.contains(counts_warning) == is_due
-  expect page.contains("<li>{counts_warning}</li>") == is_due
+  expect saved_page().contains("<li>{counts_warning}</li>") == is_due
 }
 
 test "both calendars warn while the visit counts fail, until they catch up" {
@@ -1126,104 +1144,60 @@ test "a page with no plan still warns of the visit counts, and then says why the
     set_peer("host", :down)
     process = start_command("run")
     pass(1)
-    page = read_file("data/calendar.html") else ""
+    page = saved_page()
     expect page.contains("<li>{counts_warning}</li><li>Warning: ")
       and page.contains("no usage report")
     stop(process)
   })
 }
 
-// A month of two days, long ago, whose counts stopped at noon on the first.
-const old_usage =
-  `{"month": {"start": 29013120, "end": 29016000}, "as_of": 29015280, "allowance": 600, "used": 90}`
-
-const old_history = `{"counted_until": 29013840, "visitors": {"last": 29013665, "tallies": [[29013660, {"arrivals": 1, "busy": 15}]]}, "avoided": []}`
-
 test "counts that stopped, or never began, get a warning before the one about the month" {
-  (has_history, slow, first_day) = each(
-    (true, 1, "__________________!_____________________________  0 of 1"),
-    (false, 0, "________________________________________________"),
-  )
   scene(() => {
-    write_file("data/usage.json", old_usage)
-    if has_history { write_file("data/history.json", old_history) }
-    stdout = """
-      Used: 1 h 30 min of 10 h, as of Sun 2 Mar 12:00 UTC
-      Slow starts this month: 0 avoided, {slow} not
-      Planned awake: 0 min, to avoid about 0 more
-      Left for visitors at other times: 0 min
-      Reserved for demonstrations: 0 min
-      {counts_warning}
-      Warning: the host hasn't reported on the new month.
+    old_month.write_usage()
+    uncounted = OldCalendar {
+      slow_starts: "0 avoided, 0 not",
+      saturday: "________________________________________________",
+    }
 
-                  0     3     6     9     12    15    18    21      avoided
-      Sat  1 Mar  {first_day}
-      Sun  2 Mar  ________________________________________________
+    expect_output("calendar", uncounted.text())
 
-      _ past   . left to sleep   # planned awake   + slow start avoided   ! slow start   D demonstration
-
-      """
-    expect run_command("calendar") == CommandResult { stdout }
+    old_month.write_history()
+    expect_output("calendar", OldCalendar {}.text())
   })
 }
 
 test "a history from before the setting was saved is shown as it was" {
   scene(() => {
-    write_file("data/usage.json", old_usage)
+    old_month.write_usage()
     write_file(
       "data/history.json",
       `{"counted_until": 29013840, "visitors": {"last": 29013740, "tallies": [[29013660, {"arrivals": 1, "busy": 15}], [29013720, {"arrivals": 2, "busy": 25}], [29013750, {"arrivals": 0, "busy": 5}]]}, "last_own": 29013729, "avoided": [[29013720, 2]]}`,
     )
-    stdout = """
-      Used: 1 h 30 min of 10 h, as of Sun 2 Mar 12:00 UTC
-      Slow starts this month: 2 avoided, 1 not
-      Planned awake: 0 min, to avoid about 0 more
-      Left for visitors at other times: 0 min
-      Reserved for demonstrations: 0 min
-      {counts_warning}
-      Warning: the host hasn't reported on the new month.
+    shown = OldCalendar {
+      slow_starts: "2 avoided, 1 not",
+      saturday: "__________________!_+___________________________  2 of 3",
+    }
 
-                  0     3     6     9     12    15    18    21      avoided
-      Sat  1 Mar  __________________!_+___________________________  2 of 3
-      Sun  2 Mar  ________________________________________________
-
-      _ past   . left to sleep   # planned awake   + slow start avoided   ! slow start   D demonstration
-
-      """
-    expect_output("calendar", stdout)
+    expect_output("calendar", shown.text())
   })
 }
 
 test "a demonstration in a later month is listed with a note, until it's canceled" {
-  listed =
-    "Demonstration viva: Sat 4 Mar 14:00 UTC, for 1 h (needs the host's report on a later month)"
-  stdout = """
-    Used: 1 h 30 min of 10 h, as of Sun 2 Mar 12:00 UTC
-    Slow starts this month: 0 avoided, 1 not
-    Planned awake: 0 min, to avoid about 0 more
-    Left for visitors at other times: 0 min
-    Reserved for demonstrations: 0 min
-    {listed}
-    {counts_warning}
-    Warning: the host hasn't reported on the new month.
-
-                0     3     6     9     12    15    18    21      avoided
-    Sat  1 Mar  __________________!_____________________________  0 of 1
-    Sun  2 Mar  ____________________________DD__________________
-
-    _ past   . left to sleep   # planned awake   + slow start avoided   ! slow start   D demonstration
-
-    """
   scene(() => {
-    write_file("data/usage.json", old_usage)
-    write_file("data/history.json", old_history)
+    old_month.write_usage()
+    old_month.write_history()
     write_file(
       "data/demos.json",
       `{"demos": [{"name": "rehearsal", "span": {"start": 29015400, "end": 29015445}}, {"name": "viva", "span": {"start": 63205320, "end": 63205380}}]}`,
     )
-    expect run_command("calendar") == CommandResult { stdout }
-    expect run_command("cancel viva") == CommandResult { stdout: "Canceled viva.\n" }
-    expect run_command("calendar") == CommandResult { stdout: stdout.replace("{listed}\n", "") }
+    shown = OldCalendar {
+      listed: ["Demonstration viva: Sat 4 Mar 14:00 UTC, for 1 h {later_note}"],
+      sunday: "____________________________DD__________________",
+    }
+
+    expect_output("calendar", shown.text())
+    expect_output("cancel viva", "Canceled viva.\n")
+    expect_output("calendar", OldCalendar { ..shown, listed: [] }.text())
   })
 }
 
@@ -1232,8 +1206,8 @@ test "the page notes a demonstration that runs past the month's end" {
     expect run_command("reserve viva --at 2027-03-31T23:40 --minutes 60").exit_code == 0
     process = start_command("run")
     pass(1)
-    page = read_file("data/calendar.html") else ""
-    expect page.contains("23:40 UTC, for 1 h (needs the host&#39;s report on a later month)</li>")
+    expect saved_page()
+      .contains("23:40 UTC, for 1 h (needs the host&#39;s report on a later month)</li>")
     stop(process)
   })
 }
@@ -1275,7 +1249,7 @@ test "visits that were counted under another SLEEP_AFTER_MINUTES are counted aga
 
 test "a history that doesn't give its setting is taken to have the one that the worker next runs with" {
   scene(() => {
-    write_file("data/usage.json", json.encode(samples.usage_with(600, on(1, 9))))
+    write_usage(600)
     write_file(
       "data/history.json",
       `{"counted_until": 30064860, "visitors": {"last": 30064510, "tallies": [[30064500, {"arrivals": 2, "busy": 25}]]}, "avoided": []}`,
@@ -1329,28 +1303,18 @@ test "under any new setting, the old counts are as good as none, and the new one
 // ## Extending
 
 test "extensions add up, and the calendar shows one demonstration with its new length" {
-  later = "(needs the host's report on a later month)"
-  stdout = """
-    Used: 1 h 30 min of 10 h, as of Sun 2 Mar 12:00 UTC
-    Slow starts this month: 0 avoided, 1 not
-    Planned awake: 0 min, to avoid about 0 more
-    Left for visitors at other times: 0 min
-    Reserved for demonstrations: 0 min
-    Demonstration viva: Sat 4 Mar 14:00 UTC, for 1 h 16 min {later}
-    Demonstration resit: Sat 11 Mar 14:00 UTC, for 744 h {later}
-    {counts_warning}
-    Warning: the host hasn't reported on the new month.
+  shown = OldCalendar {
+    listed: [
+      "Demonstration viva: Sat 4 Mar 14:00 UTC, for 1 h 16 min {later_note}",
+      "Demonstration resit: Sat 11 Mar 14:00 UTC, for 744 h {later_note}",
+    ],
+    saturday: "__________________!_______D_____________________  0 of 1",
+    sunday: "____________________________DD__________________",
+  }
 
-                0     3     6     9     12    15    18    21      avoided
-    Sat  1 Mar  __________________!_______D_____________________  0 of 1
-    Sun  2 Mar  ____________________________DD__________________
-
-    _ past   . left to sleep   # planned awake   + slow start avoided   ! slow start   D demonstration
-
-    """
   scene(() => {
-    write_file("data/usage.json", old_usage)
-    write_file("data/history.json", old_history)
+    old_month.write_usage()
+    old_month.write_history()
     write_file(
       "data/demos.json",
       `{"demos": [{"name": "viva", "span": {"start": 29013900, "end": 29013930}}, {"name": "rehearsal", "span": {"start": 29015400, "end": 29015445}}, {"name": "viva", "span": {"start": 63205320, "end": 63205380}}, {"name": "resit", "span": {"start": 63215400, "end": 63215430}}]}`,
@@ -1369,7 +1333,7 @@ test "extensions add up, and the calendar shows one demonstration with its new l
       "extend resit --minutes 44610",
       "Extended resit by 44,610 minutes, until Tue 11 Apr 2090 14:00 UTC.\n" + unchecked,
     )
-    expect_output("calendar", stdout)
+    expect_output("calendar", shown.text())
   })
 }
 
@@ -1388,7 +1352,7 @@ test "a refused extension says why, and changes nothing" {
     ("last --minutes 31", 1, "outside the years"),
   )
   scene(() => {
-    write_file("data/usage.json", json.encode(samples.usage_with(138, on(1, 9))))
+    write_usage(138)
     reserve_today("14:00", 30)
     expect run_command("reserve pitch --at 2027-03-01T15:00 --minutes 30").exit_code == 0
     expect run_command("reserve last --at 9999-12-31T23:00 --minutes 30").exit_code == 0
@@ -1401,7 +1365,7 @@ test "a refused extension says why, and changes nothing" {
 
 test "the new end is in local time, and counts real minutes across a clock change" {
   scene(() => {
-    write_file("data/usage.json", json.encode(samples.usage_with(6000, on(1, 9))))
+    write_usage(6000)
     expect run_command("{berlin} reserve viva --at 2027-03-28T01:00 --minutes 45").exit_code == 0
     expect_output(
       "{berlin} extend viva --minutes 1440",
@@ -1431,7 +1395,7 @@ test "an extension can end in the last minute of 9999, and a reservation can tak
 
 test "an extension past the month's end gets the caveat" {
   scene(() => {
-    write_file("data/usage.json", json.encode(samples.usage_with(600, on(1, 9))))
+    write_usage(600)
     expect run_command("reserve viva --at 2027-03-31T23:00 --minutes 45").exit_code == 0
     expect run_command("extend viva --minutes 15").stdout.ends_with("00:00 UTC.\n")
     expect run_command("extend viva --minutes 1").stdout.ends_with("00:01 UTC.\n" + unchecked)
@@ -1440,7 +1404,7 @@ test "an extension past the month's end gets the caveat" {
 
 test "an extension that an overdue report won't last for gets the caveat" {
   scene(() => {
-    write_file("data/usage.json", json.encode(samples.usage_with(620, on(1, 0))))
+    write_usage(620, as_of: on(1, 0))
     reserve_today("09:30", 30)
     expect run_command("extend viva --minutes 2").stdout.ends_with("10:02 UTC.\n")
     run = run_command("extend viva --minutes 1")
@@ -1472,7 +1436,7 @@ test "an extension and another command at once lose nothing, and don't overlap o
     "cancel viva",
   )
   scene(() => {
-    write_file("data/usage.json", json.encode(samples.usage_with(150, on(1, 9))))
+    write_usage(150)
     reserve_today("09:00", 45)
     expect run_command("reserve pitch --at 2027-03-02T09:00 --minutes 30").exit_code == 0
     check_concurrent("extend viva --minutes 15", other)
@@ -1538,7 +1502,7 @@ test "a running worker keeps the app awake to the new end, and its page shows th
     )
 
     pass(1)
-    page = read_file("data/calendar.html") else ""
+    page = saved_page()
     expect page.count("Demonstration viva") == 1
     expect page.contains("<li>Demonstration viva: Mon 1 Mar 09:00 UTC, for 1 h 5 min</li>")
     expect page.count("<td class='demo'") == 3
@@ -1642,7 +1606,7 @@ test "once its last period ends, an entry is gone and its name is free" {
 test "damaged hours are reported and left alone" {
   command = each(office, late, "hours", "drop office", "calendar")
   scene(() => {
-    write_file("data/usage.json", old_usage)
+    old_month.write_usage()
     write_file("data/hours.json", "oops")
     expect_refusal(command, "is damaged")
     expect read_file("data/hours.json") == "oops"
@@ -1715,37 +1679,25 @@ test "while the hours can't be read, a demonstration gets its requests and the p
 }
 
 test "a month that's over wants no minutes, and the line about them goes with the last awake entry" {
-  line = "Awake hours: 0 min planned of 0 min"
-  stdout = """
-    Used: 1 h 30 min of 10 h, as of Sun 2 Mar 12:00 UTC
-    Slow starts this month: 0 avoided, 1 not
-    Planned awake: 0 min, to avoid about 0 more
-    Left for visitors at other times: 0 min
-    Reserved for demonstrations: 0 min
-    {line}
-    Demonstration office: Sat 4 Mar 14:00 UTC, for 1 h (needs the host's report on a later month)
-    {counts_warning}
-    Warning: the host hasn't reported on the new month.
+  demo = "Demonstration office: Sat 4 Mar 14:00 UTC, for 1 h {later_note}"
+  shown = OldCalendar {
+    listed: ["Awake hours: 0 min planned of 0 min", demo],
+    sunday: "____________________________DD__________________",
+    legend_end: "   q quiet",
+  }
 
-                0     3     6     9     12    15    18    21      avoided
-    Sat  1 Mar  __________________!_____________________________  0 of 1
-    Sun  2 Mar  ____________________________DD__________________
-
-    _ past   . left to sleep   # planned awake   + slow start avoided   ! slow start   D demonstration   q quiet
-
-    """
   scene(() => {
-    write_file("data/usage.json", old_usage)
-    write_file("data/history.json", old_history)
+    old_month.write_usage()
+    old_month.write_history()
     write_file(
       "data/demos.json",
       `{"demos": [{"name": "rehearsal", "span": {"start": 29015400, "end": 29015445}}, {"name": "office", "span": {"start": 63205320, "end": 63205380}}]}`,
     )
     expect_output(office, "Saved {office_line}.\n")
     expect_output(late, "Saved {late_line}.\n")
-    expect_output("calendar", stdout)
+    expect_output("calendar", shown.text())
     expect_output("drop office", "Dropped office.\n")
-    expect_output("calendar", stdout.replace("{line}\n", ""))
+    expect_output("calendar", OldCalendar { ..shown, listed: [demo] }.text())
   })
 }
 
@@ -1761,7 +1713,7 @@ test "`awake` saves hours that don't fit, and gives the calendar's warning" {
 
     wait(9s)
     shown = run_command("calendar").stdout
-    page = read_file("data/calendar.html") else ""
+    page = saved_page()
     for line in [
       "Planned awake: 91 h 30 min, to avoid about 0 more",
       "Awake hours: 91 h 30 min planned of 184 h",
@@ -1779,7 +1731,7 @@ test "`awake` saves hours that don't fit, and gives the calendar's warning" {
 test "`awake` saves even if another file is too damaged to check the allowance" {
   damaged = each("usage", "history", "demos")
   scene(() => {
-    write_file("data/usage.json", old_usage)
+    old_month.write_usage()
     write_file("data/{damaged}.json", "oops")
     run = run_command(office)
     expect run.exit_code == 0 and run.stdout == "Saved {office_line}.\n"
@@ -1789,7 +1741,7 @@ test "`awake` saves even if another file is too damaged to check the allowance" 
 
 test "entries that are over leave nothing on the calendar" {
   scene(() => {
-    write_file("data/usage.json", json.encode(samples.usage_with(600, on(1, 9))))
+    write_usage(600)
     for kind in ["awake", "quiet"] {
       expect run_command(
         "{kind} {kind} --days mon --from 09:00 --to 09:30 --until 2027-03-01"
@@ -1829,11 +1781,11 @@ test "the page says that the hours can't be read, and that hides no other warnin
     pass(1)
     write_file("data/hours.json", "oops")
     pass(1)
-    expect not (read_file("data/calendar.html") else "").contains("<td class='planned'")
+    expect not saved_page().contains("<td class='planned'")
 
     Peers.allowance = 40  // The first turn's request has used 2 of those by the next report.
     pass(1)
-    page = read_file("data/calendar.html") else ""
+    page = saved_page()
     expect page.contains("the saved hours can&#39;t be read, so nothing is sent for the plan")
     expect page.contains("is damaged") and page.contains(other)
     expect process.stderr().contains("can't read the saved hours")
@@ -1852,7 +1804,7 @@ test "whatever the hours, a demonstration stays awake and nothing else breaks th
   var hours = samples.hours_of(sketches)
   hours.entries.push(samples.entry(:awake, "mon-sun", "00:00", "00:00"))
   scene(() => {
-    write_file("data/history.json", json.encode(History { counted_until: on(1, 9) }))
+    write_counts_until(on(1, 9))
     write_file("data/hours.json", json.encode(hours))
     reserve_today("09:40", 20)
     Peers.allowance = allowance
@@ -1893,7 +1845,7 @@ fn start_on_friday(left: Int) -> HostProcess {
 // The 48 cells of that day, which have to be the same on the calendar and the page.
 fn friday_cells(shown: Str) -> Text {
   (_, some(row)) = shown.cut_text("\nFri  8 Jan  ") else panic("the calendar has that day")
-  page = read_file("data/calendar.html") else ""
+  page = saved_page()
   (_, some(drawn)) = page.cut_text(">Fri  8 Jan</th>") else panic("the page has that day")
   cells = drawn.split_text("</td>").list()[..48].map(cell => cell.last_bytes(1)).join("")
   expect cells == row[..48]
@@ -1960,8 +1912,7 @@ fn least_that_covers(setting: Str) -> Int {
   var low = 0, high = 4000
   while low < high {
     middle = (low + high) / 2
-    usage = Usage { ..samples.usage_with(u32(middle), friday(15, 54)), month: Peers.month }
-    write_file("data/usage.json", json.encode(usage))
+    write_usage(u32(middle), as_of: friday(15, 54))
     if run_command("{setting} calendar").stdout.contains("Warning: ") {
       low = middle + 1
     } else {
@@ -2006,10 +1957,7 @@ test "with nothing unforeseen, every promise is kept, even through a restart" (
     }
 
     write_file("data/hours.json", json.encode(hours))
-    if demo_after is some(later) {
-      demo = samples.demo_at(friday(16, later), 10)
-      write_file("data/demos.json", json.encode(Schedule { demos: [demo] }))
-    }
+    if demo_after is some(later) { write_demo(friday(16, later), 10) }
 
     Peers.allowance += least_that_covers(setting) + spare
     process = start_command("{setting} run")
@@ -2056,7 +2004,7 @@ test "a period that has begun gives way to awake hours, and to a demonstration" 
 
 test "a damaged promise is reported, and stops neither the calendar nor the worker" {
   scene(() => {
-    write_file("data/usage.json", json.encode(samples.usage_with(6000, on(1, 9))))
+    write_usage(6000)
     write_file("data/promise.json", "oops")
     run = run_command("calendar")
     expect run.exit_code == 0 and run.stderr.contains("is damaged")
