@@ -17,12 +17,18 @@ import ./terms { counts_warning }
 with scenarios
 with Peers = Services {}
 
-const berlin = "TZ=CET-1CEST,M3.5.0,M10.5.0/3"
+pub const berlin = "TZ=CET-1CEST,M3.5.0,M10.5.0/3"
 
-const unchecked =
+pub const unchecked =
   "That month's allowance isn't known yet. The calendar will warn if it's too small.\n"
 
-fn scene(story: fn()) {
+pub const office = "awake office --days mon-fri --from 09:00 --to 17:00"
+
+pub type SecondOfMinute = Int where 0 <= it <= 59
+
+// ## Running the program
+
+pub fn scene(story: fn()) {
   variables: [Str] = [
     "HOST_URL={peer_address("host")}",
     "HOST_TOKEN=placeholder-token",
@@ -34,42 +40,66 @@ fn scene(story: fn()) {
 }
 
 // Lets time pass in steps that are short enough for the worker to miss no turn.
-fn pass(count: Int) {
+pub fn pass(count: Int) {
   for _ in 0..count { wait(1m) }
 }
 
-fn stop(process: HostProcess) {
+pub fn stop(process: HostProcess) {
   process.signal(:term)
   expect process.wait_for_exit(5s) == 0
 }
 
-fn expect_refusal(command: Str, reason: Str) {
+pub fn expect_refusal(command: Str, reason: Str) {
   run = run_command(command)
   expect run.exit_code == 1 and run.stderr.contains(reason)
 }
 
-fn expect_output(command: Str, stdout: Str) {
+pub fn expect_output(command: Str, stdout: Str) {
   expect run_command(command) == CommandResult { stdout }
 }
 
+pub fn reserve_today(time: Str, length: Int) {
+  expect run_command("reserve viva --at 2027-03-01T{time} --minutes {length}").exit_code == 0
+}
+
+// Visitors have come at 09:40 on each of the last seven days, so 09:00 to 10:30 is worth planning.
+pub fn add_morning_habit() {
+  for day in -6..=0 { Peers.add_visit(on(day, 9, 40)) }
+}
+
+// ## The data folder
+
 // Saves a report on the host's month, with this many minutes left.
-fn write_usage(left: u32, as_of: Minute = on(1, 9)) {
+pub fn write_usage(left: u32, as_of: Minute = on(1, 9)) {
   usage = Usage { ..samples.usage_with(left, as_of), month: Peers.month }
   write_file("data/usage.json", json.encode(usage))
 }
 
 // Saves a history with no visits, which the worker goes on counting from that minute.
-fn write_counts_until(counted_until: Minute) {
+pub fn write_counts_until(counted_until: Minute) {
   write_file("data/history.json", json.encode(History { counted_until }))
 }
 
 // Saves a schedule of one demonstration, even one that `reserve` would refuse.
-fn write_demo(start: Minute, length: Size) {
+pub fn write_demo(start: Minute, length: Size) {
   write_file("data/demos.json", json.encode(Schedule { demos: [samples.demo_at(start, length)] }))
 }
 
-fn saved_page() -> Text {
+pub fn saved_page() -> Text {
   read_file("data/calendar.html") else panic("the worker has drawn its page")
+}
+
+pub fn saved_history() -> History { json.decode<History>(read_file("data/history.json") else "") }
+
+pub fn arrivals() -> Int {
+  saved_history().visitors.tallies.values().sum(tally => Int(tally.arrivals))
+}
+
+// Expects that the command and the page both have the warning about counts, or that neither has.
+pub fn expect_counts_warning(is_due: Bool) {
+  run = run_command("calendar")
+  expect run.exit_code == 0 and run.stdout.contains(counts_warning) == is_due
+  expect saved_page().contains("<li>{counts_warning}</li>") == is_due
 }
 
 // ## Reserving
@@ -269,12 +299,6 @@ test "a crash never loses or tears a reservation" {
 
 // ## Polling
 
-fn saved_history() -> History { json.decode<History>(read_file("data/history.json") else "") }
-
-fn arrivals() -> Int {
-  saved_history().visitors.tallies.values().sum(tally => Int(tally.arrivals))
-}
-
 test "each visit is counted once, from before the first run and across outages and restarts" {
   scene(() => {
     for minute in [on(-20, 3), on(1, 9, 2), on(1, 9, 20)] { Peers.add_visit(minute) }
@@ -331,10 +355,10 @@ test "a host that can never count a whole day is seldom asked for too much" {
   })
 }
 
-type SlowSeconds = Int where 0 <= it <= 300
+type TimeToCountADay = Int where 0 <= it <= 300  // seconds
 
 test "however long a day takes to count, each visit is counted once" (
-  delay: SlowSeconds,
+  delay: TimeToCountADay,
   visits: [u8],
 ) {
   scene(() => {
@@ -372,12 +396,14 @@ test "a host that hangs on a first run is caught up with once it recovers" {
   })
 }
 
+type SpellLength = Int where 0 <= it <= 300
+
 // For `seconds`, the host hangs, or else takes that many minutes to count a day.
-data Spell { seconds: SlowSeconds, minutes_a_day: u8? }
+data Spell { seconds: SpellLength, minutes_a_day: u8? }
 type Spells = List<Spell> where 1 <= it.size <= 4
 
 test "whatever the host did before, the counts catch up once it's quick" (
-  began: Second,
+  began: SecondOfMinute,
   spells: Spells,
 ) {
   scene(() => {
@@ -496,15 +522,6 @@ test "only one worker runs at a time" {
 
 // ## Keeping awake
 
-// Visitors have come at 09:40 on each of the last seven days, so 09:00 to 10:30 is worth planning.
-fn add_morning_habit() {
-  for day in -6..=0 { Peers.add_visit(on(day, 9, 40)) }
-}
-
-fn reserve_today(time: Str, length: Int) {
-  expect run_command("reserve viva --at 2027-03-01T{time} --minutes {length}").exit_code == 0
-}
-
 test "requests fill the gaps that visitors leave, and never count as visits" {
   scene(() => {
     add_morning_habit()
@@ -553,13 +570,13 @@ test "five weeks of slow visit counts don't hold up a demonstration" {
   })
 }
 
-type Seconds = Int where 0 <= it <= 15
-type Days = Int where 0 <= it <= 40
+type PollDelay = Int where 0 <= it <= 15  // seconds, and a poll is given up after 10
+type DaysStopped = Int where 0 <= it <= 40
 
 test "however slow the host is, a saved report gets the app woken within half a minute" (
-  usage_delay: Seconds,
-  counts_delay: Seconds,
-  stopped_for: Days,
+  usage_delay: PollDelay,
+  counts_delay: PollDelay,
+  stopped_for: DaysStopped,
 ) {
   scene(() => {
     write_usage(6000)
@@ -628,13 +645,12 @@ test "a database that never answers is tried in each minute" {
   })
 }
 
-type Second = Int where 0 <= it <= 59
-type Wait = Int where 0 <= it <= 70
+type WakeDelay = Int where 0 <= it <= 70  // seconds, and a request is given up after 60
 
 test "however long a try takes to fail, the next begins in the next minute, or as soon as it ends" (
-  began: Second,
-  database_wait: Wait,
-  app_wait: Wait?,  // none if it's the database that fails
+  began: SecondOfMinute,
+  database_wait: WakeDelay,
+  app_wait: WakeDelay?,  // none if it's the database that fails
 ) {
   scene(() => {
     write_counts_until(on(1, 9))
@@ -1109,13 +1125,6 @@ test "both calendars warn of a demonstration that an old report can't pay for" {
   })
 }
 
-// Expects that the command and the page both have the warning about counts, or that neither has.
-fn expect_counts_warning(is_due: Bool) {
-  run = run_command("calendar")
-  expect run.exit_code == 0 and run.stdout.contains(counts_warning) == is_due
-  expect saved_page().contains("<li>{counts_warning}</li>") == is_due
-}
-
 test "both calendars warn while the visit counts fail, until they catch up" {
   null_agent = """
     \{"complete_until": "2027-03-01T09:00:00Z",
@@ -1539,7 +1548,6 @@ test "the help gives `extend`" {
 
 // ## Weekly hours
 
-const office = "awake office --days mon-fri --from 09:00 --to 17:00"
 const office_line = "office: awake Mon,Tue,Wed,Thu,Fri 09:00 to 17:00"
 const late = "quiet late --days sat-mon,wed,sun --from 22:30 --to 07:00 --until 2090-03-31"
 const late_line = "late: quiet Mon,Wed,Sat,Sun 22:30 to 07:00, until 2090-03-31"
