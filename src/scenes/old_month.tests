@@ -1,7 +1,7 @@
 // A month of two days, long ago, for scenes that compare a whole calendar. Its files are written
 // out as earlier versions saved them.
 import server/scenarios { write_file }
-import ./terms { counts_warning }
+import ../terms { counts_warning }
 
 pub fn write_usage() {
   write_file(
