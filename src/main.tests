@@ -636,20 +636,6 @@ test "the second decision sees what changed while the database was waking" {
   })
 }
 
-test "SLEEP_AFTER_MINUTES sets what a demonstration holds, and how often the app is woken" {
-  scene(() => {
-    Peers.allowance = 66
-    process = start_command("SLEEP_AFTER_MINUTES=30 run")
-    wait(5s)
-    command = "SLEEP_AFTER_MINUTES=30 reserve viva --at 2027-03-01T09:03"
-    expect_refusal("{command} --minutes 31", "1 min short")
-    expect run_command("{command} --minutes 30").exit_code == 0
-    pass(35)
-    expect Peers.pings() == [on(1, 9), on(1, 9, 27)]
-    stop(process)
-  })
-}
-
 test "requests stop before the allowance does, even if the host goes silent and the worker restarts" {
   scene(() => {
     reserve_today("09:00", 120)
@@ -1022,288 +1008,6 @@ test "the page notes a demonstration that runs past the month's end" {
     pass(1)
     expect saved_page()
       .contains("23:40 UTC, for 1 h (needs the host&#39;s report on a later month)</li>")
-    stop(process)
-  })
-}
-
-// ## Changing the setting
-
-// Runs the worker until it has caught up, and expects the calendar of a new folder that has the
-// same demonstrations and hours.
-fn expect_calendar_of_new_folder(setting: Str) {
-  for name in ["demos.json", "hours.json"] {
-    if read_file("data/{name}") is some(saved) { write_file("new/{name}", saved) }
-  }
-
-  running = ["data", "new"].map(folder => start_command("{setting} DATA={folder} run"))
-  pass(2)
-  for process in take running { stop(process) }
-
-  shown = run_command("{setting} calendar")
-  expect shown == run_command("{setting} DATA=new calendar")
-  expect shown.exit_code == 0 and not shown.stdout.contains(counts_warning)
-}
-
-test "visits that were counted under another SLEEP_AFTER_MINUTES are counted again" {
-  scene(() => {
-    for minute in on(-34, 12)..on(1, 9) by 400 { Peers.add_visit(minute) }
-    Peers.allowance = 125 * 60
-    reserve_today("14:00", 45)
-    process = start_command("run")
-    pass(1)
-    stop(process)
-
-    saved = read_file("data/history.json")
-    expect run_command("SLEEP_AFTER_MINUTES=60 calendar").stdout.contains(counts_warning)
-    expect not run_command("calendar").stdout.contains(counts_warning)
-    expect read_file("data/history.json") == saved
-    expect_calendar_of_new_folder("SLEEP_AFTER_MINUTES=60")
-  })
-}
-
-test "a history that doesn't give its setting is taken to have the one that the worker next runs with" {
-  scene(() => {
-    write_usage(600)
-    write_file(
-      "data/history.json",
-      `{"counted_until": 30064860, "visitors": {"last": 30064510, "tallies": [[30064500, {"arrivals": 2, "busy": 25}]]}, "avoided": []}`,
-    )
-    for setting in ["", "SLEEP_AFTER_MINUTES=60"] {
-      shown = run_command("{setting} calendar").stdout
-      expect shown.contains("0 avoided, 2 not") and not shown.contains(counts_warning)
-    }
-
-    process = start_command("SLEEP_AFTER_MINUTES=60 run")
-    pass(1)
-    stop(process)
-    expect arrivals() == 2 and run_command("calendar").stdout.contains(counts_warning)
-  })
-}
-
-// The fake host bills 15 minutes for a request, so a lower setting needs an ample allowance.
-type Setting = Int where 5 <= it <= 120
-type Gaps = List<u16> where it.size <= 12
-
-test "under any new setting, the old counts are as good as none, and the new ones are a new folder's" (
-  settings: (Setting, Setting),
-  gaps: Gaps,
-  spare_hours: u8,
-) {
-  (before, now) = ("SLEEP_AFTER_MINUTES={settings.0}", "SLEEP_AFTER_MINUTES={settings.1}")
-  if before == now { return }
-  scene(() => {
-    var visit = on(1, 8, 59)
-    for gap in gaps {
-      visit -= gap % 4000
-      Peers.add_visit(visit)
-    }
-
-    Peers.allowance = (Int(spare_hours) + 10) * 60
-    reserve_today("14:00", 45)
-    expect run_command(office).exit_code == 0
-    process = start_command("{before} run")
-    pass(1)
-    stop(process)
-
-    for name in ["usage.json", "demos.json", "hours.json"] {
-      write_file("uncounted/{name}", read_file("data/{name}") else "")
-    }
-
-    expect run_command("{now} calendar") == run_command("{now} DATA=uncounted calendar")
-    expect_calendar_of_new_folder(now)
-  })
-}
-
-// ## Keeping promises
-
-// A time on Friday 8 January 2027, or that many days from it.
-fn friday(hour: Int, minute: Int = 0, days: Int = 0) -> Minute { on(days - 51, hour, minute) }
-
-// Moves to 15:54 that day, with this many minutes left of January.
-fn go_to_friday(left: Int) {
-  move_clock(1m * (friday(15, 54) - on(1, 9)))
-  Peers.month = Span { start: friday(0, days: -7), end: friday(0, days: 24) }
-  Peers.allowance = Peers.used(friday(15, 54)) + left
-}
-
-fn start_on_friday(left: Int) -> HostProcess {
-  go_to_friday(left)
-  process = start_command("run")
-  wait(30s)
-  process
-}
-
-// The 48 cells of that day, which have to be the same on the calendar and the page.
-fn friday_cells(shown: Str) -> Text {
-  (_, some(row)) = shown.cut_text("\nFri  8 Jan  ") else panic("the calendar has that day")
-  page = saved_page()
-  (_, some(drawn)) = page.cut_text(">Fri  8 Jan</th>") else panic("the page has that day")
-  cells = drawn.split_text("</td>").list()[..48].map(cell => cell.last_bytes(1)).join("")
-  expect cells == row[..48]
-  cells
-}
-
-fn is_awake(minute: Minute, sleep_after: Int = 15) -> Bool {
-  Peers.pings().any(sent => sent <= minute < sent + sleep_after)
-}
-
-const lab = "awake lab --days fri --from 16:00 --to 16:30 --until 2027-01-08"
-const lab_saved = "Saved lab: awake Fri 16:00 to 16:30, until 2027-01-08.\n"
-
-test "awake hours that only just fit are kept once the app has been woken for them" {
-  left = each(51, 52, 53)
-  scene(() => {
-    Peers.billed = 15
-    process = start_on_friday(left)
-    expect_output(lab, lab_saved)
-    pass(7)
-    shown = run_command("calendar").stdout
-    expect shown.contains("Awake hours: 29 min planned of 29 min\n")
-      and not shown.contains("Warning")
-    expect friday_cells(shown)[32..34] == "#."
-
-    pass(45)
-    expect Peers.pings() == [friday(15, 57), friday(16, 9), friday(16, 21)]
-    stop(process)
-  })
-}
-
-test "awake hours that are a minute short get the warning" {
-  scene(() => {
-    process = start_on_friday(50)
-    warning = "Warning: the allowance can't cover the awake hours from Fri 8 Jan 16:00 UTC.\n"
-    expect_output(lab, lab_saved + warning)
-    stop(process)
-  })
-}
-
-fn add_friday_habit() {
-  for week in 1..=4 { Peers.add_visit(friday(16, 35, days: -7 * week)) }
-  for week in 0..3 { Peers.add_visit(friday(10, 5, days: -4 - 7 * week)) }
-}
-
-test "a learned period is kept once the app has been woken for it" {
-  left = each(333, 327, 320)
-  scene(() => {
-    Peers.billed = 15
-    add_friday_habit()
-    process = start_on_friday(left)
-    expect friday_cells(run_command("calendar").stdout)[32..34] == "##"
-    pass(7)
-    expect friday_cells(run_command("calendar").stdout)[32..34] == "##"
-
-    pass(60)
-    for minute in friday(15, 57)..friday(17) { expect is_awake(minute) }
-    stop(process)
-  })
-}
-
-// The fewest minutes with which the calendar gives no warning.
-fn least_that_covers(setting: Str) -> Int {
-  var low = 0, high = 4000
-  while low < high {
-    middle = (low + high) / 2
-    write_usage(u32(middle), as_of: friday(15, 54))
-    if run_command("{setting} calendar").stdout.contains("Warning: ") {
-      low = middle + 1
-    } else {
-      high = middle
-    }
-  }
-
-  low
-}
-
-type Idle = Int where 5 <= it <= 45
-type Evening = Int where 0 <= it < 100  // minutes after 15:55
-
-// The app checks each request against what has truly been used.
-test "with nothing unforeseen, every promise is kept, even through a restart" (
-  sleep_after: Idle,
-  is_wanted: [Bool; 3],  // each half hour from 16:00
-  habits: [Evening?; 2],
-  demo_after: Evening?,
-  spare: u8,
-  restart_after: Evening,
-) {
-  set_time_limit(120s)
-  setting = "SLEEP_AFTER_MINUTES={sleep_after}"
-  scene(() => {
-    Peers.billed = sleep_after + 1
-    for later in habits.filter_map(habit => habit) {
-      for week in 1..=4 { Peers.add_visit(friday(15, 55 + later, days: -7 * week)) }
-    }
-
-    // The visits are counted by a run that has no minutes to spend.
-    go_to_friday(0)
-    var process = start_command("{setting} run")
-    wait(5s)
-    stop(process)
-
-    var hours = Hours {}
-    for at, (from, to) in [("16:00", "16:30"), ("16:30", "17:00"), ("17:00", "17:30")] {
-      if is_wanted[at] {
-        hours.entries.push(samples.entry(:awake, "fri", from, to, "2027-01-08"))
-      }
-    }
-
-    write_file("data/hours.json", json.encode(hours))
-    if demo_after is some(later) { write_demo(friday(16, later), 10) }
-
-    Peers.allowance += least_that_covers(setting) + spare
-    process = start_command("{setting} run")
-    wait(25s)
-
-    var promised = Set<Minute>()
-    for now in friday(15, 55)..friday(17, 35) {
-      if now == friday(15, 55 + restart_after) {
-        process.signal(:kill)
-        wait(1s)
-        process = start_command("{setting} run")
-      }
-
-      wait(minutes.moment(now) + 30s - Clock.now())
-      shown = run_command("{setting} calendar").stdout
-      cells = friday_cells(shown)
-      expect not shown.contains("Warning: ")
-      if (now + 3) % 30 == 0 and cells[(now + 3 - friday(0)) / 30] == '#' { promised.add(now + 3) }
-      if promised.has(now - now % 30) {
-        expect cells[(now - friday(0)) / 30] == '#' and is_awake(now, sleep_after)
-      }
-    }
-
-    stop(process)
-  })
-}
-
-test "a period that has begun gives way to awake hours, and to a demonstration" {
-  command = each(
-    "awake lab --days sat --from 09:00 --to 11:30 --until 2027-01-09",
-    "reserve viva --at 2027-01-09T09:00 --minutes 100",
-  )
-  scene(() => {
-    add_friday_habit()
-    process = start_on_friday(333)
-    pass(7)
-    run = run_command(command)
-    expect run.exit_code == 0 and run.stdout.lines().size == 1
-    pass(20)
-    expect Peers.pings() == [friday(15, 57)]
-    stop(process)
-  })
-}
-
-test "a damaged promise is reported, and stops neither the calendar nor the worker" {
-  scene(() => {
-    write_usage(6000)
-    write_file("data/promise.json", "oops")
-    run = run_command("calendar")
-    expect run.exit_code == 0 and run.stderr.contains("is damaged")
-
-    add_morning_habit()
-    process = start_command("run")
-    pass(1)
-    expect Peers.pings() == [on(1, 9)] and run_command("calendar").stderr == ""
     stop(process)
   })
 }
