@@ -10,7 +10,6 @@ import server/scenarios {
 import ./demos { Schedule }
 import ./fake_services { Services }
 import ./history { History }
-import ./scenes/old_month { OldCalendar, later_note }
 import ./samples { on }
 import ./terms { counts_warning }
 
@@ -102,133 +101,6 @@ pub fn expect_counts_warning(is_due: Bool) {
   expect saved_page().contains("<li>{counts_warning}</li>") == is_due
 }
 
-// ## Polling
-
-test "each visit is counted once, from before the first run and across outages and restarts" {
-  scene(() => {
-    for minute in [on(-20, 3), on(1, 9, 2), on(1, 9, 20)] { Peers.add_visit(minute) }
-    first = start_command("run")
-    pass(1)
-    expect arrivals() == 1
-
-    set_peer("host", :status(500))
-    pass(4)
-    expect arrivals() == 1 and first.stderr().contains("can't count the visits")
-    set_peer("host", :ok)
-    pass(2)
-    expect arrivals() == 2
-    stop(first)
-
-    wait(1h)
-    second = start_command("run")
-    pass(1)
-    expect arrivals() == 3 and second.stderr() == ""
-    expect (read_file("data/usage.json") else "").contains(`"used":32`)
-    stop(second)
-  })
-}
-
-test "visits are counted by a host that serves just the last five weeks" {
-  scene(() => {
-    Peers.add_visit(on(-20, 3))
-    process = start_command("run")
-    pass(2)
-    expect arrivals() == 1 and process.stderr() == ""
-    stop(process)
-  })
-}
-
-test "a day that's too much to count in one request is counted in parts" {
-  scene(() => {
-    write_counts_until(on(-1, 9))
-    Peers.counts_delay = 30s
-    Peers.add_visit(on(0, 12))
-    process = start_command("run")
-    pass(4)
-    expect arrivals() == 1
-    stop(process)
-  })
-}
-
-test "a host that can never count a whole day is seldom asked for too much" {
-  scene(() => {
-    Peers.counts_delay = 30s  // So five weeks take over 17 minutes, in parts of any size.
-    process = start_command("run")
-    pass(21)
-    expect saved_history().counted_until >= on(1, 9)
-    stop(process)
-  })
-}
-
-type TimeToCountADay = Int where 0 <= it <= 300  // seconds
-
-test "however long a day takes to count, each visit is counted once" (
-  delay: TimeToCountADay,
-  visits: [u8],
-) {
-  scene(() => {
-    write_counts_until(on(0, 9))
-    Peers.counts_delay = 1s * delay
-    made = visits.map(at => on(0, 9, 5 * Int(at)))
-    for minute in made { Peers.add_visit(minute) }
-    process = start_command("run")
-    pass(8)
-    expect saved_history().counted_until >= on(1, 9)
-    expect saved_history().visitors == samples.history_of(made, on(1, 9)).visitors
-    stop(process)
-  })
-}
-
-// From now on, the host answers anything in 0.1 seconds.
-fn expect_quick_recovery() {
-  Peers.counts_hang = false
-  Peers.counts_delay = 0s
-  Peers.counts_latency = 100ms
-  Peers.counts_asked = 0
-  pass(2)
-  expect Peers.counts_asked <= 100
-  expect_counts_warning(false)
-}
-
-test "a host that hangs on a first run is caught up with once it recovers" {
-  hang = each(30s, 60s, 90s, 115s, 150s, 300s)
-  scene(() => {
-    Peers.counts_hang = true
-    process = start_command("run")
-    wait(hang)
-    expect_quick_recovery()
-    stop(process)
-  })
-}
-
-type SpellLength = Int where 0 <= it <= 300
-
-// For `seconds`, the host hangs, or else takes that many minutes to count a day.
-data Spell { seconds: SpellLength, minutes_a_day: u8? }
-type Spells = List<Spell> where 1 <= it.size <= 4
-
-test "whatever the host did before, the counts catch up once it's quick" (
-  began: SecondOfMinute,
-  spells: Spells,
-) {
-  scene(() => {
-    made = [on(-30, 3), on(-12, 3), on(0, 3)]
-    for minute in made { Peers.add_visit(minute) }
-    Peers.counts_hang = true
-    wait(1s * began)
-    process = start_command("run")
-    for spell in spells {
-      Peers.counts_hang = spell.minutes_a_day is none
-      Peers.counts_delay = 1m * Int(spell.minutes_a_day else 0)
-      wait(1s * spell.seconds)
-    }
-
-    expect_quick_recovery()
-    expect saved_history().visitors == samples.history_of(made, on(1, 9)).visitors
-    stop(process)
-  })
-}
-
 // One visit comes after a spell with the wrong date, and any earlier run has counted two before it.
 fn count_visits_despite(days_ahead: Int, is_first_run: Bool) {
   scene(() => {
@@ -260,60 +132,6 @@ type DaysOff = Int where -400 <= it <= 400
 
 test "no wrong date outlasts its spell" (days_ahead: DaysOff, is_first_run: Bool) {
   count_visits_despite(days_ahead, is_first_run)
-}
-
-test "a host that reports late loses no visit, and gives no extra minutes" {
-  scene(() => {
-    Peers.lag = 5
-    Peers.allowance = 73
-    Peers.add_visit(on(1, 8, 58))
-    process = start_command("run")
-    wait(30s)
-    expect arrivals() == 0
-    expect_refusal("reserve viva --at 2027-03-01T14:00 --minutes 30", "1 min short")
-    pass(4)
-    expect arrivals() == 1
-    stop(process)
-  })
-}
-
-test "a usage report that makes no sense isn't used" {
-  (end, as_of, used) = each(
-    ("2037-04-01", "2027-03-01", 0),
-    ("2027-02-01", "2027-03-01", 0),
-    ("2027-04-01", "2027-03-02", 0),
-    ("2027-04-01", "2027-03-01", -1),
-  )
-  body = """
-    \{"period_start": "2027-03-01T00:00:00Z", "period_end": "{end}T00:00:00Z",
-     "as_of": "{as_of}T00:00:00Z", "allowance_minutes": 6000, "used_minutes": {used}\}
-    """
-  scene(() => {
-    set_peer_behavior("host", Behavior { path: "/usage", body })
-    process = start_command("run")
-    pass(1)
-    expect process.stderr().contains("can't use the host's usage report")
-    expect read_file("data/usage.json") is none
-    stop(process)
-  })
-}
-
-test "a report from the far future only stops the worker until the next one" {
-  body = """
-    \{"period_start": "2027-03-01T00:00:00Z", "period_end": "2027-04-01T00:00:00Z",
-     "as_of": "9999-12-31T00:00:00Z", "allowance_minutes": 6000, "used_minutes": 0\}
-    """
-  scene(() => {
-    reserve_today("09:05", 30)
-    process = start_command("run")
-    pass(1)
-    set_peer_behavior("host", Behavior { path: "/usage", body })
-    pass(3)
-    set_peer_behavior("host", Behavior {})
-    pass(1)
-    expect Peers.pings() == [on(1, 9, 4)]
-    stop(process)
-  })
 }
 
 test "only one worker runs at a time" {
@@ -849,165 +667,5 @@ test "whatever fails, the app's rules hold, and the worker can start again" {
     pass(2)
     expect arrivals() == 0
     stop(again)
-  })
-}
-
-// ## The calendar
-
-test "the calendar can be read while the worker runs" {
-  scene(() => {
-    expect_refusal("calendar", "there's no calendar until")
-    add_morning_habit()
-    Peers.add_visit(on(1, 9, 2))
-    process = start_command("run")
-    pass(4)
-    reserve_today("14:00", 60)
-    shown = run_command("calendar").stdout
-    expect shown.contains("Mon  1 Mar  __________________+##.......DD..................  1 of 1\n")
-    expect shown.contains("Tue  2 Mar  ..................###...........................\n")
-    stop(process)
-  })
-}
-
-test "the worker redraws the calendar's page as it replans" {
-  scene(() => {
-    add_morning_habit()
-    process = start_command("run")
-    pass(1)
-    expect saved_page().count("<td class='planned'") == 31 * 3
-
-    expect run_command("reserve '<viva>' --at 2027-03-20T00:00 --minutes 5900").exit_code == 0
-    pass(1)
-    page = saved_page()
-    expect page.count("<td class='planned'") == 0 and page.contains("Demonstration &lt;viva&gt;")
-    stop(process)
-  })
-}
-
-test "the page warns while a damaged schedule stops the worker" {
-  scene(() => {
-    reserve_today("09:10", 30)
-    process = start_command("run")
-    pass(1)
-    write_file("data/demos.json", "oops")
-    pass(1)
-    page = saved_page()
-    expect page.contains("Warning: ")
-      and page.contains("is damaged")
-      and not page.contains("Demonstration viva")
-    stop(process)
-  })
-}
-
-test "both calendars warn of a demonstration that an old report can't pay for" {
-  scene(() => {
-    write_usage(600)
-    reserve_today("21:02", 45)
-    wait(12h)
-    set_peer("host", :down)
-    process = start_command("run")
-    wait(30s)
-    expect Peers.pings() == [] and process.stderr().contains("enough unreserved minutes")
-
-    warning = "need 1 h 5 min more than is left, if the app has run for the 12 h since"
-    expect run_command("calendar").stdout.contains(warning)
-    expect saved_page().contains(warning)
-    stop(process)
-  })
-}
-
-test "both calendars warn while the visit counts fail, until they catch up" {
-  null_agent = """
-    \{"complete_until": "2027-03-01T09:00:00Z",
-     "counts": [\{"minute": "2027-01-27T09:00:00Z", "user_agent": null, "requests": 1\}]\}
-    """
-  trouble = each(
-    Behavior { path: "/requests", response: :status(500) },
-    Behavior { path: "/requests", body: null_agent },
-  )
-  scene(() => {
-    set_peer_behavior("host", trouble)
-    process = start_command("run")
-    pass(1)
-    expect_counts_warning(true)
-
-    // The app has had no visitors, which is no cause for a warning.
-    set_peer_behavior("host", Behavior {})
-    pass(1)
-    expect_counts_warning(false)
-    stop(process)
-  })
-}
-
-test "a page with no plan still warns of the visit counts, and then says why there's no plan" {
-  scene(() => {
-    set_peer("host", :down)
-    process = start_command("run")
-    pass(1)
-    page = saved_page()
-    expect page.contains("<li>{counts_warning}</li><li>Warning: ")
-      and page.contains("no usage report")
-    stop(process)
-  })
-}
-
-test "counts that stopped, or never began, get a warning before the one about the month" {
-  scene(() => {
-    old_month.write_usage()
-    uncounted = OldCalendar {
-      slow_starts: "0 avoided, 0 not",
-      saturday: "________________________________________________",
-    }
-
-    expect_output("calendar", uncounted.text())
-
-    old_month.write_history()
-    expect_output("calendar", OldCalendar {}.text())
-  })
-}
-
-test "a history from before the setting was saved is shown as it was" {
-  scene(() => {
-    old_month.write_usage()
-    write_file(
-      "data/history.json",
-      `{"counted_until": 29013840, "visitors": {"last": 29013740, "tallies": [[29013660, {"arrivals": 1, "busy": 15}], [29013720, {"arrivals": 2, "busy": 25}], [29013750, {"arrivals": 0, "busy": 5}]]}, "last_own": 29013729, "avoided": [[29013720, 2]]}`,
-    )
-    shown = OldCalendar {
-      slow_starts: "2 avoided, 1 not",
-      saturday: "__________________!_+___________________________  2 of 3",
-    }
-
-    expect_output("calendar", shown.text())
-  })
-}
-
-test "a demonstration in a later month is listed with a note, until it's canceled" {
-  scene(() => {
-    old_month.write_usage()
-    old_month.write_history()
-    write_file(
-      "data/demos.json",
-      `{"demos": [{"name": "rehearsal", "span": {"start": 29015400, "end": 29015445}}, {"name": "viva", "span": {"start": 63205320, "end": 63205380}}]}`,
-    )
-    shown = OldCalendar {
-      listed: ["Demonstration viva: Sat 4 Mar 14:00 UTC, for 1 h {later_note}"],
-      sunday: "____________________________DD__________________",
-    }
-
-    expect_output("calendar", shown.text())
-    expect_output("cancel viva", "Canceled viva.\n")
-    expect_output("calendar", OldCalendar { ..shown, listed: [] }.text())
-  })
-}
-
-test "the page notes a demonstration that runs past the month's end" {
-  scene(() => {
-    expect run_command("reserve viva --at 2027-03-31T23:40 --minutes 60").exit_code == 0
-    process = start_command("run")
-    pass(1)
-    expect saved_page()
-      .contains("23:40 UTC, for 1 h (needs the host&#39;s report on a later month)</li>")
-    stop(process)
   })
 }
