@@ -2,7 +2,7 @@
 import server/scenarios {
   Behavior, Peers, run_command, set_peer, set_peer_behavior, start_command, wait, write_file,
 }
-import ../fake_services { Services }
+import ./fake_services { Services }
 import ../main {
   add_morning_habit, expect_counts_warning, expect_output, expect_refusal, pass, reserve_today,
   saved_page, scene, stop, write_usage,

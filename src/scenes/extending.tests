@@ -6,7 +6,7 @@ import server/scenarios {
   write_file,
 }
 import ../demos { Schedule }
-import ../fake_services { Services }
+import ./fake_services { Services }
 import ../main {
   berlin, expect_output, expect_refusal, pass, reserve_today, saved_page, scene, stop, unchecked,
   write_usage,

@@ -4,7 +4,7 @@ import server/scenarios {
   Peers, check_all_or_nothing, check_concurrent, read_file, run_command, set_peer, start_command,
   wait, write_file,
 }
-import ../fake_services { Services }
+import ./fake_services { Services }
 import ../main {
   add_morning_habit, arrivals, berlin, expect_output, expect_refusal, office, pass, reserve_today,
   saved_page, scene, stop, write_counts_until, write_usage,

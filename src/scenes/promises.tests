@@ -3,7 +3,7 @@ import json
 import server/scenarios {
   HostProcess, Peers, move_clock, run_command, start_command, wait, write_file,
 }
-import ../fake_services { Services }
+import ./fake_services { Services }
 import ../main {
   add_morning_habit, expect_output, pass, saved_page, scene, stop, write_demo, write_usage,
 }

@@ -1,6 +1,6 @@
 // Running with another SLEEP_AFTER_MINUTES, and changing it between runs.
 import server/scenarios { Peers, read_file, run_command, start_command, wait, write_file }
-import ../fake_services { Services }
+import ./fake_services { Services }
 import ../main { arrivals, expect_refusal, office, pass, reserve_today, scene, stop, write_usage }
 import ../samples { on }
 import ../terms { counts_warning }

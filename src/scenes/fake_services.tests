@@ -3,8 +3,8 @@
 import json
 import time
 import server/scenarios { FakeResponse, PeerRequest, Peers }
-import ./minutes { Minute, Span }
-import ./samples { march, on }
+import ../minutes { Minute, Span }
+import ../samples { march, on }
 
 pub data Hit { at: Moment, user_agent: Text }
 
