@@ -5,9 +5,9 @@ import server/scenarios {
   CommandResult, HostProcess, Peers, peer_address, read_file, run_command, wait, write_file,
 }
 import ./demos { Schedule }
-import ./scenes/fake_services { Services }
 import ./history { History }
 import ./samples { on }
+import ./scenes/fake_services { Services }
 import ./terms { counts_warning }
 
 with scenarios
@@ -48,7 +48,7 @@ pub fn stop(process: HostProcess) {
 
 pub fn expect_refusal(command: Str, reason: Str) {
   run = run_command(command)
-  expect run.exit_code == 1 and run.stderr.contains(reason)
+  expect run.exit_code == 1 and run.stdout == "" and run.stderr.contains(reason)
 }
 
 pub fn expect_output(command: Str, stdout: Str) {

@@ -2,13 +2,13 @@
 import server/scenarios {
   Behavior, Peers, run_command, set_peer, set_peer_behavior, start_command, wait, write_file,
 }
-import ./fake_services { Services }
 import ../main {
   add_morning_habit, expect_counts_warning, expect_output, expect_refusal, pass, reserve_today,
   saved_page, scene, stop, write_usage,
 }
 import ../samples { on }
 import ../terms { counts_warning }
+import ./fake_services { Services }
 import ./old_month { OldCalendar, later_note }
 
 with scenarios
@@ -111,14 +111,14 @@ test "a page with no plan still warns of the visit counts, and then says why the
   })
 }
 
+const uncounted = OldCalendar {
+  slow_starts: "0 avoided, 0 not",
+  saturday: "________________________________________________",
+}
+
 test "counts that stopped, or never began, get a warning before the one about the month" {
   scene(() => {
     old_month.write_usage()
-    uncounted = OldCalendar {
-      slow_starts: "0 avoided, 0 not",
-      saturday: "________________________________________________",
-    }
-
     expect_output("calendar", uncounted.text())
 
     old_month.write_history()
@@ -126,19 +126,52 @@ test "counts that stopped, or never began, get a warning before the one about th
   })
 }
 
+// Two of the three slow starts were avoided. `more_fields` ends the JSON object.
+fn write_history_with(more_fields: Str) {
+  fields = `"counted_until": 29013840, "visitors": {"last": 29013740, "tallies": [[29013660, {"arrivals": 1, "busy": 15}], [29013720, {"arrivals": 2, "busy": 25}], [29013750, {"arrivals": 0, "busy": 5}]]}, "last_own": 29013729, "avoided": [[29013720, 2]]`
+  write_file("data/history.json", "\{{fields}{more_fields}\}")
+}
+
+const two_avoided = OldCalendar {
+  slow_starts: "2 avoided, 1 not",
+  saturday: "__________________!_+___________________________  2 of 3",
+}
+
 test "a history from before the setting was saved is shown as it was" {
   scene(() => {
     old_month.write_usage()
-    write_file(
-      "data/history.json",
-      `{"counted_until": 29013840, "visitors": {"last": 29013740, "tallies": [[29013660, {"arrivals": 1, "busy": 15}], [29013720, {"arrivals": 2, "busy": 25}], [29013750, {"arrivals": 0, "busy": 5}]]}, "last_own": 29013729, "avoided": [[29013720, 2]]}`,
-    )
-    shown = OldCalendar {
-      slow_starts: "2 avoided, 1 not",
-      saturday: "__________________!_+___________________________  2 of 3",
-    }
+    write_history_with("")
+    expect_output("calendar", two_avoided.text())
+  })
+}
 
-    expect_output("calendar", shown.text())
+test "a history that gives another setting is shown as no history" {
+  scene(() => {
+    old_month.write_usage()
+    write_history_with(`, "sleep_after": 60`)
+    expect_output("calendar", uncounted.text())
+  })
+}
+
+test "a history that gives this setting is shown, even beside a damaged promise" {
+  scene(() => {
+    old_month.write_usage()
+    write_history_with(`, "sleep_after": 15`)
+    write_file("data/promise.json", "oops")
+    run = run_command("calendar")
+    expect run.exit_code == 0
+      and run.stdout == two_avoided.text()
+      and run.stderr.contains("damaged")
+  })
+}
+
+test "of several damaged files, the calendar names the first that it reads" {
+  names = ["usage", "history", "hours", "demos"]
+  first = each(0..4)
+  scene(() => {
+    old_month.write_usage()
+    for name in names[first..] { write_file("data/{name}.json", "oops") }
+    expect_refusal("calendar", "{names[first]}.json\" is damaged")
   })
 }
 

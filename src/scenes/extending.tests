@@ -6,12 +6,12 @@ import server/scenarios {
   write_file,
 }
 import ../demos { Schedule }
-import ./fake_services { Services }
 import ../main {
   berlin, expect_output, expect_refusal, pass, reserve_today, saved_page, scene, stop, unchecked,
   write_usage,
 }
 import ../samples { on }
+import ./fake_services { Services }
 import ./old_month { OldCalendar, later_note }
 
 with scenarios
@@ -75,6 +75,24 @@ test "a refused extension says why, and changes nothing" {
     run = run_command("extend {options}")
     expect run.exit_code == exit_code and run.stdout == "" and run.stderr.contains(reason)
     expect read_file("data/demos.json") == saved
+  })
+}
+
+test "an extension can end as the next demonstration begins, and nothing can take a minute of either" {
+  scene(() => {
+    write_file(
+      "data/demos.json",
+      `{"demos": [{"name": "viva", "span": {"start": 63205320, "end": 63205380}}, {"name": "pitch", "span": {"start": 63205410, "end": 63205440}}]}`,
+    )
+    expect_refusal(
+      "reserve lab --at 2090-03-04T15:59+01:00 --minutes 5",
+      "already reserved for viva",
+    )
+    expect_refusal("extend viva --minutes 31", "already reserved for pitch")
+    expect_output(
+      "extend viva --minutes 30",
+      "Extended viva by 30 minutes, until Sat 4 Mar 2090 15:30 UTC.\n" + unchecked,
+    )
   })
 }
 

@@ -4,12 +4,12 @@ import server/scenarios {
   Peers, check_all_or_nothing, check_concurrent, read_file, run_command, set_peer, start_command,
   wait, write_file,
 }
-import ./fake_services { Services }
 import ../main {
   add_morning_habit, arrivals, berlin, expect_output, expect_refusal, office, pass, reserve_today,
   saved_page, scene, stop, write_counts_until, write_usage,
 }
 import ../samples { on }
+import ./fake_services { Services }
 import ./old_month { OldCalendar, later_note }
 
 with scenarios
@@ -165,11 +165,15 @@ test "`awake` saves hours that don't fit, and gives the calendar's warning" {
 
 test "`awake` saves even if another file is too damaged to check the allowance" {
   damaged = each("usage", "history", "demos")
+  (command, line) = each(
+    (office, office_line),
+    ("awake lab --days fri-sun --from 23:30 --to 23:30", "lab: awake Fri,Sat,Sun 23:30 to 23:30"),
+  )
   scene(() => {
     old_month.write_usage()
     write_file("data/{damaged}.json", "oops")
-    run = run_command(office)
-    expect run.exit_code == 0 and run.stdout == "Saved {office_line}.\n"
+    run = run_command(command)
+    expect run.exit_code == 0 and run.stdout == "Saved {line}.\n"
     expect run.stderr.contains("can't check the allowance") and run.stderr.contains("is damaged")
   })
 }

@@ -2,12 +2,12 @@
 import server/scenarios {
   Behavior, Peers, read_file, set_peer, set_peer_behavior, start_command, wait,
 }
-import ./fake_services { Services }
 import ../main {
   SecondOfMinute, arrivals, expect_counts_warning, expect_refusal, pass, reserve_today,
   saved_history, scene, stop, write_counts_until,
 }
 import ../samples { on }
+import ./fake_services { Services }
 
 with scenarios
 with Peers = Services {}

@@ -3,13 +3,13 @@ import json
 import server/scenarios {
   HostProcess, Peers, move_clock, run_command, start_command, wait, write_file,
 }
-import ./fake_services { Services }
 import ../main {
   add_morning_habit, expect_output, pass, saved_page, scene, stop, write_demo, write_usage,
 }
 import ../minutes { Minute, Span }
 import ../samples { on }
 import ../weekly { Hours }
+import ./fake_services { Services }
 
 with scenarios
 with Peers = Services {}

@@ -5,10 +5,10 @@ import server/scenarios {
   start_command, wait, write_file,
 }
 import ../demos { Schedule }
-import ./fake_services { Services }
 import ../main { berlin, expect_refusal, pass, scene, stop, unchecked, write_usage }
 import ../minutes
 import ../samples { on }
+import ./fake_services { Services }
 
 with scenarios
 with Peers = Services {}

@@ -1,11 +1,11 @@
 // A database or an app that fails to wake.
 import server/scenarios { PeerResponse, Peers, run_command, set_peer, start_command, wait }
-import ./fake_services { Services }
 import ../main {
   SecondOfMinute, arrivals, pass, reserve_today, saved_history, scene, stop, write_counts_until,
 }
 import ../minutes
 import ../samples { on }
+import ./fake_services { Services }
 
 with scenarios
 with Peers = Services {}

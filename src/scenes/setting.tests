@@ -1,9 +1,9 @@
 // Running with another SLEEP_AFTER_MINUTES, and changing it between runs.
 import server/scenarios { Peers, read_file, run_command, start_command, wait, write_file }
-import ./fake_services { Services }
 import ../main { arrivals, expect_refusal, office, pass, reserve_today, scene, stop, write_usage }
 import ../samples { on }
 import ../terms { counts_warning }
+import ./fake_services { Services }
 
 with scenarios
 with Peers = Services {}
@@ -71,6 +71,20 @@ test "a history that doesn't give its setting is taken to have the one that the 
     pass(1)
     stop(process)
     expect arrivals() == 2 and run_command("calendar").stdout.contains(counts_warning)
+  })
+}
+
+test "a promise that was made under another setting is as good as none" {
+  (made_under, planned) = each((15, "30 min"), (16, "0 min"))
+  slot = `{"start": 30064860, "end": 30064890}`  // from 09:00
+  scene(() => {
+    write_usage(600)
+    write_file(
+      "data/promise.json",
+      "\{\"sleep_after\": {made_under}, \"begun\": [{slot}], \"learned\": [{slot}]\}",
+    )
+    run = run_command("calendar")
+    expect run.stdout.contains("Planned awake: {planned},") and run.stderr == ""
   })
 }
 

@@ -2,13 +2,13 @@
 import server/scenarios {
   Peers, move_clock, run_command, set_peer, start_command, wait, write_file,
 }
-import ./fake_services { Services }
 import ../main {
   add_morning_habit, arrivals, expect_refusal, pass, reserve_today, saved_history, scene, stop,
   write_counts_until, write_usage,
 }
 import ../minutes
 import ../samples { on }
+import ./fake_services { Services }
 
 with scenarios
 with Peers = Services {}

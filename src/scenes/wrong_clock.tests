@@ -1,12 +1,12 @@
 // A machine whose clock is wrong, stands still or is set back.
 import server/scenarios { Peers, move_clock, run_command, set_peer, start_command }
-import ./fake_services { Services }
 import ../main {
   arrivals, expect_refusal, pass, reserve_today, saved_page, scene, stop, unchecked, write_demo,
   write_usage,
 }
 import ../minutes
 import ../samples { on }
+import ./fake_services { Services }
 
 with scenarios
 with Peers = Services {}
