@@ -3,13 +3,9 @@
 import random
 import zone { Zone }
 import ./allowance { Usage }
+import ./bare_worker { BareWorker }
 import ./demos { Demo }
-import ./history { Count, History }
-import ./keeper { Situation }
 import ./minutes { Minute }
-import ./pattern
-import ./plan { Plan }
-import ./promise { Promise }
 import ./samples { demo_at, march, on, usage_with }
 import ./weekly { Hours }
 
@@ -37,44 +33,26 @@ fn live_through_march(seed: u64, hours: u32, scheduled: [Demo], replan_every: In
     if has_visitor(edit rng, minute) { earlier.push(minute) }
   }
 
-  var past = samples.history_of(earlier, march), outcome = Outcome {}, current = Plan {}
-  var learned = pattern.learn(past, Zone.new_utc())
-  var asleep_at = march
-  var last_answered: Minute? = none, promised: Promise? = none
+  var worker =
+    BareWorker(samples.history_of(earlier, march), Zone.new_utc(), scheduled, Hours {}, 15)
+  var outcome = Outcome {}, asleep_at = march
   for now in march..on(32, 0) {
     usage = Usage { ..usage_with(hours * 60, now), used: outcome.used }
 
     // The worker does both of these every minute, which would make this test slow.
-    if now % minutes.day == 0 { learned = pattern.learn(past, Zone.new_utc()) }
-    if (now - 45) % replan_every == 0 {
-      current = plan.make(learned, usage, scheduled, now, 15, Hours {}, promised, past.last_own)
-      promised = current.promise(now, 15)
-    }
+    if now % minutes.day == 0 { worker.learn() }
+    if (now - 45) % replan_every == 0 { worker.replan(usage, now) }
 
-    var counts = List<Count>()
-    last_visitor = past.visitors.last
-    situation = Situation {
-      now,
-      sleep_after: 15,
-      usage,
-      plan: current,
-      scheduled,
-      hours: Hours {},
-      zone: Zone.new_utc(),
-      last_visitor,
-      last_answered,
-    }
-
-    if keeper.decide(situation) is :send_for_plan | :send_for_demo(_) {
+    last_visitor = worker.past.visitors.last
+    is_visited = has_visitor(edit rng, now)
+    is_sent = worker.take_turn(usage, now, is_visited)
+    if is_sent {
       expect outcome.used + 16 <= hours * 60
-      counts.push(Count { minute: now, user_agent: history.own_agent, requests: 1 })
-      last_answered = now
       outcome.requests += 1
       if not 18 * 60 - 3 <= now % minutes.day < 20 * 60 { outcome.off_peak_requests += 1 }
     }
 
-    if has_visitor(edit rng, now) {
-      counts.push(Count { minute: now, user_agent: "Firefox", requests: 4 })
+    if is_visited {
       if now > asleep_at { outcome.slow_starts += 1 }
       if now == asleep_at and last_visitor != now - 15 { outcome.close_calls += 1 }
     }
@@ -83,12 +61,11 @@ fn live_through_march(seed: u64, hours: u32, scheduled: [Demo], replan_every: In
       outcome.demo_minutes_asleep += 1
     }
 
-    if not counts.is_empty() { asleep_at = now + 15 }
+    if is_sent or is_visited { asleep_at = now + 15 }
     if now <= asleep_at { outcome.used += 1 }
-    past.add(counts, now + 1, 15)
   }
 
-  Outcome { ..outcome, reported_avoided: past.avoided.values().sum(count => Int(count)) }
+  Outcome { ..outcome, reported_avoided: worker.past.avoided.values().sum(count => Int(count)) }
 }
 
 test "sixty hours avoid most slow starts, and last until a demonstration on the final day" {

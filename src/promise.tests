@@ -1,11 +1,7 @@
 // Replans in every minute of an afternoon with no visitors, as the worker does, and holds each plan
 // to the ones before.
-import ./allowance { Usage }
+import ./bare_worker { BareWorker }
 import ./demos { Demo }
-import ./history { Count }
-import ./keeper { Situation }
-import ./pattern
-import ./plan
 import ./samples { Place, Sketch, demo_at, history_of, hours_of, on, usage_with }
 import ./weekly { Hours, Time }
 
@@ -21,60 +17,33 @@ fn live_through_afternoon(
   sleep_after: SleepAfter,
   spare: Int,
 ) {
-  local = place.zone()
-  var past = history.History.new()
-  past.add(
-    visits.map(minute => Count { minute, user_agent: "Firefox", requests: 1 }),
-    began,
-    sleep_after,
-  )
-
-  at_first = pattern.learn(past, local)
+  past = history_of(visits, began, sleep_after)
+  var worker = BareWorker(past, place.zone(), scheduled, hours, sleep_after)
   var low = 0, high = 50_000
   while low < high {
     middle = (low + high) / 2
-    first =
-      plan.make(at_first, usage_with(u32(middle), began), scheduled, began, sleep_after, hours)
+    first = worker.next_plan(usage_with(u32(middle), began), began)
     if first.first_unplanned is none { high = middle } else { low = middle + 1 }
   }
 
-  var left = max(low + spare, 0), last_answered: Minute? = none, promised: Promise? = none
-  var woken_for = List<Span>(), was_covered = false
+  var left = max(low + spare, 0), woken_for = List<Span>(), was_covered = false
   for now in began..min(began + afternoon, on(32, 0)) {
-    past.forget_old(now)
     usage = usage_with(u32(left), now)
-    learned = pattern.learn(past, local)
-    current = plan.make(learned, usage, scheduled, now, sleep_after, hours, promised, past.last_own)
-    promised = current.promise(now, sleep_after)
+    worker.forget_old(now)
+    worker.learn()
+    worker.replan(usage, now)
+    _ = worker.take_turn(usage, now, is_visited: false)
 
+    current = worker.current
     expect current.first_unplanned is none or not was_covered
     was_covered = current.first_unplanned is none
     woken_for.extend(current.slots.filter(slot => slot.start - 3 <= now))
     for slot in woken_for.filter(each => each.end > now) { expect current.has(slot.end - 1) }
 
-    situation = Situation {
-      now,
-      sleep_after,
-      usage,
-      plan: current,
-      scheduled,
-      hours,
-      zone: local,
-      last_visitor: past.visitors.last,
-      last_answered,
-    }
-
-    var counts = List<Count>()
-    if keeper.decide(situation) is :send_for_plan | :send_for_demo(_) {
-      last_answered = now
-      counts.push(Count { minute: now, user_agent: history.own_agent, requests: 1 })
-    }
-
-    idle = now - (last_answered else began - 2 * minutes.day)
+    idle = now - (worker.last_answered else began - 2 * minutes.day)
     if woken_for.any(slot => slot.has(now)) { expect current.has(now) and idle < sleep_after }
     if idle <= sleep_after { left -= 1 }
     expect left >= 0
-    past.add(counts, now + 1, sleep_after)
   }
 }
 

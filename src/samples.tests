@@ -1,7 +1,7 @@
 // Values that several modules' tests share.
 import time { Date }
 import zone { Zone }
-import ./allowance { Usage }
+import ./allowance { SleepAfter, Usage }
 import ./demos { Demo }
 import ./history { Count, History }
 import ./minutes { Minute, Span }
@@ -19,9 +19,13 @@ pub fn berlin() -> Zone {
   zone.parse_posix("CET-1CEST,M3.5.0,M10.5.0/3") else panic("that's a zone")
 }
 
-pub fn history_of(visits: [Minute], now: Minute) -> History {
+pub fn history_of(visits: [Minute], now: Minute, sleep_after: SleepAfter = 15) -> History {
   var past = History.new()
-  past.add(visits.map(minute => Count { minute, user_agent: "Firefox", requests: 1 }), now, 15)
+  past.add(
+    visits.map(minute => Count { minute, user_agent: "Firefox", requests: 1 }),
+    now,
+    sleep_after,
+  )
   past
 }
 
