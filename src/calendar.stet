@@ -73,9 +73,9 @@ pub fn gather(
 
   schedule = config.store.schedule()
   now = minutes.of(Clock.now())
-  learned = pattern.learn(past, config.zone)
+  traffic = pattern.learn(past, config.zone)
   current = plan.make(
-    learned, usage, schedule.demos, now, config.sleep_after, saved, earlier, past.last_own,
+    traffic, usage, schedule.demos, now, config.sleep_after, saved, earlier, past.last_own,
   )
   Facts {
     now,

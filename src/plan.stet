@@ -1,17 +1,14 @@
 // Chooses when to keep the app awake for the rest of the month, apart from demonstrations.
-import zone { Zone }
 import ./allowance { SleepAfter, Usage }
+import ./candidates { Candidate }
 import ./demos { Demo }
 import ./minutes { Minute, Span }
-import ./pattern { Expected, Pattern }
+import ./pattern { Pattern }
 import ./promise { Promise }
 import ./terms
-import ./weekly { Hours, Kind }
+import ./weekly { Hours }
 
-// Visitors wake the app whatever the plan says, so room is left for them, with this much over.
-const visitor_margin = 1.25
-
-// On top of that, a demonstration is protected from this many visits that nobody expected.
+// Beyond the room for expected visitors, a demonstration is protected from this many other visits.
 const surprise_visits = 3
 
 pub data Plan {
@@ -36,127 +33,9 @@ pub fn Plan.promise(self, now: Minute, sleep_after: SleepAfter) -> Promise {
 
 spec fn minutes_in(slots: [Span]) -> Int { slots.sum(slot => slot.end - slot.start) }
 
-// `index` is the slot's place in time, and `visitor_seconds` is what it costs if it isn't chosen.
-data Candidate { index: Size, span: Span, kind: Kind?, arrivals: F64, visitor_seconds: Size }
-
-fn Candidate.new(index: Size, span: Span, kind: Kind?, expected: Expected) -> Candidate {
-  share = F64(span.length()) / F64(minutes.slot)
-  seconds = (expected.busy * share * visitor_margin * 60.0).ceil().to_int()
-    else panic("a slot's busy minutes are a small number")
-  Candidate {
-    index,
-    span,
-    kind,
-    arrivals: expected.arrivals * share,
-    visitor_seconds: min(seconds, span.length() * 60),
-  }
-}
-
-// The slow starts avoided for each second that choosing this slot adds. Even the busiest slot is
-// taken to add a minute, so that none is free.
-fn Candidate.value(self) -> F64 {
-  @arrivals / F64(max(@span.length() * 60 - @visitor_seconds, 60))
-}
-
-// Minutes that are all wanted (`:awake`), all quiet, or all neither.
-data Stretch { span: Span, kind: Kind? }
-
-// Divides the rest of the month into stretches, in order.
-fn divide(rest: Span, hours: Hours, local: Zone, scheduled: [Demo]) -> List<Stretch> {
-  claim every minute in rest.start..rest.end { result.any(stretch => stretch.span.has(minute)) }
-  claim every stretch in result {
-    every minute in stretch.span.start..stretch.span.end {
-      (stretch.kind == :quiet) == terms.is_quiet(hours, local, minute)
-        and (stretch.kind == :awake) == terms.is_wanted(hours, local, scheduled, minute)
-    }
-  }
-
-  if hours.entries.is_empty() { return [Stretch { span: rest, kind: none }] }
-
-  var kinds = hours.kinds(local, rest)
-  leave_out_demos(edit kinds, rest, scheduled)
-  stretches_of(kinds, rest)
-}
-
-// A demonstration's own minutes aren't wanted. `kinds` has one item for each minute of `rest`.
-fn leave_out_demos(edit kinds: List<Kind?>, rest: Span, scheduled: [Demo]) {
-  require kinds.size == rest.length()
-  claim kinds.size == rest.length()
-  claim every at in 0..kinds.size {
-    kinds[at] == without_demos((old kinds)[at], scheduled, rest.start + at)
-  }
-
-  for demo in scheduled {
-    for minute in max(demo.span.start, rest.start)..min(demo.span.end, rest.end) {
-      if kinds[minute - rest.start] == :awake { kinds[minute - rest.start] = none }
-    }
-  }
-}
-
-spec fn without_demos(kind: Kind?, scheduled: [Demo], minute: Int) -> Kind? {
-  if kind == :awake and scheduled.any(demo => demo.span.start <= minute < demo.span.end) {
-    none
-  } else {
-    kind
-  }
-}
-
-fn stretches_of(kinds: [Kind?], rest: Span) -> List<Stretch> {
-  require kinds.size == rest.length()
-  claim every minute in rest.start..rest.end { result.any(stretch => stretch.span.has(minute)) }
-  claim every stretch in result { stretch.agrees_with(kinds, rest) }
-
-  var found = List<Stretch>(), start = rest.start
-  while start < rest.end {
-    kind = kinds[start - rest.start]
-    var end = start + 1
-    while end < rest.end and kinds[end - rest.start] == kind { end += 1 }
-
-    found.push(Stretch { span: Span { start, end }, kind })
-    start = end
-  }
-
-  found
-}
-
-spec fn Stretch.agrees_with(self, kinds: [Kind?], rest: Span) -> Bool {
-  every minute in @span.start..@span.end {
-    0 <= minute - rest.start < kinds.size and kinds[minute - rest.start] == @kind
-  }
-}
-
-// The slots of each stretch, of which the first and the last may be partial.
-fn candidates(learned: Pattern, stretches: [Stretch]) -> List<Candidate> {
-  claim every stretch in stretches {
-    every minute in stretch.span.start..stretch.span.end {
-      result.any(slot => slot.kind == stretch.kind and slot.span.has(minute))
-    }
-  }
-
-  claim every slot in result {
-    stretches.any(
-      stretch => stretch.kind == slot.kind
-        and stretch.span.start <= slot.span.start
-        and slot.span.end <= stretch.span.end
-    )
-  }
-
-  var found = List<Candidate>()
-  for stretch in stretches {
-    var start = stretch.span.start
-    while start < stretch.span.end {
-      end = min(minutes.slot_start(start) + minutes.slot, stretch.span.end)
-      found.push(Candidate.new(found.size, Span { start, end }, stretch.kind, learned.at(start)))
-      start = end
-    }
-  }
-
-  found
-}
-
 // The hours are in the pattern's zone. `last_own` is the worker's last request that was counted.
 pub fn make(
-  learned: Pattern,
+  traffic: Pattern,
   usage: Usage,
   scheduled: [Demo],
   now: Minute,
@@ -179,13 +58,13 @@ pub fn make(
 
   // No quiet minute is planned.
   claim every slot in result.slots {
-    every minute in slot.start..slot.end { not terms.is_quiet(hours, learned.zone, minute) }
+    every minute in slot.start..slot.end { not terms.is_quiet(hours, traffic.zone, minute) }
   }
 
   // Every wanted minute is planned, or the plan says that one isn't.
   claim if result.first_unplanned is none {
     every minute in max(now, usage.month.start)..usage.month.end - (sleep_after + 3) {
-      if terms.is_wanted(hours, learned.zone, scheduled, minute) { result.has(minute) }
+      if terms.is_wanted(hours, traffic.zone, scheduled, minute) { result.has(minute) }
     }
   }
 
@@ -206,7 +85,7 @@ pub fn make(
   // The plan stops in time for the app to be asleep before next month's allowance begins.
   start = max(now, usage.month.start)
   rest = Span { start, end: max(start, usage.month.end - cost) }
-  slots = candidates(learned, divide(rest, hours, learned.zone, scheduled))
+  slots = candidates.within(rest, traffic, hours, scheduled)
   budget = usage.left(now) - reserved - cushion
   choose(slots, scheduled, promised, budget, allowance.lead + cost, running)
 }

@@ -62,13 +62,13 @@ test "the rest of a half hour is only newly planned if every likelier one is" (
   left: Tight,
   minute: MinuteOfDay,
 ) {
-  learned = habits()
+  traffic = habits()
   for now in on(31, 0, minute)..on(32, 0) by 37 {
-    plan = make(learned, usage_with(left, now), [], now, 15)
+    plan = make(traffic, usage_with(left, now), [], now, 15)
     if now % 30 == 0 or not plan.has(now) { continue }
 
     for later in now..on(31, 23, 30) by 30 {
-      expect plan.has(later) or learned.at(later).arrivals <= learned.at(now).arrivals
+      expect plan.has(later) or traffic.at(later).arrivals <= traffic.at(now).arrivals
     }
   }
 }
@@ -90,8 +90,8 @@ test "the plan fits, with the time to wake and to fall asleep" (left: Left, demo
 
 // ## Weekly hours
 
-fn last_day_with(learned: Pattern, left: u32, entries: [Entry], scheduled: [Demo] = []) -> Plan {
-  make(learned, usage_with(left, on(31, 0)), scheduled, on(31, 0), 15, Hours { entries })
+fn last_day_with(traffic: Pattern, left: u32, entries: [Entry], scheduled: [Demo] = []) -> Plan {
+  make(traffic, usage_with(left, on(31, 0)), scheduled, on(31, 0), 15, Hours { entries })
 }
 
 fn unvisited() -> Pattern { pattern.learn(history_of([], march), Zone.new_utc()) }
@@ -135,10 +135,10 @@ test "room is left for the visitors who come in quiet hours" {
 }
 
 // What NOTES.md says that it costs to keep just these minutes awake, leaving out any rounding.
-fn model_cost(awake: Set<Minute>, learned: Pattern, rest: Span) -> F64 {
+fn model_cost(awake: Set<Minute>, traffic: Pattern, rest: Span) -> F64 {
   var cost = 0.0
   for minute in rest.start..rest.end {
-    cost += if awake.has(minute) { 1.0 } else { min(learned.at(minute).busy * 1.25 / 30.0, 1.0) }
+    cost += if awake.has(minute) { 1.0 } else { min(traffic.at(minute).busy * 1.25 / 30.0, 1.0) }
     if awake.has(minute) and not awake.has(minute - 1) { cost += 21.0 }
   }
 
@@ -157,24 +157,24 @@ test "the plan has the wanted minutes that a model pays for, and no quiet one" (
   now = on(27, 0, began)
   rest = Span { start: now, end: on(32, 0) - 18 }
   hours = hours_of(sketches)
-  learned = habits(place)
+  traffic = habits(place)
   scheduled = demo_times.map(((start, length)) => demo_at(on(29, 0, start), length / 4 + 1))
-  plan = make(learned, usage_with(left, now), scheduled, now, 15, hours)
+  plan = make(traffic, usage_with(left, now), scheduled, now, 15, hours)
 
   var wanted = List<Minute>(), planned = Set<Minute>()
   for minute in rest.start..rest.end {
     if plan.has(minute) { planned.add(minute) }
-    if model_has(:quiet, hours, learned.zone, minute)
+    if model_has(:quiet, hours, traffic.zone, minute)
         or scheduled.any(demo => demo.span.has(minute)) {
       expect not plan.has(minute)
-    } else if model_has(:awake, hours, learned.zone, minute) {
+    } else if model_has(:awake, hours, traffic.zone, minute) {
       wanted.push(minute)
     }
   }
 
   budget = F64(Int(left) - scheduled.sum(demo => demo.span.length() + 21) - 3 * 18)
   expect planned.size == plan.total() and plan.wanted == wanted.size
-  expect planned.is_empty() or model_cost(planned, learned, rest) < budget + 0.001
+  expect planned.is_empty() or model_cost(planned, traffic, rest) < budget + 0.001
   expect plan.wanted_planned == wanted.count(minute => planned.has(minute))
   expect plan.first_unplanned == wanted.first_where(minute => not planned.has(minute))
 
@@ -184,7 +184,7 @@ test "the plan has the wanted minutes that a model pays for, and no quiet one" (
 
   // The plan rounds the visitors' time up, by under two minutes in all.
   with_next = Set.of(wanted.filter(minute => minute < half_hour + 30))
-  expect model_cost(with_next, learned, rest) + 2.0 > budget
+  expect model_cost(with_next, traffic, rest) + 2.0 > budget
 }
 
 // ## Promises
