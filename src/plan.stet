@@ -4,12 +4,10 @@ import ./candidates { Candidate }
 import ./demos { Demo }
 import ./minutes { Minute, Span }
 import ./pattern { Pattern }
+import ./pricing { Budget, Cost }
 import ./promise { Promise }
 import ./terms
 import ./weekly { Hours }
-
-// Beyond the room for expected visitors, a demonstration is protected from this many other visits.
-const surprise_visits = 3
 
 pub data Plan {
   slots: List<Span> = [],       // the wanted ones, any that were promised, and then the best first
@@ -68,11 +66,6 @@ pub fn make(
     }
   }
 
-  cost = allowance.request_minutes(sleep_after)
-  holds = demos.holds(scheduled, sleep_after)
-  reserved = usage.reserved(holds, now, sleep_after)
-  cushion = if reserved > 0 { surprise_visits * cost } else { 0 }
-
   promised = if earlier is some(made) and made.sleep_after == sleep_after {
     made
   } else {
@@ -80,49 +73,18 @@ pub fn make(
   }
 
   last_request = if promised.is_under_way(now) { now } else { last_own }
-  running = Running.after(last_request, now, cost, holds)
+  budget = Budget(usage, scheduled, now, sleep_after, last_request)
 
   // The plan stops in time for the app to be asleep before next month's allowance begins.
   start = max(now, usage.month.start)
-  rest = Span { start, end: max(start, usage.month.end - cost) }
+  rest = Span { start, end: max(start, usage.month.end - allowance.request_minutes(sleep_after)) }
   slots = candidates.within(rest, traffic, hours, scheduled)
-  budget = usage.left(now) - reserved - cushion
-  choose(slots, scheduled, promised, budget, allowance.lead + cost, running)
+  choose(slots, scheduled, promised, budget)
 }
 
-// The app is running at `now` because of the worker's last request. It will for `unheld` more
-// minutes, apart from those that demonstrations pay for.
-data Running { now: Minute, unheld: Size }
-
-fn Running.after(request: Minute?, now: Minute, cost: Size, holds: [Span]) -> Running? {
-  asleep = min(try request, now) + cost
-  if asleep <= now { return none }
-
-  var unheld: Size = 0
-  for minute in now..asleep {
-    if not holds.any(hold => hold.has(minute)) { unheld += 1 }
-  }
-
-  Running { now, unheld }
-}
-
-// What that adds to the cost of a plan that starts at `first`. It's negative once some of the
-// minutes for waking the app have passed, since those have already been paid for.
-fn Running.cost_before(self, first: Minute?) -> Int {
-  if first is some(start) { min(@unheld, start - allowance.lead - @now) } else { @unheld }
-}
-
-// Takes the slots that fit in `budget` minutes. Each unbroken run of slots also costs `overhead`
-// minutes, to wake the app beforehand and to let it fall asleep afterward.
-fn choose(
-  slots: [Candidate],
-  scheduled: [Demo],
-  promised: Promise,
-  budget: Int,
-  overhead: Size,
-  running: Running?,
-) -> Plan {
-  claim result.slots.is_empty() or minutes_in(result.slots) <= budget
+// Takes the slots that the budget covers.
+fn choose(slots: [Candidate], scheduled: [Demo], promised: Promise, budget: Budget) -> Plan {
+  claim result.slots.is_empty() or minutes_in(result.slots) <= budget.limit
   claim every span in result.slots {
     slots.any(
       slot => slot.span == span
@@ -136,14 +98,7 @@ fn choose(
     }
   }
 
-  var draft = Draft {
-    budget,
-    overhead,
-    running,
-    is_chosen: List.filled(slots.size, false),
-    visitor_seconds: slots.sum(slot => slot.visitor_seconds),
-  }
-
+  var draft = Draft { budget, cost: Cost(slots), is_chosen: List.filled(slots.size, false) }
   wanted = slots.filter(slot => slot.kind == :awake)
   others = slots.filter(
     slot => slot.kind is none and not scheduled.any(demo => demo.span.overlaps(slot.span))
@@ -158,7 +113,7 @@ fn choose(
   Plan {
     slots: draft.slots,
     learned: others.filter(slot => draft.has(slot)).map(slot => slot.span),
-    for_visitors: draft.visitor_seconds.ceil_div(60),
+    for_visitors: draft.cost.for_visitors(),
     expected_avoided: draft.expected_avoided,
     wanted: wanted.sum(slot => slot.span.length()),
     wanted_planned: wanted.filter(slot => draft.has(slot)).sum(slot => slot.span.length()),
@@ -172,20 +127,15 @@ spec fn is_clear(span: Span, scheduled: [Demo]) -> Bool {
 
 // The slots that have been chosen so far, and what they cost.
 type Draft {
-  budget: Int,
-  overhead: Size,
-  running: Running?,
+  budget: Budget,
+  cost: Cost,
   is_chosen: List<Bool>,
-  visitor_seconds: Size,
   slots: List<Span> = [],
-  first: Minute? = none,  // when the earliest starts
-  planned: Int = 0,
-  runs: Size = 0,
   expected_avoided: F64 = 0.0,
 }
 
 spec fn Draft.is_within_budget(self) -> Bool {
-  @planned == minutes_in(@slots) and (@slots.is_empty() or @planned <= @budget)
+  @cost.planned == minutes_in(@slots) and (@slots.is_empty() or @cost.planned <= @budget.limit)
 }
 
 fn Draft.has(self, slot: Candidate) -> Bool { @is_chosen[slot.index] }
@@ -223,7 +173,7 @@ fn Draft.add_together(edit self, more: [Candidate]) -> Bool {
 
   var larger = copy self
   larger.add(more)
-  if not larger.has_room_for([]) { return false }
+  if not larger.fits() { return false }
   self = larger
   true
 }
@@ -248,8 +198,7 @@ fn Draft.add_earliest(edit self, wanted: [Candidate]) -> Minute? {
       every slot in done { @slots.has(slot.span) }
     }
 
-    if not @has_room_for(half_hour) { return half_hour[0].span.start }
-    @add(half_hour)
+    if not @add_together(half_hour) { return half_hour[0].span.start }
   }
 
   none
@@ -277,7 +226,7 @@ fn Draft.add_best(edit self, slots: [Candidate]) {
 
   var is_saving_up = false  // for a better slot that didn't fit
   for slot in slots.sorted_by(each => -each.value()) {
-    if not @has_room_for([slot]) {
+    if not @budget.covers(@cost_with(slot)) {
       is_saving_up = true
       continue
     }
@@ -290,42 +239,21 @@ fn Draft.add_best(edit self, slots: [Candidate]) {
   }
 }
 
-// Whether these slots fit too. No two of them are neighbors.
-fn Draft.has_room_for(self, more: [Candidate]) -> Bool {
-  claim if result {
-    @planned + more.sum(slot => slot.span.end - slot.span.start) <= @budget
-  }
+fn Draft.fits(self) -> Bool { @budget.covers(@cost) }
 
-  planned = @planned + more.sum(slot => slot.span.length())
-  runs: Size = @runs + more.sum(slot => @runs_added_by(slot))
-  visitor_seconds: Size = @visitor_seconds - more.sum(slot => slot.visitor_seconds)
-  around_runs: Size = runs * @overhead + (@running?.cost_before(@first_with(more)) else 0)
-  planned + around_runs + visitor_seconds.ceil_div(60) <= @budget
-}
-
-fn Draft.first_with(self, more: [Candidate]) -> Minute? {
-  var first = @first
-  for slot in more { first = min(first else slot.span.start, slot.span.start) }
-  first
-}
-
-// It's -1 for a slot that joins two runs.
-fn Draft.runs_added_by(self, slot: Candidate) -> Int {
-  1 - [slot.index - 1, slot.index + 1].count(index => @is_chosen.get(index) == true)
+fn Draft.cost_with(self, slot: Candidate) -> Cost {
+  @cost.plus(slot, [slot.index - 1, slot.index + 1].count(index => @is_chosen.get(index) == true))
 }
 
 fn Draft.add(edit self, more: [Candidate]) {
   claim @slots == old @slots + more.map(slot => slot.span)
-  claim @planned == old @planned + more.sum(slot => slot.span.end - slot.span.start)
-  claim @planned - minutes_in(@slots) == old @planned - minutes_in(old @slots)
+  claim @cost.planned == old @cost.planned + more.sum(slot => slot.span.end - slot.span.start)
+  claim @cost.planned - minutes_in(@slots) == old @cost.planned - minutes_in(old @slots)
 
-  @first = @first_with(more)
   for slot in more {
+    @cost = @cost_with(slot)
     @slots.push(slot.span)
     @expected_avoided += slot.arrivals
-    @planned += slot.span.length()
-    @runs += @runs_added_by(slot)
-    @visitor_seconds -= slot.visitor_seconds
     @is_chosen[slot.index] = true
   }
 }
