@@ -26,6 +26,8 @@ fn Candidate.new(index: Size, span: Span, kind: Kind?, expected: Expected) -> Ca
   }
 }
 
+pub fn Candidate.half_hour(self) -> Minute { minutes.slot_start(@span.start) }
+
 // The slow starts avoided for each second that choosing this slot adds. Even the busiest slot is
 // taken to add a minute, so that none is free.
 pub fn Candidate.value(self) -> F64 {

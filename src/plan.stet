@@ -82,7 +82,9 @@ pub fn make(
   choose(slots, scheduled, promised, budget)
 }
 
-// Takes the slots that the budget covers.
+// Chooses as far as the budget goes: first the wanted slots, along with the learned ones that a
+// promise keeps, and then, unless a wanted one is left out, the best of the others. The budget also
+// pays for waking and falling asleep, and for a request that the app is still running for.
 fn choose(slots: [Candidate], scheduled: [Demo], promised: Promise, budget: Budget) -> Plan {
   claim result.slots.is_empty() or minutes_in(result.slots) <= budget.limit
   claim every span in result.slots {
@@ -104,8 +106,11 @@ fn choose(slots: [Candidate], scheduled: [Demo], promised: Promise, budget: Budg
     slot => slot.kind is none and not scheduled.any(demo => demo.span.overlaps(slot.span))
   )
 
-  is_kept = draft.add_promised(wanted, others, promised)
-  first_unplanned = if is_kept { none } else { draft.add_earliest(wanted) }
+  kept = draft.promised_to_keep(wanted, others, promised)
+  affordable = wanted[..draft.count_affordable(wanted, kept)]
+  draft.add(affordable + kept)
+
+  first_unplanned = wanted.get(affordable.size)?.span.start
   if first_unplanned is none {
     draft.add_best(others.filter(slot => slot.arrivals > 0.0 and not draft.has(slot)))
   }
@@ -115,11 +120,13 @@ fn choose(slots: [Candidate], scheduled: [Demo], promised: Promise, budget: Budg
     learned: others.filter(slot => draft.has(slot)).map(slot => slot.span),
     for_visitors: draft.cost.for_visitors(),
     expected_avoided: draft.expected_avoided,
-    wanted: wanted.sum(slot => slot.span.length()),
-    wanted_planned: wanted.filter(slot => draft.has(slot)).sum(slot => slot.span.length()),
+    wanted: minutes_of(wanted),
+    wanted_planned: minutes_of(affordable),
     first_unplanned,
   }
 }
+
+fn minutes_of(slots: [Candidate]) -> Int { slots.sum(slot => slot.span.length()) }
 
 spec fn is_clear(span: Span, scheduled: [Demo]) -> Bool {
   every demo in scheduled { not demo.span.overlaps(span) }
@@ -138,81 +145,43 @@ spec fn Draft.is_within_budget(self) -> Bool {
   @cost.planned == minutes_in(@slots) and (@slots.is_empty() or @cost.planned <= @budget.limit)
 }
 
+spec fn Draft.has_minutes_for(self, more: [Candidate]) -> Bool {
+  @cost.planned + more.sum(slot => slot.span.end - slot.span.start) <= @budget.limit
+}
+
 fn Draft.has(self, slot: Candidate) -> Bool { @is_chosen[slot.index] }
 
-// Adds every wanted slot and the learned ones that have begun. Returns false if they don't all fit.
-fn Draft.add_promised(
-  edit self,
+// Returns the learned slots that have begun, if they fit beside all of the wanted ones. The later
+// ones that were promised may have to stay too, since joining two runs can save more than it costs.
+fn Draft.promised_to_keep(
+  self,
   wanted: [Candidate],
   others: [Candidate],
   promised: Promise,
-) -> Bool {
-  proved require @is_within_budget()
-  claim @is_within_budget()
-  claim every span in @slots {
-    (old @slots).has(span)
-      or wanted.any(slot => slot.span == span)
-      or others.any(slot => slot.span == span)
-  }
+) -> List<Candidate> {
+  claim every slot in result { others.any(other => other.span == slot.span) }
+  claim result.is_empty() or @has_minutes_for(result)
 
-  claim if result {
-    every slot in wanted { @slots.has(slot.span) }
-  }
-
-  // The later ones may have to stay too, since joining two runs can save more than it costs.
   learned = others.filter(slot => promised.has_learned(slot.span))
-  @add_together(wanted + learned.filter(slot => promised.has_begun(slot.span)))
-    or @add_together(wanted + learned)
+  begun = learned.filter(slot => promised.has_begun(slot.span))
+  if @with_added(wanted + begun).fits() { return begun }
+  if @with_added(wanted + learned).fits() { learned } else { [] }
 }
 
-// Adds all of the slots and returns true, or adds none.
-fn Draft.add_together(edit self, more: [Candidate]) -> Bool {
-  proved require @is_within_budget()
-  claim @is_within_budget()
-  claim @slots == if result { old @slots + more.map(slot => slot.span) } else { old @slots }
+// Returns how many of the earliest wanted slots fit beside the kept ones, by whole half hours. It
+// goes on past one that doesn't fit, since a later one may join a run to a kept slot.
+fn Draft.count_affordable(self, wanted: [Candidate], kept: [Candidate]) -> Size {
+  claim result <= wanted.size
+  claim result == 0 or @has_minutes_for(wanted[..result] + kept)
 
-  var larger = copy self
-  larger.add(more)
-  if not larger.fits() { return false }
-  self = larger
-  true
-}
-
-// Stops at the first half hour whose wanted minutes don't fit, and returns the first of those.
-fn Draft.add_earliest(edit self, wanted: [Candidate]) -> Minute? {
-  proved require @is_within_budget()
-  claim @is_within_budget()
-  claim every span in @slots {
-    (old @slots).has(span) or wanted.any(slot => slot.span == span)
+  var trial = @with_added(kept), count: Size = 0
+  for at, slot in wanted {
+    trial.add([slot])
+    ends_half_hour = wanted.get(at + 1)?.half_hour() != slot.half_hour()
+    if ends_half_hour and trial.fits() { count = at + 1 }
   }
 
-  claim if result is none {
-    every slot in wanted { @slots.has(slot.span) }
-  }
-
-  half_hours = wanted.chunks_by(slot => slot.span.start.floor_div(minutes.slot))
-  proof each_is_in_a_half_hour(wanted)
-  for at, half_hour in half_hours {
-    invariant @is_within_budget()
-    invariant every done in half_hours[..at] {
-      every slot in done { @slots.has(slot.span) }
-    }
-
-    if not @add_together(half_hour) { return half_hour[0].span.start }
-  }
-
-  none
-}
-
-proof fn each_is_in_a_half_hour(slots: [Candidate]) {
-  decreases slots.size
-
-  spec half_hours = slots.chunks_by(slot => slot.span.start.floor_div(minutes.slot))
-  claim every slot in slots {
-    half_hours.any(half_hour => half_hour.any(each => each.span == slot.span))
-  }
-
-  if half_hours.first() is some(first) { each_is_in_a_half_hour(slots[first.size..]) }
+  count
 }
 
 // Adds the most valuable slots that fit.
@@ -243,6 +212,12 @@ fn Draft.fits(self) -> Bool { @budget.covers(@cost) }
 
 fn Draft.cost_with(self, slot: Candidate) -> Cost {
   @cost.plus(slot, [slot.index - 1, slot.index + 1].count(index => @is_chosen.get(index) == true))
+}
+
+fn Draft.with_added(self, more: [Candidate]) -> Draft {
+  var larger = copy self
+  larger.add(more)
+  larger
 }
 
 fn Draft.add(edit self, more: [Candidate]) {
