@@ -18,7 +18,7 @@ pub type BareWorker {
   traffic: Pattern,
   pub readonly past: History,
   pub readonly current: Plan = Plan {},
-  promised: Promise? = none,
+  promised: Promise,
   pub readonly last_answered: Minute? = none,
 }
 
@@ -29,7 +29,14 @@ pub fn BareWorker.new(
   hours: Hours,
   sleep_after: SleepAfter,
 ) -> BareWorker {
-  BareWorker { sleep_after, scheduled, hours, traffic: pattern.learn(past, local), past }
+  BareWorker {
+    sleep_after,
+    scheduled,
+    hours,
+    traffic: pattern.learn(past, local),
+    past,
+    promised: Promise { sleep_after },
+  }
 }
 
 pub fn BareWorker.forget_old(edit self, now: Minute) { @past.forget_old(now) }
@@ -38,7 +45,16 @@ pub fn BareWorker.learn(edit self) { @traffic = pattern.learn(@past, @traffic.zo
 
 // The plan that it would make now.
 pub fn BareWorker.next_plan(self, usage: Usage, now: Minute) -> Plan {
-  plan.make(@traffic, usage, @scheduled, now, @sleep_after, @hours, @promised, @past.last_own)
+  plan.make(plan.Inputs {
+    now,
+    sleep_after: @sleep_after,
+    usage,
+    scheduled: @scheduled,
+    traffic: @traffic,
+    hours: @hours,
+    promised: @promised,
+    last_own: @past.last_own,
+  })
 }
 
 pub fn BareWorker.replan(edit self, usage: Usage, now: Minute) {

@@ -48,7 +48,7 @@ pub fn gather(
   usage: Usage,
   past: History,
   saved: Hours,
-  earlier: Promise?,
+  promised: Promise,
 ) -> Facts {
   require past.sleep_after == config.sleep_after
 
@@ -74,9 +74,17 @@ pub fn gather(
   schedule = config.store.schedule()
   now = minutes.of(Clock.now())
   traffic = pattern.learn(past, config.zone)
-  current = plan.make(
-    traffic, usage, schedule.demos, now, config.sleep_after, saved, earlier, past.last_own,
-  )
+  current = plan.make(plan.Inputs {
+    now,
+    sleep_after: config.sleep_after,
+    usage,
+    scheduled: schedule.demos,
+    traffic,
+    hours: saved,
+    promised,
+    last_own: past.last_own,
+  })
+
   Facts {
     now,
     zone: config.zone,

@@ -203,7 +203,8 @@ fn save_hours(config: Config, entry: Entry) {
 fn warn_if_uncovered(config: Config, saved: Hours) {
   usage = config.store.usage() else return
   past = config.store.history(config.sleep_after)
-  if calendar.gather(config, usage, past, saved, config.store.promise()).hours_warning()
+  if calendar.gather(config, usage, past, saved, config.store.promise(config.sleep_after))
+        .hours_warning()
       is some(line) {
     Console.print(line)
   }
@@ -227,7 +228,13 @@ fn show_calendar(config: Config) {
   usage = config.store.usage()
     else fail error.other("there's no calendar until `wakeful run` has heard from the host")
   past = config.store.history(config.sleep_after)
-  facts = calendar.gather(config, usage, past, config.store.hours(), config.store.promise())
+  facts = calendar.gather(
+    config,
+    usage,
+    past,
+    config.store.hours(),
+    config.store.promise(config.sleep_after),
+  )
   Console.print(calendar.make(facts).text())
 }
 

@@ -31,55 +31,63 @@ pub fn Plan.promise(self, now: Minute, sleep_after: SleepAfter) -> Promise {
 
 spec fn minutes_in(slots: [Span]) -> Int { slots.sum(slot => slot.end - slot.start) }
 
-// The hours are in the pattern's zone. `last_own` is the worker's last request that was counted.
-pub fn make(
-  traffic: Pattern,
-  usage: Usage,
-  scheduled: [Demo],
+// All that a plan is made from.
+pub data Inputs {
   now: Minute,
   sleep_after: SleepAfter,
-  hours: Hours = Hours {},
-  earlier: Promise? = none,
-  last_own: Minute? = none,
-) -> Plan {
+  usage: Usage,
+  scheduled: [Demo],
+  traffic: read Pattern,
+  hours: read Hours,       // in the pattern's zone
+  promised: read Promise,  // what the last plan passed on
+  last_own: Minute?,       // the worker's last request that the host has counted
+} where promised.sleep_after == sleep_after
+
+pub fn make(given: Inputs) -> Plan {
   // No planned minute is one of a demonstration's.
   claim every slot in result.slots {
-    every demo in scheduled {
+    every demo in given.scheduled {
       every minute in slot.start..slot.end { not demo.span.has(minute) }
     }
   }
 
   // The plan only spends what's left once every demonstration has its minutes.
   claim result.slots.is_empty()
-    or minutes_in(result.slots) + terms.held(scheduled, usage, now, sleep_after)
-      <= terms.left(usage, now)
+    or minutes_in(result.slots)
+        + terms.held(given.scheduled, given.usage, given.now, given.sleep_after)
+      <= terms.left(given.usage, given.now)
 
   // No quiet minute is planned.
   claim every slot in result.slots {
-    every minute in slot.start..slot.end { not terms.is_quiet(hours, traffic.zone, minute) }
+    every minute in slot.start..slot.end {
+      not terms.is_quiet(given.hours, given.traffic.zone, minute)
+    }
   }
 
   // Every wanted minute is planned, or the plan says that one isn't.
   claim if result.first_unplanned is none {
-    every minute in max(now, usage.month.start)..usage.month.end - (sleep_after + 3) {
-      if terms.is_wanted(hours, traffic.zone, scheduled, minute) { result.has(minute) }
+    every minute in max(given.now, given.usage.month.start)
+        ..given.usage.month.end - (given.sleep_after + 3) {
+      if terms.is_wanted(given.hours, given.traffic.zone, given.scheduled, minute) {
+        result.has(minute)
+      }
     }
   }
 
-  promised = if earlier is some(made) and made.sleep_after == sleep_after {
-    made
-  } else {
-    Promise { sleep_after }
-  }
+  slots = candidates.within(given.rest_of_month(), given.traffic, given.hours, given.scheduled)
+  budget = Budget(given.usage, given.scheduled, given.now, given.sleep_after, given.last_request())
+  choose(slots, given.scheduled, given.promised, budget)
+}
 
-  last_request = if promised.is_under_way(now) { now } else { last_own }
-  budget = Budget(usage, scheduled, now, sleep_after, last_request)
+// The plan stops in time for the app to be asleep before next month's allowance begins.
+fn Inputs.rest_of_month(self) -> Span {
+  start = max(@now, @usage.month.start)
+  Span { start, end: max(start, @usage.month.end - allowance.request_minutes(@sleep_after)) }
+}
 
-  // The plan stops in time for the app to be asleep before next month's allowance begins.
-  start = max(now, usage.month.start)
-  rest = Span { start, end: max(start, usage.month.end - allowance.request_minutes(sleep_after)) }
-  slots = candidates.within(rest, traffic, hours, scheduled)
-  choose(slots, scheduled, promised, budget)
+// During a promised slot, the worker may have just sent one that the host hasn't counted yet.
+fn Inputs.last_request(self) -> Minute? {
+  if @promised.is_under_way(@now) { @now } else { @last_own }
 }
 
 // Chooses as far as the budget goes: first the wanted slots, along with the learned ones that a

@@ -15,8 +15,25 @@ fn habits(place: Place = :utc) -> Pattern {
   pattern.learn(history_of(visits, march), place.zone())
 }
 
+const no_hours = Hours {}
+const no_promise = Promise { sleep_after: 15 }
+
+// There's a new report with `left` minutes, and nothing is reserved, asked for or promised.
+fn at(now: Minute, left: u32, traffic: Pattern) -> Inputs {
+  Inputs {
+    now,
+    sleep_after: 15,
+    usage: usage_with(left, now),
+    scheduled: [],
+    traffic,
+    hours: no_hours,
+    promised: no_promise,
+    last_own: none,
+  }
+}
+
 fn last_day(left: u32, scheduled: [Demo] = []) -> Plan {
-  make(habits(), usage_with(left, on(31, 0)), scheduled, on(31, 0), 15)
+  make(Inputs { ..at(on(31, 0), left, habits()), scheduled })
 }
 
 fn starts(plan: Plan) -> List<Minute> { plan.slots.map(slot => slot.start).sorted() }
@@ -40,19 +57,19 @@ test "no slot is planned over a demonstration" {
 }
 
 test "nothing is planned if visitors will use all that's left by themselves" {
-  plan = make(habits(), usage_with(700, march), [], march, 15)
+  plan = make(at(march, 700, habits()))
   expect plan.slots.is_empty() and plan.for_visitors > 700
 }
 
 test "a plan begins now, and there's none once the month is over" {
   now = on(31, 18, 10)
-  expect starts(make(habits(), usage_with(5000, now), [], now, 15)) == [now, on(31, 18, 30)]
-  expect make(habits(), usage_with(5000, now), [], on(32, 1), 15) == Plan {}
+  expect starts(make(at(now, 5000, habits()))) == [now, on(31, 18, 30)]
+  expect make(Inputs { ..at(now, 5000, habits()), now: on(32, 1) }) == Plan {}
 }
 
 test "the minutes that are too few for the best time aren't spent on the end of a poor one" {
   now = on(31, 8, 59)
-  expect starts(make(habits(), usage_with(55, now), [], now, 15)) == []
+  expect starts(make(at(now, 55, habits()))) == []
 }
 
 type MinuteOfDay = Int where 0 <= it < 1440
@@ -64,7 +81,7 @@ test "the rest of a half hour is only newly planned if every likelier one is" (
 ) {
   traffic = habits()
   for now in on(31, 0, minute)..on(32, 0) by 37 {
-    plan = make(traffic, usage_with(left, now), [], now, 15)
+    plan = make(at(now, left, traffic))
     if now % 30 == 0 or not plan.has(now) { continue }
 
     for later in now..on(31, 23, 30) by 30 {
@@ -78,7 +95,7 @@ type Left = u32 where it <= 1500
 test "the plan fits, with the time to wake and to fall asleep" (left: Left, demo_hour: u8) {
   now = on(26, 0)
   demo = demo_at(on(26, demo_hour), 40)
-  plan = make(habits(), usage_with(left, now), [demo], now, 15)
+  plan = make(Inputs { ..at(now, left, habits()), scheduled: [demo] })
 
   var running = Set<Int>()
   for span in plan.slots + [demo.span] {
@@ -91,7 +108,7 @@ test "the plan fits, with the time to wake and to fall asleep" (left: Left, demo
 // ## Weekly hours
 
 fn last_day_with(traffic: Pattern, left: u32, entries: [Entry], scheduled: [Demo] = []) -> Plan {
-  make(traffic, usage_with(left, on(31, 0)), scheduled, on(31, 0), 15, Hours { entries })
+  make(Inputs { ..at(on(31, 0), left, traffic), scheduled, hours: Hours { entries } })
 }
 
 fn unvisited() -> Pattern { pattern.learn(history_of([], march), Zone.new_utc()) }
@@ -159,7 +176,7 @@ test "the plan has the wanted minutes that a model pays for, and no quiet one" (
   hours = hours_of(sketches)
   traffic = habits(place)
   scheduled = demo_times.map(((start, length)) => demo_at(on(29, 0, start), length / 4 + 1))
-  plan = make(traffic, usage_with(left, now), scheduled, now, 15, hours)
+  plan = make(Inputs { ..at(now, left, traffic), scheduled, hours })
 
   var wanted = List<Minute>(), planned = Set<Minute>()
   for minute in rest.start..rest.end {
@@ -194,7 +211,7 @@ test "the running time of the worker's last request isn't promised again" {
   now = on(31, 12)
   (last_own, least) = each((now - 18, 51), (now - 17, 52), (now, 69), (now + 500, 69))
   for left in [least - 1, least] {
-    plan = make(unvisited(), usage_with(u32(left), now), [], now, 15, hours, none, last_own)
+    plan = make(Inputs { ..at(now, u32(left), unvisited()), hours, last_own })
     expect (plan.first_unplanned is none) == (left == least)
   }
 }
@@ -203,15 +220,15 @@ test "a half hour that has begun is kept though a likelier one would fit, but on
   now = on(31, 9, 10)
   slot = Span { start: on(31, 9), end: on(31, 9, 30) }
   (sleep_after, expected) = each((15, [now]), (16, [on(31, 18)]))
-  earlier = Promise { sleep_after, begun: [slot], learned: [slot] }
-  expect starts(make(habits(), usage_with(75, now), [], now, 15, Hours {}, earlier)) == expected
+  promised = Promise { sleep_after, begun: [slot], learned: [slot] }.under(15)
+  expect starts(make(Inputs { ..at(now, 75, habits()), promised })) == expected
 }
 
 test "a later half hour is kept too, if the one that has begun only fits with it" {
   now = on(31, 8, 40)
   hours = Hours { entries: [entry(:awake, "wed", "09:30", "10:00")] }
   learned = [on(31, 8, 30), on(31, 9)].map(start => Span { start, end: start + 30 })
-  earlier = Promise { sleep_after: 60, begun: [learned[0]], learned }
-  plan = make(unvisited(), usage_with(80 + 63, now), [], now, 60, hours, earlier)
+  promised = Promise { sleep_after: 60, begun: [learned[0]], learned }
+  plan = make(Inputs { ..at(now, 80 + 63, unvisited()), sleep_after: 60, hours, promised })
   expect starts(plan) == [now, on(31, 9), on(31, 9, 30)]
 }

@@ -11,6 +11,15 @@ pub data Promise {
 
 pub Promise is Json { is_saved = true }
 
+// What a slot costs depends on the setting, so a promise that was made under another is as good as
+// none.
+pub fn Promise.under(take self, sleep_after: SleepAfter) -> Promise {
+  claim result
+    == if (old self).sleep_after == sleep_after { old self } else { Promise { sleep_after } }
+
+  if @sleep_after == sleep_after { self } else { Promise { sleep_after } }
+}
+
 // Whether the worker may be sending requests for a slot, before the host has counted any.
 pub fn Promise.is_under_way(self, now: Minute) -> Bool {
   @begun.any(slot => slot.start - allowance.lead <= now < slot.end)

@@ -91,11 +91,13 @@ pub fn Store.save_history(self, past: History) {
 }
 
 // A plan can be made without it, so one that can't be read stops nothing.
-pub fn Store.promise(self) -> Promise? {
-  load<Promise>("{@folder}/promise.json") catch e {
+pub fn Store.promise(self, sleep_after: SleepAfter) -> Promise {
+  saved = load<Promise>("{@folder}/promise.json") catch e {
     Log.line("can't use the saved promise: {e}")
     none
   }
+
+  (saved else Promise { sleep_after }).under(sleep_after)
 }
 
 pub fn Store.save_promise(self, made: Promise) {

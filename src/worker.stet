@@ -67,7 +67,7 @@ fn Received.aged_to(self, host_time: Minute, now: Clocks) -> Received {
 type Latest {
   report: Received?,
   past: History,
-  promised: Promise?,
+  promised: Promise,
   current: Plan = Plan {},
   failed: Set<Minute> = Set(),  // the minutes in which the host may count a request that got no 2xx
 }
@@ -94,7 +94,7 @@ fn Latest.set_history(edit self, take past: History) { @past = past }
 
 fn Latest.plan(self) -> Plan { @current }
 
-fn Latest.promise(self) -> Promise? { @promised }
+fn Latest.promise(self) -> Promise { @promised }
 
 fn Latest.set_plan(edit self, take current: Plan, take promised: Promise) {
   @current = current
@@ -120,8 +120,9 @@ pub fn run(config: Config) {
   _lock = config.store.lock_for_worker()
   past = config.store.history(config.sleep_after)
   received = config.store.usage().map(usage => Received(usage))
+  promised = config.store.promise(config.sleep_after)
 
-  with Board = Latest { report: received, past, promised: config.store.promise() } {
+  with Board = Latest { report: received, past, promised } {
     _ = tasks.all(
       () => poll_usage(config, host),
       () => tasks.limit_waits(first_count_limit, () => poll_visits(config, host)),
