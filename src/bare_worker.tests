@@ -1,7 +1,7 @@
 // The worker's learning, planning and deciding, with no files, network or clock around them. A test
 // plays the host, so it can live through a whole month.
 import zone { Zone }
-import ./allowance { SleepAfter, Usage }
+import ./allowance { Usage }
 import ./demos { Demo }
 import ./history { Count, History }
 import ./keeper { Situation }
@@ -12,7 +12,6 @@ import ./promise { Promise }
 import ./weekly { Hours }
 
 pub type BareWorker {
-  sleep_after: SleepAfter,
   scheduled: List<Demo>,
   hours: Hours,
   traffic: Pattern,
@@ -27,15 +26,13 @@ pub fn BareWorker.new(
   local: Zone,
   scheduled: [Demo],
   hours: Hours,
-  sleep_after: SleepAfter,
 ) -> BareWorker {
   BareWorker {
-    sleep_after,
     scheduled,
     hours,
     traffic: pattern.learn(past, local),
+    promised: Promise { sleep_after: past.sleep_after },
     past,
-    promised: Promise { sleep_after },
   }
 }
 
@@ -47,7 +44,7 @@ pub fn BareWorker.learn(edit self) { @traffic = pattern.learn(@past, @traffic.zo
 pub fn BareWorker.next_plan(self, usage: Usage, now: Minute) -> Plan {
   plan.make(plan.Inputs {
     now,
-    sleep_after: @sleep_after,
+    sleep_after: @past.sleep_after,
     usage,
     scheduled: @scheduled,
     traffic: @traffic,
@@ -59,14 +56,14 @@ pub fn BareWorker.next_plan(self, usage: Usage, now: Minute) -> Plan {
 
 pub fn BareWorker.replan(edit self, usage: Usage, now: Minute) {
   @current = @next_plan(usage, now)
-  @promised = @current.promise(now, @sleep_after)
+  @promised = @current.promise(now, @past.sleep_after)
 }
 
 // Decides, and then counts that minute's requests. Returns whether it sent one, which never fails.
 pub fn BareWorker.take_turn(edit self, usage: Usage, now: Minute, is_visited: Bool) -> Bool {
   situation = Situation {
     now,
-    sleep_after: @sleep_after,
+    sleep_after: @past.sleep_after,
     usage,
     plan: @current,
     scheduled: @scheduled,
@@ -87,6 +84,6 @@ pub fn BareWorker.take_turn(edit self, usage: Usage, now: Minute, is_visited: Bo
     counts.push(Count { minute: now, user_agent: "Firefox", requests: 4 })
   }
 
-  @past.add(counts, now + 1, @sleep_after)
+  @past.add(counts, now + 1)
   is_sent
 }

@@ -1,7 +1,7 @@
 // The billing month as a grid, with a row for each local day and a cell for each half hour.
 import time { Date }
 import zone { Zone }
-import ./allowance { SleepAfter, Usage }
+import ./allowance { Usage }
 import ./config { Config }
 import ./demos { Schedule }
 import ./history { History }
@@ -33,9 +33,8 @@ pub data Calendar { summary: List<Text>, days: List<Day>, has_quiet_hours: Bool 
 pub data Facts {
   now: Minute,
   zone: Zone,
-  sleep_after: SleepAfter,
   usage: Usage,
-  past: History,
+  past: History,  // with the setting
   schedule: Schedule,
   hours: Hours = Hours {},      // just the entries that aren't over
   hours_problem: Text? = none,  // why the saved hours can't be read
@@ -59,7 +58,7 @@ pub fn gather(
       and result.now == date.seconds().floor_div(60)
       and result.usage == usage
       and identical(result.past, past)
-      and result.sleep_after == config.sleep_after
+      and result.past.sleep_after == config.sleep_after
   }
 
   // The plan has every minute that these hours want in this zone, or says that it hasn't.
@@ -88,7 +87,6 @@ pub fn gather(
   Facts {
     now,
     zone: config.zone,
-    sleep_after: config.sleep_after,
     usage,
     past,
     schedule,
@@ -100,7 +98,7 @@ pub fn gather(
 pub fn make(facts: Facts) -> Calendar {
   // It warns unless the worker will pay for this month's demonstrations, and the warnings about
   // counts and hours can't stand in for that.
-  claim terms.are_covered(facts.schedule.demos, facts.usage, facts.now, facts.sleep_after)
+  claim terms.are_covered(facts.schedule.demos, facts.usage, facts.now, facts.past.sleep_after)
     or (result.summary.last() is some(line)
       and line.starts_with("Warning: ")
       and line != terms.counts_warning
@@ -156,7 +154,8 @@ fn Facts.mark(self, slot: Span, avoided: Int, slow: Int) -> Mark {
 }
 
 fn Facts.summary(self, days: [Day]) -> List<Text> {
-  reserved = @usage.reserved(demos.holds(@schedule.demos, @sleep_after), @now, @sleep_after)
+  sleep_after = @past.sleep_after
+  reserved = @usage.reserved(demos.holds(@schedule.demos, sleep_after), @now, sleep_after)
   var lines: List<Text> = [
     "Used: {hours(@usage.used)} of {hours(@usage.allowance)}, as of {@when(@usage.as_of)}",
     "Slow starts this month: {days.sum(day => day.avoided)} avoided, {days.sum(day => day.slow)} not",
@@ -238,7 +237,7 @@ fn Facts.allowance_warning(self, reserved: Int) -> Text? {
   claim if result is some(text) { is_about_allowance(text) }
 
   age = @usage.age(@now)
-  match @schedule.outlook(@usage, @now, @sleep_after) {
+  match @schedule.outlook(@usage, @now, @past.sleep_after) {
     :month_unknown if @now < @usage.month.start =>
       "the host's report is on a month that hasn't begun"
     :month_unknown => "the host hasn't reported on the new month"

@@ -5,7 +5,7 @@ import ./terms { counts_warning }
 // At noon on the 2nd, one slow start has been avoided and one hasn't.
 fn sample() -> Facts {
   now = on(2, 12)
-  var past = History.new()
+  var past = History(15)
   own = Count { minute: on(1, 18), user_agent: history.own_agent, requests: 1 }
   visits = [on(0, 9), on(1, 3), on(1, 18, 5)].map(minute => Count {
     minute,
@@ -13,12 +13,11 @@ fn sample() -> Facts {
     requests: 1,
   })
 
-  past.add(visits + [own], now, 15)
+  past.add(visits + [own], now)
 
   Facts {
     now,
     zone: Zone.new_utc(),
-    sleep_after: 15,
     usage: Usage { ..usage_with(600, now), used: 95 },
     past,
     schedule: Schedule { demos: [demo_at(on(3, 14, 15), 30)] },
@@ -72,9 +71,15 @@ fn warning_lines(facts: Facts) -> List<Text> {
 }
 
 test "counts get a warning once they're over an hour behind" {
-  expect warning_lines(Facts { ..sample(), past: History { counted_until: on(2, 11) } }) == []
-  expect warning_lines(Facts { ..sample(), past: History { counted_until: on(2, 10, 59) } })
-    == [counts_warning]
+  expect warning_lines(Facts {
+    ..sample(),
+    past: History { sleep_after: 15, counted_until: on(2, 11) },
+  }) == []
+
+  expect warning_lines(Facts {
+    ..sample(),
+    past: History { sleep_after: 15, counted_until: on(2, 10, 59) },
+  }) == [counts_warning]
 }
 
 test "late counts add their line before any other warning, and change nothing else" (late: u16) {
@@ -139,7 +144,7 @@ test "quiet cells are under the hours that were asked for, in any zone" {
 }
 
 test "the warning about awake hours comes between the others, and hides neither" {
-  var facts = Facts { ..sample(), usage: usage_with(40, on(2, 12)), past: History.new() }
+  var facts = Facts { ..sample(), usage: usage_with(40, on(2, 12)), past: History(15) }
   facts.hours = Hours { entries: [entry(:awake, "mon-fri", "09:00", "17:00")] }
   facts.plan = Plan { wanted: 128 * 60, wanted_planned: 40 * 60, first_unplanned: on(12, 9) }
   expect make(facts).summary[4..] == [

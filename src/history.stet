@@ -27,29 +27,49 @@ pub data Visitors {
 }
 
 pub data History {
+  sleep_after: SleepAfter,  // the setting that the visits are counted under
   counted_until: Minute,
   visitors: Visitors = Visitors {},
   last_own: Minute? = none,
   avoided: Map<Minute, u32> = Map(),  // each slot's arrivals that found the app awake after all
-  sleep_after: SleepAfter? = none,    // what they were counted under, which older files don't say
 }
 
-pub History is Json { is_saved = true }
-
 // It takes nothing from the clock, which may be wrong until the host has confirmed a date.
-pub fn History.new() -> History { History { counted_until: 0 } }
+pub fn History.new(sleep_after: SleepAfter) -> History { History { sleep_after, counted_until: 0 } }
+
+// A History as it is in its file. Older files don't give their setting.
+pub data SavedHistory {
+  counted_until: Minute,
+  visitors: Visitors = Visitors {},
+  last_own: Minute? = none,
+  avoided: Map<Minute, u32> = Map(),
+  sleep_after: SleepAfter? = none,
+}
+
+pub SavedHistory is Json { is_saved = true }
+
+pub fn History.to_saved(take self) -> SavedHistory {
+  History { sleep_after, counted_until, visitors, last_own, avoided } = take self
+  SavedHistory { counted_until, visitors, last_own, avoided, sleep_after }
+}
 
 // Arrivals and busy minutes depend on the setting, so those of another are as good as none.
-pub fn History.under(take self, sleep_after: SleepAfter) -> History {
+pub fn SavedHistory.under(take self, sleep_after: SleepAfter) -> History {
+  spec saved = old self
   claim result.sleep_after == sleep_after
-  claim if (old self).sleep_after is some(counted_under) and counted_under != sleep_after {
+  claim if saved.sleep_after is some(counted_under) and counted_under != sleep_after {
     result.counted_until == 0 and result.visitors.tallies.is_empty() and result.avoided.is_empty()
   } else {
-    identical(result, History { ..old self, sleep_after })
+    result.counted_until == saved.counted_until
+      and identical(result.visitors, saved.visitors)
+      and result.last_own == saved.last_own
+      and identical(result.avoided, saved.avoided)
   }
 
-  usable = if (@sleep_after else sleep_after) == sleep_after { self } else { History.new() }
-  History { ..usable, sleep_after }
+  if @sleep_after is some(other) and other != sleep_after { return History(sleep_after) }
+
+  SavedHistory { counted_until, visitors, last_own, avoided, .. } = take self
+  History { sleep_after, counted_until, visitors, last_own, avoided }
 }
 
 // The first whole slot that the host still has to have.
@@ -100,13 +120,7 @@ fn minutes_with_requests(counts: [Count], span: Span) -> List<Minute> {
 // Adds the counts from `counted_until` up to `until`, in any order. Those of other minutes are left
 // out, so no minute is ever counted twice. The worker's requests in the `failed` minutes get no
 // credit.
-pub fn History.add(
-  edit self,
-  counts: [Count],
-  until: Minute,
-  sleep_after: SleepAfter,
-  failed: Set<Minute> = Set(),
-) {
+pub fn History.add(edit self, counts: [Count], until: Minute, failed: Set<Minute> = Set()) {
   // The worker's own requests change nothing that's known about visitors.
   claim if counts.all(count => count.user_agent.contains(own_agent)) {
     identical(@visitors, old @visitors) and identical(@avoided, old @avoided)
@@ -114,7 +128,7 @@ pub fn History.add(
 
   // In a poll that has both, what's learned about visitors depends on their own counts alone.
   spec visits = visits_in(counts, old @counted_until, until)
-  claim if (old @visitors).after(visits, sleep_after) returns unaided {
+  claim if (old @visitors).after(visits, old @sleep_after) returns unaided {
     identical(@visitors, unaided)
   }
 
@@ -131,14 +145,14 @@ pub fn History.add(
   own = minutes_with_requests(counts.filter(count => count.is_own()), span)
     .filter(sent => not failed.has(sent))
 
-  for minute in @visitors.add_all(visitor_minutes(counts, span), sleep_after) {
+  for minute in @visitors.add_all(visitor_minutes(counts, span), @sleep_after) {
     invariant if visits.is_empty() { identical(@avoided, old @avoided) }
 
     // A request in the visitor's own minute may have come second, so it gets no credit.
     earlier = own.last_where(sent => sent < minute) else @last_own
 
     // A slow request may have failed since it was counted.
-    if earlier is some(sent) and minute - sent < sleep_after and not failed.has(sent) {
+    if earlier is some(sent) and minute - sent < @sleep_after and not failed.has(sent) {
       @avoided.get_or_insert(minutes.slot_start(minute), 0) += 1
     }
   }

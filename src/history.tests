@@ -3,8 +3,8 @@ fn visit(minute: Minute) -> Count { Count { minute, user_agent: "Firefox", reque
 fn own(minute: Minute) -> Count { Count { minute, user_agent: own_agent, requests: 1 } }
 
 fn history_of(counts: [Count]) -> History {
-  var history = History { counted_until: 0 }
-  history.add(counts, 300, 15)
+  var history = History(15)
+  history.add(counts, 300)
   history
 }
 
@@ -37,21 +37,21 @@ test "a slow start is avoided only if the worker's request surely made the diffe
 
 test "a failed request neither gets credit, nor takes it from the one before" {
   (visited, credit) = each((24, 1), (25, 0))
-  var history = History.new()
-  history.add([own(10), own(22), visit(visited)], 300, 15, Set.of([Minute(22)]))
+  var history = History(15)
+  history.add([own(10), own(22), visit(visited)], 300, Set.of([Minute(22)]))
   expect history.avoided.size == credit
 }
 
 test "a request that fails after it was counted gets no credit" {
-  var history = History.new()
-  history.add([own(10)], 11, 15)
-  history.add([visit(11)], 12, 15, Set.of([Minute(10)]))
+  var history = History(15)
+  history.add([own(10)], 11)
+  history.add([visit(11)], 12, Set.of([Minute(10)]))
   expect history.avoided.is_empty()
 }
 
 test "old slots are forgotten" {
   var history = history_of([own(5), visit(10), own(95), visit(100)])
-  history.add([], 5 * minutes.week + 65, 15)
+  history.add([], 5 * minutes.week + 65)
   history.forget_old(5 * minutes.week + 65)
   expect history.visitors.tallies.keys() == [90] and history.avoided.keys() == [90]
 
@@ -74,9 +74,9 @@ test "how the counts are split between polls makes no difference" (
   cuts: [u8],
 ) {
   counts = visits.map(minute => visit(minute)) + sent.map(minute => own(minute))
-  var history = History { counted_until: 0 }
-  for cut in cuts { history.add(counts, cut, 15) }
-  history.add(counts, 300, 15)
+  var history = History(15)
+  for cut in cuts { history.add(counts, cut) }
+  history.add(counts, 300)
   expect history == history_of(counts)
 }
 

@@ -5,7 +5,7 @@ import server/scenarios {
   CommandResult, HostProcess, Peers, peer_address, read_file, run_command, wait, write_file,
 }
 import ./demos { Schedule }
-import ./history { History }
+import ./history { SavedHistory }
 import ./samples { on }
 import ./scenes/fake_services { Services }
 import ./terms { counts_warning }
@@ -74,7 +74,7 @@ pub fn write_usage(left: u32, as_of: Minute = on(1, 9)) {
 
 // Saves a history with no visits, which the worker goes on counting from that minute.
 pub fn write_counts_until(counted_until: Minute) {
-  write_file("data/history.json", json.encode(History { counted_until }))
+  write_file("data/history.json", json.encode(SavedHistory { counted_until }))
 }
 
 // Saves a schedule of one demonstration, even one that `reserve` would refuse.
@@ -86,7 +86,9 @@ pub fn saved_page() -> Text {
   read_file("data/calendar.html") else panic("the worker has drawn its page")
 }
 
-pub fn saved_history() -> History { json.decode<History>(read_file("data/history.json") else "") }
+pub fn saved_history() -> SavedHistory {
+  json.decode<SavedHistory>(read_file("data/history.json") else "")
+}
 
 pub fn arrivals() -> Int {
   saved_history().visitors.tallies.values().sum(tally => Int(tally.arrivals))

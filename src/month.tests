@@ -33,8 +33,7 @@ fn live_through_march(seed: u64, hours: u32, scheduled: [Demo], replan_every: In
     if has_visitor(edit rng, minute) { earlier.push(minute) }
   }
 
-  var worker =
-    BareWorker(samples.history_of(earlier, march), Zone.new_utc(), scheduled, Hours {}, 15)
+  var worker = BareWorker(samples.history_of(earlier, march), Zone.new_utc(), scheduled, Hours {})
   var outcome = Outcome {}, asleep_at = march
   for now in march..on(32, 0) {
     usage = Usage { ..usage_with(hours * 60, now), used: outcome.used }

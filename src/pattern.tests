@@ -40,7 +40,7 @@ test "while no visitor comes, no more is ever expected of them" (ages: [u16; 3],
   for wait in waits {
     before = learn(past, Zone.new_utc())
     now = past.counted_until + wait % 20_000
-    past.add([], now, 15)
+    past.add([], now)
     past.forget_old(now)
     for place, expected in learn(past, Zone.new_utc()).week {
       expect expected.busy <= before.week[place].busy + 1e-9

@@ -18,7 +18,7 @@ fn live_through_afternoon(
   spare: Int,
 ) {
   past = history_of(visits, began, sleep_after)
-  var worker = BareWorker(past, place.zone(), scheduled, hours, sleep_after)
+  var worker = BareWorker(past, place.zone(), scheduled, hours)
   var low = 0, high = 50_000
   while low < high {
     middle = (low + high) / 2

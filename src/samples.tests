@@ -20,12 +20,8 @@ pub fn berlin() -> Zone {
 }
 
 pub fn history_of(visits: [Minute], now: Minute, sleep_after: SleepAfter = 15) -> History {
-  var past = History.new()
-  past.add(
-    visits.map(minute => Count { minute, user_agent: "Firefox", requests: 1 }),
-    now,
-    sleep_after,
-  )
+  var past = History(sleep_after)
+  past.add(visits.map(minute => Count { minute, user_agent: "Firefox", requests: 1 }), now)
   past
 }
 

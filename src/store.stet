@@ -5,7 +5,7 @@ import json { Json }
 import markup
 import ./allowance { SleepAfter, Usage }
 import ./demos { Schedule }
-import ./history { History }
+import ./history { History, SavedHistory }
 import ./minutes
 import ./promise { Promise }
 import ./weekly { Hours }
@@ -82,12 +82,15 @@ pub fn Store.usage(self) -> Usage? {
 
 pub fn Store.save_usage(self, usage: Usage) { io.save("{@folder}/usage.json", json.encode(usage)) }
 
+// A history or a promise from another setting is set aside as it's loaded, so nothing else has to
+// ask.
 pub fn Store.history(self, sleep_after: SleepAfter) -> History {
-  (load<History>("{@folder}/history.json") else History.new()).under(sleep_after)
+  saved = load<SavedHistory>("{@folder}/history.json") else return History(sleep_after)
+  saved.under(sleep_after)
 }
 
-pub fn Store.save_history(self, past: History) {
-  io.save("{@folder}/history.json", json.encode(past))
+pub fn Store.save_history(self, take past: History) {
+  io.save("{@folder}/history.json", json.encode(past.to_saved()))
 }
 
 // A plan can be made without it, so one that can't be read stops nothing.
@@ -97,7 +100,7 @@ pub fn Store.promise(self, sleep_after: SleepAfter) -> Promise {
     none
   }
 
-  (saved else Promise { sleep_after }).under(sleep_after)
+  saved?.under(sleep_after) else Promise { sleep_after }
 }
 
 pub fn Store.save_promise(self, made: Promise) {

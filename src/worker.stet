@@ -215,7 +215,7 @@ fn catch_up(config: Config, host: Hosting) {
     if good_replies >= replies_before_growing { longest = min(2 * longest, minutes.day) }
 
     if until > asked.start {
-      past.add(counts, until, config.sleep_after, Board.failures())
+      past.add(counts, until, Board.failures())
       Board.set_history(past)
     }
 

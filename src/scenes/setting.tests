@@ -55,6 +55,17 @@ test "visits that were counted under another SLEEP_AFTER_MINUTES are counted aga
   })
 }
 
+test "the worker saves its counts with their setting, as earlier versions did" {
+  scene(() => {
+    Peers.add_visit(on(1, 3, 10))
+    process = start_command("SLEEP_AFTER_MINUTES=20 run")
+    wait(30s)
+    stop(process)
+    expect read_file("data/history.json")
+      == `{"counted_until":30064860,"visitors":{"last":30064510,"tallies":[[30064500,{"arrivals":1,"busy":20}]]},"avoided":[],"sleep_after":20}`
+  })
+}
+
 test "a history that doesn't give its setting is taken to have the one that the worker next runs with" {
   scene(() => {
     write_usage(600)
