@@ -1,17 +1,11 @@
 // The billing month as a grid, with a row for each local day and a cell for each half hour.
 import time { Date }
 import zone { Zone }
-import ./allowance { Usage }
-import ./config { Config }
-import ./demos { Schedule }
+import ./demos
 import ./history { History }
 import ./minutes { Minute, Span }
-import ./pattern
-import ./plan { Plan }
-import ./promise { Promise }
-import ./store { Store }
+import ./planner { Facts }
 import ./terms
-import ./weekly { Hours }
 
 // If several apply to a cell, it shows the last.
 pub table Mark | symbol: Str | meaning: Str {
@@ -29,72 +23,6 @@ pub data Day { date: Date, cells: [Mark; 48] = [:outside; 48], avoided: Int = 0,
 
 pub data Calendar { summary: List<Text>, days: List<Day>, has_quiet_hours: Bool = false }
 
-// All that a calendar is drawn from.
-pub data Facts {
-  now: Minute,
-  zone: Zone,
-  usage: Usage,
-  past: History,  // with the setting
-  schedule: Schedule,
-  hours: Hours = Hours {},      // just the entries that aren't over
-  hours_problem: Text? = none,  // why the saved hours can't be read
-  plan: Plan,
-}
-
-// Reads the schedule, and plans the rest of the month.
-pub fn gather(
-  config: Config,
-  usage: Usage,
-  past: History,
-  saved: Hours,
-  promised: Promise,
-) -> Facts {
-  require past.sleep_after == config.sleep_after
-
-  claim if succeeds {
-    last Store.schedule returned schedule
-      and result.schedule == schedule
-      and last Clock.now returned date
-      and result.now == date.seconds().floor_div(60)
-      and result.usage == usage
-      and identical(result.past, past)
-      and result.past.sleep_after == config.sleep_after
-  }
-
-  // The plan has every minute that these hours want in this zone, or says that it hasn't.
-  claim if succeeds and result.plan.first_unplanned is none {
-    every minute in max(result.now, usage.month.start)..usage.month.end - (config.sleep_after + 3) {
-      if terms.is_wanted(saved, config.zone, result.schedule.demos, minute) {
-        result.plan.has(minute)
-      }
-    }
-  }
-
-  schedule = config.store.schedule()
-  now = minutes.of(Clock.now())
-  traffic = pattern.learn(past, config.zone)
-  current = plan.make(plan.Inputs {
-    now,
-    sleep_after: config.sleep_after,
-    usage,
-    scheduled: schedule.demos,
-    traffic,
-    hours: saved,
-    promised,
-    last_own: past.last_own,
-  })
-
-  Facts {
-    now,
-    zone: config.zone,
-    usage,
-    past,
-    schedule,
-    hours: saved.current(config.zone, now),
-    plan: current,
-  }
-}
-
 pub fn make(facts: Facts) -> Calendar {
   // It warns unless the worker will pay for this month's demonstrations, and the warnings about
   // counts and hours can't stand in for that.
@@ -111,8 +39,8 @@ pub fn make(facts: Facts) -> Calendar {
 
   claim terms.is_frank_about_counts(result.summary, facts.past.counted_until, facts.now)
 
-  days = facts.days()
-  Calendar { summary: facts.summary(days), days, has_quiet_hours: facts.hours.has(:quiet) }
+  days = grid(facts)
+  Calendar { summary: summarize(facts, days), days, has_quiet_hours: facts.hours.has(:quiet) }
 }
 
 // What's shown in place of a calendar while the worker can't plan.
@@ -124,14 +52,14 @@ pub fn without_plan(reason: Str, hours_problem: Text?, past: History, now: Minut
   }
 }
 
-fn Facts.days(self) -> List<Day> {
+fn grid(facts: Facts) -> List<Day> {
   var days = Map<Date, Day>()
-  for start in minutes.slot_start(@usage.month.start)..@usage.month.end by minutes.slot {
-    avoided = Int(@past.avoided.get(start) else 0)
-    slow = Int(@past.visitors.tallies.get(start)?.arrivals else 0) - avoided
-    mark = @mark(Span { start, end: start + minutes.slot }, avoided, slow)
+  for start in minutes.slot_start(facts.usage.month.start)..facts.usage.month.end by minutes.slot {
+    avoided = Int(facts.past.avoided.get(start) else 0)
+    slow = Int(facts.past.visitors.tallies.get(start)?.arrivals else 0) - avoided
+    mark = mark_of(facts, Span { start, end: start + minutes.slot }, avoided, slow)
 
-    wall = @zone.to_local(minutes.moment(start))
+    wall = facts.zone.to_local(minutes.moment(start))
     edit day = days.get_or_insert(wall.date, Day { date: wall.date })
     day.avoided += avoided
     day.slow += slow
@@ -144,39 +72,42 @@ fn Facts.days(self) -> List<Day> {
   days.values()
 }
 
-fn Facts.mark(self, slot: Span, avoided: Int, slow: Int) -> Mark {
-  if @schedule.demos.any(demo => demo.span.overlaps(slot)) { return :demo }
+fn mark_of(facts: Facts, slot: Span, avoided: Int, slow: Int) -> Mark {
+  if facts.schedule.demos.any(demo => demo.span.overlaps(slot)) { return :demo }
   if slow > 0 { return :slow }
   if avoided > 0 { return :avoided }
-  if @plan.slots.any(planned => planned.overlaps(slot)) { return :planned }
-  if slot.end <= @now { return :past }
-  if @hours.kind_at(@zone, slot.start) == :quiet { :quiet } else { :asleep }
+  if facts.plan.slots.any(planned => planned.overlaps(slot)) { return :planned }
+  if slot.end <= facts.now { return :past }
+  if facts.hours.kind_at(facts.zone, slot.start) == :quiet { :quiet } else { :asleep }
 }
 
-fn Facts.summary(self, days: [Day]) -> List<Text> {
-  sleep_after = @past.sleep_after
-  reserved = @usage.reserved(demos.holds(@schedule.demos, sleep_after), @now, sleep_after)
+fn summarize(facts: Facts, days: [Day]) -> List<Text> {
+  sleep_after = facts.past.sleep_after
+  reserved =
+    facts.usage.reserved(demos.holds(facts.schedule.demos, sleep_after), facts.now, sleep_after)
   var lines: List<Text> = [
-    "Used: {hours(@usage.used)} of {hours(@usage.allowance)}, as of {@when(@usage.as_of)}",
+    "Used: {hours(facts.usage.used)} of {hours(facts.usage.allowance)}, as of {when(facts.zone, facts.usage.as_of)}",
     "Slow starts this month: {days.sum(day => day.avoided)} avoided, {days.sum(day => day.slow)} not",
-    "Planned awake: {hours(@plan.total())}, to avoid about {@plan.expected_avoided.to_fixed(0)} more",
-    "Left for visitors at other times: {hours(@plan.for_visitors)}",
+    "Planned awake: {hours(facts.plan.total())}, to avoid about {facts.plan.expected_avoided.to_fixed(0)} more",
+    "Left for visitors at other times: {hours(facts.plan.for_visitors)}",
     "Reserved for demonstrations: {hours(reserved)}",
   ]
 
-  if @hours.has(:awake) {
-    lines.push("Awake hours: {hours(@plan.wanted_planned)} planned of {hours(@plan.wanted)}")
-  }
-
-  for demo in @schedule.demos.filter(each => each.span.end > @now) {
-    is_in_month = demo.span.end <= @usage.month.end
-    note = if is_in_month { "" } else { " (needs the host's report on a later month)" }
+  if facts.hours.has(:awake) {
     lines.push(
-      "Demonstration {demo.name}: {@when(demo.span.start)}, for {hours(demo.span.length())}{note}"
+      "Awake hours: {hours(facts.plan.wanted_planned)} planned of {hours(facts.plan.wanted)}"
     )
   }
 
-  lines + warnings(@past, @now, @hours_warning(), @allowance_warning(reserved))
+  for demo in facts.schedule.demos.filter(each => each.span.end > facts.now) {
+    is_in_month = demo.span.end <= facts.usage.month.end
+    note = if is_in_month { "" } else { " (needs the host's report on a later month)" }
+    lines.push(
+      "Demonstration {demo.name}: {when(facts.zone, demo.span.start)}, for {hours(demo.span.length())}{note}"
+    )
+  }
+
+  lines + warnings(facts.past, facts.now, hours_warning(facts), allowance_warning(facts, reserved))
 }
 
 // The lines that end every summary.
@@ -211,14 +142,14 @@ fn warnings(past: History, now: Minute, about_hours: Text?, other: Text?) -> Lis
 }
 
 // The whole line, which `awake` prints too.
-pub fn Facts.hours_warning(self) -> Text? {
+pub fn hours_warning(facts: Facts) -> Text? {
   claim if result is some(line) { terms.is_about_hours(line) }
-  claim if @plan.first_unplanned is not none {
+  claim if facts.plan.first_unplanned is not none {
     result is some(line) and line.starts_with(terms.uncovered_warning)
   }
 
-  first = @plan.first_unplanned else return unreadable_warning(try @hours_problem)
-  "Warning: the allowance can't cover the awake hours from {@when(first)}."
+  first = facts.plan.first_unplanned else return unreadable_warning(try facts.hours_problem)
+  "Warning: the allowance can't cover the awake hours from {when(facts.zone, first)}."
 }
 
 fn unreadable_warning(problem: Str) -> Text {
@@ -233,26 +164,26 @@ spec fn is_about_allowance(text: Str) -> Bool {
     or text.starts_with("visitors")
 }
 
-fn Facts.allowance_warning(self, reserved: Int) -> Text? {
+fn allowance_warning(facts: Facts, reserved: Int) -> Text? {
   claim if result is some(text) { is_about_allowance(text) }
 
-  age = @usage.age(@now)
-  match @schedule.outlook(@usage, @now, @past.sleep_after) {
-    :month_unknown if @now < @usage.month.start =>
+  age = facts.usage.age(facts.now)
+  match facts.schedule.outlook(facts.usage, facts.now, facts.past.sleep_after) {
+    :month_unknown if facts.now < facts.usage.month.start =>
       "the host's report is on a month that hasn't begun"
     :month_unknown => "the host hasn't reported on the new month"
     :short(missing) if age == 0 => "the demonstrations need {hours(missing)} more than is left"
     :short(missing) => "the demonstrations need {hours(missing)} more than is left, if the app has run for the {hours(age)} since the host's last report"
     :needs_newer_report =>
       "the host's last report is {hours(age)} old, and the demonstrations need a newer one"
-    :covered if reserved + @plan.for_visitors > max(@usage.left(@now), 0) =>
+    :covered if reserved + facts.plan.for_visitors > max(facts.usage.left(facts.now), 0) =>
       "visitors alone may use up the unreserved hours before the month ends"
     :covered => none
   }
 }
 
-fn Facts.when(self, minute: Minute) -> Text {
-  @zone.format("%a %-d %b %H:%M %Z", minutes.moment(minute))
+fn when(local: Zone, minute: Minute) -> Text {
+  local.format("%a %-d %b %H:%M %Z", minutes.moment(minute))
 }
 
 fn hours(count: Int) -> Text {

@@ -1,6 +1,10 @@
+import ./allowance { Usage }
+import ./demos { Schedule }
 import ./history { Count }
+import ./plan { Plan }
 import ./samples { Place, berlin, demo_at, entry, on, usage_with }
 import ./terms { counts_warning }
+import ./weekly { Hours }
 
 // At noon on the 2nd, one slow start has been avoided and one hasn't.
 fn sample() -> Facts {

@@ -12,6 +12,7 @@ import ./hosting { Hosting }
 import ./sleepers { Sleepers }
 import ./demos { Demo, Length, Refusal, Schedule }
 import ./minutes { Minute, Span }
+import ./planner
 import ./store { Store }
 import ./terms
 import ./weekly { Entry, Hours, Periods }
@@ -201,13 +202,8 @@ fn save_hours(config: Config, entry: Entry) {
 }
 
 fn warn_if_uncovered(config: Config, saved: Hours) {
-  usage = config.store.usage() else return
-  past = config.store.history(config.sleep_after)
-  if calendar.gather(config, usage, past, saved, config.store.promise(config.sleep_after))
-        .hours_warning()
-      is some(line) {
-    Console.print(line)
-  }
+  facts = planner.plan_from_files(config, just_saved: saved) else return
+  if calendar.hours_warning(facts) is some(line) { Console.print(line) }
 }
 
 fn list_hours(config: Config) {
@@ -225,16 +221,8 @@ fn drop_hours(config: Config, name: Str) {
 }
 
 fn show_calendar(config: Config) {
-  usage = config.store.usage()
+  facts = planner.plan_from_files(config, just_saved: none)
     else fail error.other("there's no calendar until `wakeful run` has heard from the host")
-  past = config.store.history(config.sleep_after)
-  facts = calendar.gather(
-    config,
-    usage,
-    past,
-    config.store.hours(),
-    config.store.promise(config.sleep_after),
-  )
   Console.print(calendar.make(facts).text())
 }
 

@@ -3,7 +3,7 @@
 import error
 import tasks
 import ./allowance { Usage }
-import ./calendar { Calendar, Facts }
+import ./calendar { Calendar }
 import ./config { Config }
 import ./history { History }
 import ./hosting { Hosting }
@@ -11,6 +11,7 @@ import ./keeper { Situation }
 import ./minutes { Minute, Span }
 import ./page
 import ./plan { Plan }
+import ./planner { Facts }
 import ./promise { Promise }
 import ./sleepers { Sleepers }
 import ./store { Store }
@@ -257,7 +258,7 @@ fn replan(config: Config) {
 fn renew_plan(config: Config, hours: Hours, hours_problem: Text?) -> Calendar {
   usage = Board.usage()?.corrected(Clocks.read())
     else fail error.other("there's no usage report from the host")
-  facts = calendar.gather(config, usage, Board.history(), hours, Board.promise())
+  facts = planner.plan_month(config, usage, Board.history(), hours, Board.promise())
   promised = facts.plan.promise(facts.now, config.sleep_after)
   Board.set_plan(facts.plan, promised)
   config.store.save_promise(promised) catch e { report("can't save the promise: {e}") }
