@@ -1,11 +1,11 @@
 // The billing month as a grid, with a row for each local day and a cell for each half hour.
 import time { Date }
-import zone { Zone }
-import ./demos
+import zone
 import ./history { History }
-import ./minutes { Minute, Span }
+import ./minutes { Minute, Span, length_text, time_text }
 import ./planner { Facts }
 import ./terms
+import ./warnings { Warning }
 
 // If several apply to a cell, it shows the last.
 pub table Mark | symbol: Str | meaning: Str {
@@ -45,11 +45,9 @@ pub fn make(facts: Facts) -> Calendar {
 
 // What's shown in place of a calendar while the worker can't plan.
 pub fn without_plan(reason: Str, hours_problem: Text?, past: History, now: Minute) -> Calendar {
-  about_hours = hours_problem.map(problem => unreadable_warning(problem))
-  Calendar {
-    summary: warnings(past, now, about_hours, "the app isn't being kept awake: {reason}"),
-    days: [],
-  }
+  about_hours = hours_problem.map(problem => Warning.unreadable_hours(problem))
+  summary = warnings.lines(warnings.about_counts(past, now), about_hours, :no_plan(reason))
+  Calendar { summary, days: [] }
 }
 
 fn grid(facts: Facts) -> List<Day> {
@@ -82,113 +80,33 @@ fn mark_of(facts: Facts, slot: Span, avoided: Int, slow: Int) -> Mark {
 }
 
 fn summarize(facts: Facts, days: [Day]) -> List<Text> {
-  sleep_after = facts.past.sleep_after
-  reserved =
-    facts.usage.reserved(demos.holds(facts.schedule.demos, sleep_after), facts.now, sleep_after)
+  Facts { now, usage, plan, .. } = facts
   var lines: List<Text> = [
-    "Used: {hours(facts.usage.used)} of {hours(facts.usage.allowance)}, as of {when(facts.zone, facts.usage.as_of)}",
+    "Used: {length_text(usage.used)} of {length_text(usage.allowance)}, as of {time_text(usage.as_of, facts.zone)}",
     "Slow starts this month: {days.sum(day => day.avoided)} avoided, {days.sum(day => day.slow)} not",
-    "Planned awake: {hours(facts.plan.total())}, to avoid about {facts.plan.expected_avoided.to_fixed(0)} more",
-    "Left for visitors at other times: {hours(facts.plan.for_visitors)}",
-    "Reserved for demonstrations: {hours(reserved)}",
+    "Planned awake: {length_text(plan.total())}, to avoid about {plan.expected_avoided.to_fixed(0)} more",
+    "Left for visitors at other times: {length_text(plan.for_visitors)}",
+    "Reserved for demonstrations: {length_text(facts.reserved())}",
   ]
 
   if facts.hours.has(:awake) {
     lines.push(
-      "Awake hours: {hours(facts.plan.wanted_planned)} planned of {hours(facts.plan.wanted)}"
+      "Awake hours: {length_text(plan.wanted_planned)} planned of {length_text(plan.wanted)}"
     )
   }
 
-  for demo in facts.schedule.demos.filter(each => each.span.end > facts.now) {
-    is_in_month = demo.span.end <= facts.usage.month.end
+  for demo in facts.schedule.demos.filter(each => each.span.end > now) {
+    start = time_text(demo.span.start, facts.zone)
+    is_in_month = demo.span.end <= usage.month.end
     note = if is_in_month { "" } else { " (needs the host's report on a later month)" }
-    lines.push(
-      "Demonstration {demo.name}: {when(facts.zone, demo.span.start)}, for {hours(demo.span.length())}{note}"
-    )
+    lines.push("Demonstration {demo.name}: {start}, for {length_text(demo.span.length())}{note}")
   }
 
-  lines + warnings(facts.past, facts.now, hours_warning(facts), allowance_warning(facts, reserved))
-}
-
-// The lines that end every summary.
-fn warnings(past: History, now: Minute, about_hours: Text?, other: Text?) -> List<Text> {
-  claim if about_hours is some(line) and terms.is_about_hours(line) { line != terms.counts_warning }
-  claim if other is some(text) and is_about_allowance(text) {
-    result.last() is some(line)
-      and line.starts_with("Warning: ")
-      and line != terms.counts_warning
-      and not terms.is_about_hours(line)
-  }
-
-  // The letter after "Warning: the " tells them apart.
-  prove terms.counts_warning[13] == 'v'
-  prove if about_hours is some(line) and terms.is_about_hours(line) { line[13] is 'a' | 's' }
-
-  var lines = List<Text>()
-  if now - past.counted_until > 60 {
-    lines.push(
-      "Warning: the visit counts are over an hour behind, so the plan and the slow starts may be wrong."
-    )
-  }
-
-  if about_hours is some(line) { lines.push(line) }
-  if other is some(warning) {
-    line = "Warning: {warning}."
-    prove if is_about_allowance(warning) { line[13] is 'h' | 'd' | 't' }
-    lines.push(line)
-  }
-
-  lines
-}
-
-// The whole line, which `awake` prints too.
-pub fn hours_warning(facts: Facts) -> Text? {
-  claim if result is some(line) { terms.is_about_hours(line) }
-  claim if facts.plan.first_unplanned is not none {
-    result is some(line) and line.starts_with(terms.uncovered_warning)
-  }
-
-  first = facts.plan.first_unplanned else return unreadable_warning(try facts.hours_problem)
-  "Warning: the allowance can't cover the awake hours from {when(facts.zone, first)}."
-}
-
-fn unreadable_warning(problem: Str) -> Text {
-  claim terms.is_about_hours(result)
-
-  "Warning: the saved hours can't be read, so nothing is sent for the plan: {problem}."
-}
-
-spec fn is_about_allowance(text: Str) -> Bool {
-  text.starts_with("the host")
-    or text.starts_with("the demonstrations")
-    or text.starts_with("visitors")
-}
-
-fn allowance_warning(facts: Facts, reserved: Int) -> Text? {
-  claim if result is some(text) { is_about_allowance(text) }
-
-  age = facts.usage.age(facts.now)
-  match facts.schedule.outlook(facts.usage, facts.now, facts.past.sleep_after) {
-    :month_unknown if facts.now < facts.usage.month.start =>
-      "the host's report is on a month that hasn't begun"
-    :month_unknown => "the host hasn't reported on the new month"
-    :short(missing) if age == 0 => "the demonstrations need {hours(missing)} more than is left"
-    :short(missing) => "the demonstrations need {hours(missing)} more than is left, if the app has run for the {hours(age)} since the host's last report"
-    :needs_newer_report =>
-      "the host's last report is {hours(age)} old, and the demonstrations need a newer one"
-    :covered if reserved + facts.plan.for_visitors > max(facts.usage.left(facts.now), 0) =>
-      "visitors alone may use up the unreserved hours before the month ends"
-    :covered => none
-  }
-}
-
-fn when(local: Zone, minute: Minute) -> Text {
-  local.format("%a %-d %b %H:%M %Z", minutes.moment(minute))
-}
-
-fn hours(count: Int) -> Text {
-  if count < 60 { return "{count} min" }
-  if count % 60 == 0 { "{count / 60} h" } else { "{count / 60} h {count % 60} min" }
+  lines + warnings.lines(
+    warnings.about_counts(facts.past, now),
+    warnings.about_hours(facts),
+    warnings.about_allowance(facts),
+  )
 }
 
 pub fn Day.label(self) -> Text { zone.format("%a %e %b", @date.start_of_day()) }

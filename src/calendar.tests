@@ -1,3 +1,4 @@
+import zone { Zone }
 import ./allowance { Usage }
 import ./demos { Schedule }
 import ./history { Count }

@@ -15,6 +15,7 @@ import ./minutes { Minute, Span }
 import ./planner
 import ./store { Store }
 import ./terms
+import ./warnings
 import ./weekly { Entry, Hours, Periods }
 import ./worker
 
@@ -203,7 +204,7 @@ fn save_hours(config: Config, entry: Entry) {
 
 fn warn_if_uncovered(config: Config, saved: Hours) {
   facts = planner.plan_from_files(config, just_saved: saved) else return
-  if calendar.hours_warning(facts) is some(line) { Console.print(line) }
+  if warnings.about_hours(facts) is some(warning) { Console.print(warning.line()) }
 }
 
 fn list_hours(config: Config) {

@@ -1,4 +1,5 @@
 // Hosting is paid for by the minute, so the planner counts all time in whole minutes.
+import zone { Zone }
 
 // A minute, counted from the start of 1970 in UTC. The range has room to spare on each side of
 // the years 0 to 9999.
@@ -35,6 +36,17 @@ pub fn Span.minutes_within(self, from: Minute, to: Minute) -> Size {
 }
 
 pub fn Span.overlaps(self, other: Span) -> Bool { @minutes_within(other.start, other.end) > 0 }
+
+// Such as "1 h 30 min".
+pub fn length_text(count: Int) -> Text {
+  if count < 60 { return "{count} min" }
+  if count % 60 == 0 { "{count / 60} h" } else { "{count / 60} h {count % 60} min" }
+}
+
+// Such as "Thu 4 Mar 14:00 CET".
+pub fn time_text(minute: Minute, local: Zone) -> Text {
+  local.format("%a %-d %b %H:%M %Z", moment(minute))
+}
 
 expect of(Moment.from_seconds(119)) == 1 and of(Moment.from_seconds(-1)) == -1
 expect not Span { start: 0, end: 10 }.overlaps(Span { start: 10, end: 20 })

@@ -25,6 +25,11 @@ pub data Facts {
   plan: Plan,
 }
 
+// The minutes that this month still has to save for demonstrations.
+pub fn Facts.reserved(self) -> Int {
+  @usage.reserved(demos.holds(@schedule.demos, @past.sleep_after), @now, @past.sleep_after)
+}
+
 // Reads the schedule and the clock, and learns the pattern afresh.
 pub fn plan_month(
   config: Config,

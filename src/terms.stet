@@ -118,6 +118,9 @@ pub spec fn is_wanted(hours: Hours, local: Zone, scheduled: [Demo], minute: Minu
 // How the warning about unplanned awake hours begins.
 pub const uncovered_warning = "Warning: the allowance can't cover the awake hours from "
 
+// And the one about hours that can't be read.
+pub const unreadable_warning = "Warning: the saved hours can't be read"
+
 pub spec fn is_about_hours(line: Str) -> Bool {
-  line.starts_with(uncovered_warning) or line.starts_with("Warning: the saved hours can't be read")
+  line.starts_with(uncovered_warning) or line.starts_with(unreadable_warning)
 }

@@ -190,7 +190,7 @@ fn take_report(fresh: Usage) {
 }
 
 fn poll_visits(config: Config, host: Hosting) {
-  catch_up(config, host) catch e { report("can't count the visits: {e}") }
+  catch_up(host) catch e { report("can't count the visits: {e}") }
   config.store.save_history(Board.history()) catch e { report("can't save the visits: {e}") }
 }
 
@@ -198,7 +198,7 @@ fn poll_visits(config: Config, host: Hosting) {
 const replies_before_growing = 20
 
 // Asks for a day at a time, or for less while replies have lately been too large or too slow.
-fn catch_up(config: Config, host: Hosting) {
+fn catch_up(host: Hosting) {
   now = minutes.of(Clock.now())
   var past = Board.history(), longest = minutes.day, good_replies = 0
   past.forget_old(now)
