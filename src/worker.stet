@@ -3,113 +3,19 @@
 import error
 import tasks
 import ./allowance { Usage }
+import ./board { Board, Latest }
 import ./calendar { Calendar }
+import ./clocks { Clocks, Received }
 import ./config { Config }
-import ./history { History }
 import ./hosting { Hosting }
 import ./keeper { Situation }
 import ./minutes { Minute, Span }
 import ./page
-import ./plan { Plan }
 import ./planner { Facts }
-import ./promise { Promise }
 import ./sleepers { Sleepers }
 import ./store { Store }
 import ./terms
 import ./weekly { Hours }
-
-// What both clocks read at one time. The monotonic clock alone would miss a laptop's time asleep.
-data Clocks { date: Moment, tick: MonotonicTime }
-
-fn Clocks.read() -> Clocks { Clocks { date: Clock.now(), tick: Clock.monotonic() } }
-
-// How far the clock has been set back since then, in whole seconds rounded up to minutes.
-fn Clocks.set_back_since(self, then: Clocks) -> Size {
-  spec lost = max(((@tick - then.tick) - (@date - then.date)).seconds(), 0)
-  claim lost <= result * 60 < lost + 60
-
-  set_back = (@tick - then.tick) - (@date - then.date)
-  max(set_back.seconds(), 0).ceil_div(60)
-}
-
-// Whether the minute of this reading has run out, however the clock has been set since.
-fn Clocks.is_minute_over(self) -> Bool {
-  @date + (Clock.monotonic() - @tick) >= @date.round_down(1m) + 1m
-}
-
-// A usage report, and when the worker got it. `missed` is the time since the report that neither
-// clock saw pass, as when a machine starts again with the time when it stopped.
-data Received { usage: Usage, at: Clocks, missed: Size = 0 }
-
-fn Received.new(usage: Usage) -> Received { Received { usage, at: Clocks.read() } }
-
-// Dates the report earlier by as much as the clock has since fallen behind, so that none of the
-// time since then goes uncounted.
-fn Received.corrected(self, now: Clocks) -> Usage {
-  claim result == Usage { ..@usage, as_of: result.as_of }
-  claim result.as_of == @usage.as_of - now.set_back_since(@at) - @missed
-
-  Usage { ..@usage, as_of: @usage.as_of - now.set_back_since(@at) - @missed }
-}
-
-// The same report, once the host has said that the time is at least `host_time`.
-fn Received.aged_to(self, host_time: Minute, now: Clocks) -> Received {
-  claim result.usage == @usage and result.missed >= @missed
-
-  // Its date is corrected by as much as the clock is behind. No month can bill more than 32 days.
-  claim now.set_back_since(result.at) + result.missed
-    >= min(host_time - now.date.seconds().floor_div(60), 32 * 24 * 60)
-
-  behind = min(host_time - minutes.of(now.date), allowance.longest_month)
-  Received { ..self, missed: max(@missed, behind - now.set_back_since(@at)) }
-}
-
-// What the tasks share. Each field is written by just one of them.
-type Latest {
-  report: Received?,
-  past: History,
-  promised: Promise,
-  current: Plan = Plan {},
-  failed: Set<Minute> = Set(),  // the minutes in which the host may count a request that got no 2xx
-}
-
-shared port Board = Latest {
-  usage,
-  set_usage,
-  history,
-  set_history,
-  plan,
-  promise,
-  set_plan,
-  failures,
-  record_request,
-}
-
-fn Latest.usage(self) -> Received? { @report }
-
-fn Latest.set_usage(edit self, received: Received) { @report = received }
-
-fn Latest.history(self) -> History { @past }
-
-fn Latest.set_history(edit self, take past: History) { @past = past }
-
-fn Latest.plan(self) -> Plan { @current }
-
-fn Latest.promise(self) -> Promise { @promised }
-
-fn Latest.set_plan(edit self, take current: Plan, take promised: Promise) {
-  @current = current
-  @promised = promised
-}
-
-fn Latest.failures(self) -> Set<Minute> { @failed }
-
-// A request can arrive in the minute after it was sent, so a failure marks both, until another
-// request is sent in one of them.
-fn Latest.record_request(edit self, sent: Minute, has_failed: Bool) {
-  @failed.retain(minute => sent - history.weeks_kept * minutes.week < minute < sent)
-  if has_failed { @failed.extend([sent, sent + 1]) }
-}
 
 // How long the first turn waits for weeks of counts. The next poll goes on from where this one got.
 const first_count_limit = 10s
@@ -123,7 +29,7 @@ pub fn run(config: Config) {
   received = config.store.usage().map(usage => Received(usage))
   promised = config.store.promise(config.sleep_after)
 
-  with Board = Latest { report: received, past, promised } {
+  with Board = Latest(received, past, promised) {
     _ = tasks.all(
       () => poll_usage(config, host),
       () => tasks.limit_waits(first_count_limit, () => poll_visits(config, host)),
