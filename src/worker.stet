@@ -1,5 +1,7 @@
-// The worker's tasks. Each runs by itself, so one that's waiting for a slow service doesn't hold up
-// the others. A failure is logged, and the task tries again a minute later.
+// Starts the worker's tasks, and replans. Each task runs by itself, so one that's waiting for a
+// slow service doesn't hold up the others. A failure is logged, and the task goes on at its next
+// turn. That's its second of the next minute, or at once if a try at waking has run into another
+// minute.
 import error
 import tasks
 import ./allowance { Usage }
@@ -8,6 +10,7 @@ import ./calendar { Calendar }
 import ./clocks { Clocks, Received }
 import ./config { Config }
 import ./hosting { Hosting }
+import ./jobs { log_problem }
 import ./keeper { Situation }
 import ./minutes { Minute, Span }
 import ./page
@@ -36,26 +39,13 @@ pub fn run(config: Config) {
     )
     replan(config)
 
-    // In each minute the polls come first, so that the others have the latest news.
     _ = tasks.all(
       () => keep_awake(config, targets),
-      () => while wait_for_second(13) { replan(config) },
-      () => while wait_for_second(2) { poll_usage(config, host) },
-      () => while wait_for_second(2) { poll_visits(config, host) },
+      () => while jobs.wait_for(:replan) { replan(config) },
+      () => while jobs.wait_for(:poll) { poll_usage(config, host) },
+      () => while jobs.wait_for(:poll) { poll_visits(config, host) },
     )
   }
-}
-
-// Waits until the clock is next this many seconds past a minute. Returns false if it's canceled.
-fn wait_for_second(second: Int) -> Bool {
-  now = Clock.now()
-  next = (now - 1s * second).round_down(1m) + 1m + 1s * second
-  tasks.sleep(next - now) is :woke
-}
-
-// Stopping the worker makes its calls fail, which isn't worth reporting.
-fn report(problem: LogLine) {
-  if not tasks.is_canceled() { Log.line(problem) }
 }
 
 // It saves even if the host is silent, so that the other commands and the next run learn of a clock
@@ -64,9 +54,9 @@ fn poll_usage(config: Config, host: Hosting) {
   claim before take_report(fresh) { last Hosting.usage returned usage and fresh == usage }
   claim after Hosting.usage(_) returned _ { take_report called }
 
-  take_report(host.usage()) catch e { report("can't use the host's usage report: {e}") }
+  take_report(host.usage()) catch e { log_problem("can't use the host's usage report: {e}") }
   usage = Board.usage()?.corrected(Clocks.read()) else return
-  config.store.save_usage(usage) catch e { report("can't save the usage: {e}") }
+  config.store.save_usage(usage) catch e { log_problem("can't save the usage: {e}") }
 }
 
 fn take_report(fresh: Usage) {
@@ -96,8 +86,8 @@ fn take_report(fresh: Usage) {
 }
 
 fn poll_visits(config: Config, host: Hosting) {
-  catch_up(host) catch e { report("can't count the visits: {e}") }
-  config.store.save_history(Board.history()) catch e { report("can't save the visits: {e}") }
+  catch_up(host) catch e { log_problem("can't count the visits: {e}") }
+  config.store.save_history(Board.history()) catch e { log_problem("can't save the visits: {e}") }
 }
 
 // Asking for too much can cost a timeout, so it's only risked again after this many good replies.
@@ -148,17 +138,17 @@ fn replan(config: Config) {
   // Demonstrations go on without the hours, so the page still shows them and their warnings.
   var hours_problem: Text? = none
   hours = config.store.hours() catch e {
-    report("can't read the saved hours: {e}")
+    log_problem("can't read the saved hours: {e}")
     hours_problem = "{e}"
     weekly.always_quiet()
   }
 
   shown = renew_plan(config, hours, hours_problem) catch e {
-    report("can't plan: {e}")
+    log_problem("can't plan: {e}")
     calendar.without_plan("{e}", hours_problem, Board.history(), minutes.of(Clock.now()))
   }
 
-  config.store.save_page(page.render(shown)) catch e { report("can't save the calendar: {e}") }
+  config.store.save_page(page.render(shown)) catch e { log_problem("can't save the calendar: {e}") }
 }
 
 fn renew_plan(config: Config, hours: Hours, hours_problem: Text?) -> Calendar {
@@ -167,7 +157,7 @@ fn renew_plan(config: Config, hours: Hours, hours_problem: Text?) -> Calendar {
   facts = planner.plan_month(config, usage, Board.history(), hours, Board.promise())
   promised = facts.plan.promise(facts.now, config.sleep_after)
   Board.set_plan(facts.plan, promised)
-  config.store.save_promise(promised) catch e { report("can't save the promise: {e}") }
+  config.store.save_promise(promised) catch e { log_problem("can't save the promise: {e}") }
   calendar.make(Facts { ..facts, hours_problem })
 }
 
@@ -190,7 +180,7 @@ fn keep_awake(config: Config, targets: Sleepers) {
     clocks = Clocks.read()
     last_answered = answered.map(((minute, then)) => Minute(minute - clocks.set_back_since(then)))
     sent = wake_if_due(config, targets, last_answered) catch e {
-      report("can't keep the app awake: {e}")
+      log_problem("can't keep the app awake: {e}")
       none
     }
 
@@ -198,7 +188,7 @@ fn keep_awake(config: Config, targets: Sleepers) {
 
     // A turn that ran into the next minute may have missed that minute's.
     if clocks.is_minute_over() and not tasks.is_canceled() { continue }
-    if not wait_for_second(15) { return }
+    if not jobs.wait_for(:wake) { return }
   }
 }
 
