@@ -15,13 +15,14 @@ import ./minutes { Minute, Span }
 import ./planner
 import ./store { Store }
 import ./terms
+import ./waking
 import ./warnings
 import ./weekly { Entry, Hours, Periods }
 import ./worker
 
 // Apart from the polls, every request goes through `wake_if_due`, whose claims say when it may.
-claim never uses Sleepers.wake_database except [worker.wake_if_due]
-claim never uses Sleepers.wake_app except [worker.wake_if_due]
+claim never uses Sleepers.wake_database except [waking.wake_if_due]
+claim never uses Sleepers.wake_app except [waking.wake_if_due]
 
 claim never uses sleepers.ping except [Sleepers.wake_app, Sleepers.wake_database]
 claim never uses network except [Hosting.usage, Hosting.counts, sleepers.ping]
