@@ -74,6 +74,16 @@ fn format_time(minute: Minute, local: Zone) -> Text {
   local.format("%a %-d %b %Y %H:%M %Z", minutes.moment(minute))
 }
 
+data Confirmation { done: Text = "", caveat: Text? = none }
+
+// Prints what `change` returns, but only once the schedule that it leaves has been saved.
+fn change_and_confirm<E>(store: Store, change: fn(edit Schedule) -> Confirmation fails E) {
+  var reply = Confirmation {}
+  _ = store.change_schedule(schedule => reply = change(edit schedule))
+  Console.print(reply.done)
+  if reply.caveat is some(line) { Console.print(line) }
+}
+
 fn reserve(config: Config, name: demos.Name, request: Reserve) {
   // What was asked for is judged by the clock, the saved report and the setting.
   claim before Schedule.reserve(_, demo, report, now, sleep_after) {
@@ -97,8 +107,9 @@ fn reserve(config: Config, name: demos.Name, request: Reserve) {
     } and sleep_after == config.sleep_after
   }
 
-  claim if succeeds { caveat called }
-  claim after caveat(_, _, _, _, _) returned some(line) { Console.print(line) called }
+  claim if succeeds {
+    last caveat returned said and if said is some(line) { Console.print(line) called }
+  }
 
   start = minutes.of(parse_start(request.at, config.zone))
   span = Span { start, end: start + request.minutes }
@@ -106,15 +117,14 @@ fn reserve(config: Config, name: demos.Name, request: Reserve) {
 
   now = minutes.of(Clock.now())
   report = config.store.usage()
-  saved = config.store.change_schedule(schedule => {
+  change_and_confirm(config.store, schedule => {
     schedule.reserve(Demo { name, span }, report, now, config.sleep_after)
+    shown = format_time(start, config.zone)
+    Confirmation {
+      done: "Reserved {request.minutes.with_noun("minute", "minutes")} for {name}, from {shown}.",
+      caveat: caveat(schedule, span, report, now, config.sleep_after),
+    }
   })
-
-  shown = format_time(start, config.zone)
-  Console.print(
-    "Reserved {request.minutes.with_noun("minute", "minutes")} for {name}, from {shown}."
-  )
-  if caveat(saved, span, report, now, config.sleep_after) is some(line) { Console.print(line) }
 }
 
 fn extend(config: Config, name: Str, extra: Length) {
@@ -139,23 +149,22 @@ fn extend(config: Config, name: Str, extra: Length) {
     } and sleep_after == config.sleep_after
   }
 
-  claim if succeeds { caveat called }
-  claim after caveat(_, _, _, _, _) returned some(line) { Console.print(line) called }
+  claim if succeeds {
+    last caveat returned said and if said is some(line) { Console.print(line) called }
+  }
 
   report = config.store.usage()
-  var extended: (Span, Minute)? = none
-  saved = config.store.change_schedule(schedule => {
-    // While this waited for its turn, the demonstration may have ended and given up its name.
+  change_and_confirm(config.store, schedule => {
+    // Unlike `reserve`, this finds a demonstration by its name. While it waited for its turn, that
+    // one may have ended and given the name up, so it reads the clock only now.
     now = minutes.of(Clock.now())
-    extended = (schedule.extend(name, extra, report, now, config.sleep_after), now)
+    span = schedule.extend(name, extra, report, now, config.sleep_after)
+    shown = format_time(span.end, config.zone)
+    Confirmation {
+      done: "Extended {name} by {extra.with_noun("minute", "minutes")}, until {shown}.",
+      caveat: caveat(schedule, span, report, now, config.sleep_after),
+    }
   })
-
-  (span, judged_at) = extended else panic("a change that was saved has been made")
-  shown = format_time(span.end, config.zone)
-  Console.print("Extended {name} by {extra.with_noun("minute", "minutes")}, until {shown}.")
-  if caveat(saved, span, report, judged_at, config.sleep_after) is some(line) {
-    Console.print(line)
-  }
 }
 
 // What still stands between an accepted reservation or extension and the worker's paying for it.
