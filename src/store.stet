@@ -22,7 +22,10 @@ fn Store.schedule_path(self) -> Path { "{@folder}/demos.json" }
 pub fn Store.schedule(self) -> Schedule {
   // Only a missing file means that nothing is reserved.
   claim if succeeds {
-    (last io.read returned bytes and json.means_as_saved(json.unmarked(bytes), result))
+    (last io.read returned bytes
+        and last json.decode_saved<Schedule>(source) returned saved
+        and source == bytes
+        and result == saved)
       or (io.read failed io.Error { reason: :missing, .. } and result.demos.is_empty())
   }
 
@@ -54,7 +57,7 @@ pub fn Store.hours(self) -> Hours {
 }
 
 // Returns what was saved. Commands that change the hours at the same time take turns.
-pub fn Store.change_hours<E>(self, change: readonly fn(edit Hours) fails E) -> Hours {
+pub fn Store.change_hours<E>(self, change: fn(edit Hours) fails E) -> Hours {
   update(@hours_path(), Hours {}, change)
 }
 
