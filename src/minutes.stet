@@ -20,11 +20,12 @@ pub fn moment(minute: Minute) -> Moment { Moment.from_seconds(minute * 60) }
 
 pub fn slot_start(minute: Minute) -> Minute { minute - minute.floor_mod(slot) }
 
-// 23:59 UTC on 31 December 9999.
+// 00:00 UTC on 1 January of the year 0, and 23:59 UTC on 31 December 9999.
+const first_dated: Minute = -1_036_120_320
 pub const last_dated: Minute = 4_223_371_679
 
 // Whether the span is within the years 0 to 9999, as one that comes from outside has to be.
-pub fn is_dated(span: Span) -> Bool { -1_036_120_320 <= span.start and span.end <= 4_223_371_680 }
+pub fn is_dated(span: Span) -> Bool { first_dated <= span.start and span.end <= last_dated + 1 }
 
 pub fn Span.length(self) -> Size { @end - @start }
 
