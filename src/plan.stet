@@ -116,7 +116,8 @@ fn choose(slots: [Candidate], scheduled: [Demo], promised: Promise, budget: Budg
 
   kept = draft.promised_to_keep(wanted, others, promised)
   affordable = wanted[..draft.count_affordable(wanted, kept)]
-  draft.add(affordable + kept)
+  draft.add(affordable)
+  draft.add(kept)
 
   first_unplanned = wanted.get(affordable.size)?.span.start
   if first_unplanned is none {
@@ -171,6 +172,8 @@ fn Draft.promised_to_keep(
   claim result.is_empty() or @has_minutes_for(result)
 
   learned = others.filter(slot => promised.has_learned(slot.span))
+  if learned.is_empty() { return [] }
+
   begun = learned.filter(slot => promised.has_begun(slot.span))
   if @with_added(wanted + begun).fits() { return begun }
   if @with_added(wanted + learned).fits() { learned } else { [] }
