@@ -62,14 +62,9 @@ proof fn opening_shows_subject(warning: Warning, line: Str) {
   claim if line.starts_with(terms.unreadable_warning) { warning is :unreadable_hours(_) }
 
   opening = warning.opening()
-  prove warning is :late_counts or diverge(opening, terms.counts_warning) by { cases warning }
-  prove warning is :uncovered_hours(_) or diverge(opening, terms.uncovered_warning) by {
-    cases warning
-  }
-
-  prove warning is :unreadable_hours(_) or diverge(opening, terms.unreadable_warning) by {
-    cases warning
-  }
+  prove warning is :late_counts or diverge(opening, terms.counts_warning)
+  prove warning is :uncovered_hours(_) or diverge(opening, terms.uncovered_warning)
+  prove warning is :unreadable_hours(_) or diverge(opening, terms.unreadable_warning)
 }
 
 // Neither text begins with the other.
