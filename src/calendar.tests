@@ -26,6 +26,7 @@ fn sample() -> Facts {
     usage: Usage { ..usage_with(600, now), used: 95 },
     past,
     schedule: Schedule { demos: [demo_at(on(3, 14, 15), 30)] },
+    hours: Hours {},
     plan: Plan {
       slots: [Span { start: on(2, 18), end: on(2, 18, 30) }],
       for_visitors: 200,

@@ -92,7 +92,8 @@ fn Inputs.last_request(self) -> Minute? {
 
 // Chooses as far as the budget goes: first the wanted slots, along with the learned ones that a
 // promise keeps, and then, unless a wanted one is left out, the best of the others. The budget also
-// pays for waking and falling asleep, and for a request that the app is still running for.
+// pays for waking and falling asleep, and for a request that the app is still running for, which is
+// `Running` in pricing.stet.
 fn choose(slots: [Candidate], scheduled: [Demo], promised: Promise, budget: Budget) -> Plan {
   claim result.slots.is_empty() or minutes_in(result.slots) <= budget.limit
   claim every span in result.slots {

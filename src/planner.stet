@@ -18,9 +18,9 @@ pub data Facts {
   now: Minute,
   zone: Zone,
   usage: Usage,
-  past: History,  // with the setting
+  past: History,  // which also gives the plan's SLEEP_AFTER_MINUTES
   schedule: Schedule,
-  hours: Hours = Hours {},      // just the entries that aren't over
+  hours: Hours,                 // just the entries that aren't over
   hours_problem: Text? = none,  // why the saved hours can't be read
   plan: Plan,
 }
