@@ -1,7 +1,7 @@
 # Notes
 
 ## Open questions
-None.
+- Should `calendar` and the page always agree? `calendar` plans afresh from the promise that the worker saved with its page, so it can be one plan ahead, and show a later learned half hour that the page doesn't have yet. That's left as it is, since no rule forbids it.
 
 ## Rules that must always hold
 1. No keep-awake request is sent if its running time would exceed what's left of my allowance, and a demonstration's minutes are never planned or spent by the worker for anything else. That goes for my awake hours, for a period that's being kept and for trying again too.

@@ -1,5 +1,5 @@
-// Plans the rest of the month. The worker and the commands both do so here, so that a calendar
-// shows the plan that the worker follows.
+// Plans the rest of the month. The worker and the commands both do so here, so that they plan
+// alike.
 import zone { Zone }
 import ./allowance { Usage }
 import ./config { Config }

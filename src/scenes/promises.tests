@@ -1,7 +1,7 @@
 // Keeping the periods that were promised, or that the app has been woken for.
 import json
 import server/scenarios {
-  HostProcess, Peers, move_clock, run_command, start_command, wait, write_file,
+  HostProcess, Peers, move_clock, read_file, run_command, start_command, wait, write_file,
 }
 import ../main {
   add_morning_habit, expect_output, pass, saved_page, scene, stop, write_demo, write_usage,
@@ -31,14 +31,22 @@ fn start_on_friday(left: Int) -> HostProcess {
   process
 }
 
-// The 48 cells of that day, which have to be the same on the calendar and the page.
-fn friday_cells(shown: Str) -> Text {
+// The 48 cells of that day.
+fn calendar_cells(shown: Str) -> Text {
   (_, some(row)) = shown.cut_text("\nFri  8 Jan  ") else panic("the calendar has that day")
+  row[..48]
+}
+
+fn page_cells() -> Text {
   page = saved_page()
   (_, some(drawn)) = page.cut_text(">Fri  8 Jan</th>") else panic("the page has that day")
-  cells = drawn.split_text("</td>").list()[..48].map(cell => cell.last_bytes(1)).join("")
-  expect cells == row[..48]
-  cells
+  drawn.split_text("</td>").list()[..48].map(cell => cell.last_bytes(1)).join("")
+}
+
+// Expects the calendar and the page to have the same cells, and returns them.
+fn friday_cells(shown: Str) -> Text {
+  expect page_cells() == calendar_cells(shown)
+  page_cells()
 }
 
 fn is_awake(minute: Minute, sleep_after: Int = 15) -> Bool {
@@ -115,8 +123,18 @@ fn least_that_covers(setting: Str) -> Int {
 type Idle = Int where 5 <= it <= 45
 type Evening = Int where 0 <= it < 100  // minutes after 15:55
 
+// The calendar as it would be if the saved promise were this one.
+fn calendar_from(promise: Str, setting: Str) -> Text {
+  for name in ["usage.json", "history.json", "demos.json", "hours.json"] {
+    if read_file("data/{name}") is some(saved) { write_file("earlier/{name}", saved) }
+  }
+
+  write_file("earlier/promise.json", promise)
+  run_command("{setting} DATA=earlier calendar").stdout
+}
+
 // The app checks each request against what has truly been used.
-test "with nothing unforeseen, every promise is kept, even through a restart" (
+fn expect_promises_kept(
   sleep_after: Idle,
   is_wanted: [Bool; 3],  // each half hour from 16:00
   habits: [Evening?; 2],
@@ -124,7 +142,6 @@ test "with nothing unforeseen, every promise is kept, even through a restart" (
   spare: u8,
   restart_after: Evening,
 ) {
-  set_time_limit(120s)
   setting = "SLEEP_AFTER_MINUTES={sleep_after}"
   scene(() => {
     Peers.billed = sleep_after + 1
@@ -160,18 +177,47 @@ test "with nothing unforeseen, every promise is kept, even through a restart" (
         process = start_command("{setting} run")
       }
 
-      wait(minutes.moment(now) + 30s - Clock.now())
+      wait(minutes.moment(now) + 10s - Clock.now())
+      earlier = read_file("data/promise.json") else panic("the worker has planned")
+      wait(20s)
       shown = run_command("{setting} calendar").stdout
-      cells = friday_cells(shown)
       expect not shown.contains("Warning: ")
-      if (now + 3) % 30 == 0 and cells[(now + 3 - friday(0)) / 30] == '#' { promised.add(now + 3) }
+
+      // The page was planned from the earlier promise, and `calendar` plans from the one that was
+      // saved with it. That alone may make them differ, and only in half hours that aren't settled.
+      (listed, drawn) = (calendar_cells(shown), page_cells())
+      if listed != drawn {
+        settled = (now + 4 - friday(0)) / 30
+        expect listed[..=settled] == drawn[..=settled]
+        expect calendar_cells(calendar_from(earlier, setting)) == drawn
+      }
+
+      if (now + 3) % 30 == 0 and listed[(now + 3 - friday(0)) / 30] == '#' { promised.add(now + 3) }
       if promised.has(now - now % 30) {
-        expect cells[(now - friday(0)) / 30] == '#' and is_awake(now, sleep_after)
+        expect listed[(now - friday(0)) / 30] == '#' and is_awake(now, sleep_after)
       }
     }
 
     stop(process)
   })
+}
+
+test "with nothing unforeseen, every promise is kept, even through a restart" (
+  sleep_after: Idle,
+  is_wanted: [Bool; 3],
+  habits: [Evening?; 2],
+  demo_after: Evening?,
+  spare: u8,
+  restart_after: Evening,
+) {
+  set_time_limit(120s)
+  expect_promises_kept(sleep_after, is_wanted, habits, demo_after, spare, restart_after)
+}
+
+// At 16:56, the half hour from 17:00 is settled. Only then does the one after it fit, as part of
+// its run.
+test "promises are kept when the calendar has a later half hour that the page doesn't have yet" {
+  expect_promises_kept(25, [true, true, false], [some(0), some(95)], none, 2, 0)
 }
 
 test "a period that has begun gives way to awake hours, and to a demonstration" {
